@@ -124,3 +124,40 @@ pub fn Placement.to_own(self, rect: Rect) -> Rect {
   Extent { width, height } = @pose.turn(rect.extent())
   Rect { x: if @pose.flipped { own_right } else { own_left }, y: own_top, width, height }
 }
+
+// Converts a rectangle on the piece to the outer coordinates.
+fn Placement.to_outer(self, rect: Rect) -> Rect {
+  require @own_extent().rect().contains(rect)
+  claim @area.contains(result) and @to_own(result) == rect
+
+  own = @own_extent()
+  left = if @pose.flipped { own.width - rect.x - rect.width } else { rect.x }
+  (right, bottom) = (own.width - left - rect.width, own.height - rect.y - rect.height)
+  (x, y) = match @pose.rotation {
+    0 => (left, rect.y)
+    90 => (bottom, left)
+    180 => (right, bottom)
+    else => (rect.y, right)
+  }
+
+  Extent { width, height } = @pose.turn(rect.extent())
+  Rect { x: @area.x + x, y: @area.y + y, width, height }
+}
+
+// Given where a smaller piece lies on this one, returns where it lies in the outer coordinates.
+pub fn Placement.nest(self, inner: Placement) -> Placement {
+  require @own_extent().rect().contains(inner.area)
+
+  // **Second cuts are exact.** The combined placement puts each cell where the two would in turn.
+  claim every cell: Cell { placed(result, cell) == placed(self, placed(inner, cell)) }
+  claim result.own_extent() == inner.own_extent() and @area.contains(result.area)
+
+  // Seen from behind, a clockwise turn goes the other way.
+  inner_turn = if @pose.flipped { 360 - inner.pose.rotation } else { inner.pose.rotation }
+  pose = Pose {
+    rotation: (@pose.rotation + inner_turn) % 360,
+    flipped: @pose.flipped != inner.pose.flipped,
+  }
+
+  Placement { area: @to_outer(inner.area), pose }
+}

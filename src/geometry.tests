@@ -37,3 +37,10 @@ test "the largest numbers convert exactly" {
   expect held.to_own(rect(max_units - 1, 1 - max_units, max_units, max_units))
     == rect(1 - max_units, max_units - 1, max_units, max_units)
 }
+
+test "a second cut converts like one cut after another" (first: Pose, second: Pose) {
+  half = Placement { area: rect(50, 5, 45, 55), pose: first }
+  panel = Placement { area: rect(2, 3, 40, 30), pose: second }
+  defect = rect(70, 30, 3, 2)
+  expect half.nest(panel).to_own(defect) == panel.to_own(half.to_own(defect))
+}

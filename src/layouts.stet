@@ -4,6 +4,7 @@ import ./geometry { Coordinate, Extent, Length, Placement, Pose, Rect, Rotation 
 
 pub data Panel { name: Text, placement: Placement }
 
+// `panels` are the pieces that are left after the last cut, each placed on the whole sheet.
 pub type Layout { pub readonly extent: Extent, pub readonly panels: List<Panel> }
 
 pub type LayoutError = outside(Text) | overlap(Text, Text) | same_name(Text)
@@ -31,7 +32,8 @@ data LayoutFile { width: Length, height: Length, panels: List<Piece> }
 
 LayoutFile is Json
 
-// A panel as the layout's file describes it.
+// A piece of glass as the layout's file describes it. If it has `panels`, it's cut again, and
+// they're in its own coordinates.
 data Piece {
   name: PanelName,
   x: Coordinate,
@@ -40,6 +42,7 @@ data Piece {
   height: Length,
   rotation: Rotation = 0,
   flipped: Bool = false,
+  panels: List<Piece> = [],
 }
 
 fn Piece.placement(self) -> Placement {
@@ -53,8 +56,7 @@ pub fn Layout.parse(source: [u8]) -> Layout {
   // This is strict, since a misspelled "rotation" would give a panel the wrong coordinates.
   file = json.decode_strict<LayoutFile>(source)
   extent = Extent { width: file.width, height: file.height }
-  panels = file.panels.map(piece => Panel { name: piece.name, placement: piece.placement() })
-  check_cut(extent, panels)
+  panels = cut(extent, file.panels, "")
 
   var names = Set<Text>()
   for panel in panels {
@@ -63,6 +65,24 @@ pub fn Layout.parse(source: [u8]) -> Layout {
   }
 
   Layout { extent, panels }
+}
+
+// Returns the finished panels that come from glass of this extent, in that glass's coordinates.
+fn cut(extent: Extent, pieces: [Piece], name_prefix: Str) -> List<Panel> {
+  parts =
+    pieces.map(piece => Panel { name: name_prefix + piece.name, placement: piece.placement() })
+  check_cut(extent, parts)
+
+  var panels = List<Panel>()
+  for index, part in parts {
+    second_cut = pieces[index].panels
+    if second_cut.is_empty() { panels.push(part) }
+    for inner in cut(part.placement.own_extent(), second_cut, "{part.name}-") {
+      panels.push(Panel { name: inner.name, placement: part.placement.nest(inner.placement) })
+    }
+  }
+
+  panels
 }
 
 // Fails unless all of these panels can be cut from one piece of glass of this extent.

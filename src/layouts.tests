@@ -41,3 +41,29 @@ test "a mistake in a panel is refused" {
 }
 
 test "a layout needs a panel" { expect layout_of([]) fails json.Error { .. } }
+
+fn cut_into(pieces: [Text]) -> Text { ",\"panels\":[{pieces.join(",")}]" }
+
+test "a second cut is laid out in its piece's own coordinates" {
+  thirds = cut_into([piece("1", 0, 0, 20, 50), piece("2", 20, 0, 40, 45, `,"flipped":true`)])
+  layout =
+    layout_of([piece("A", 0, 0, 50, 60), piece("B", 50, 0, 50, 60, `,"rotation":90` + thirds)])
+  expect layout.panels.map(panel => panel.name) == ["A", "B-1", "B-2"]
+  expect layout.panels[2].placement == Placement {
+    area: Rect { x: 55, y: 20, width: 45, height: 40 },
+    pose: Pose { rotation: 90, flipped: true },
+  }
+}
+
+test "a second cut is checked like the first" {
+  too_wide = piece("A", 0, 0, 50, 60, cut_into([piece("1", 0, 0, 51, 1)]))
+  expect layout_of([too_wide]) fails LayoutError(:outside("A-1"))
+
+  half = piece("A", 0, 0, 50, 60, cut_into([piece("1", 0, 0, 1, 1)]))
+  expect layout_of([half, piece("A-1", 50, 0, 1, 1)]) fails LayoutError(:same_name("A-1"))
+}
+
+test "cuts that are nested absurdly deep are refused" {
+  opening = `{"name":"A","x":0,"y":0,"width":1,"height":1,"panels":[`
+  expect layout_of([opening.repeat(100_000) + "]}".repeat(100_000)]) fails json.Error { .. }
+}
