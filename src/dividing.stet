@@ -1,0 +1,59 @@
+// Decides which panels inherit each defect.
+import ./geometry { Cell, Placement, covers, placed }
+import ./inspections { Defect }
+import ./layouts { Panel }
+
+// Whether the defect covers any of the panel's glass.
+spec fn spoils(defect: Defect, panel: Placement) -> Bool {
+  any cell: Cell { covers(panel.area, cell) and covers(defect.area, cell) }
+}
+
+// Returns the defect as the panel lists it, in the panel's own coordinates.
+fn as_listed(defect: Defect, panel: Placement) -> Defect? {
+  claim (result is not none) == spoils(defect, panel)
+  claim if result is some(listed) {
+    listed.picture == defect.picture and listed.details == defect.details and every cell: Cell {
+      covers(listed.area, cell) == covers(defect.area, placed(panel, cell))
+    }
+  }
+
+  if not panel.area.touches(defect.area) { return none }
+  Defect { ..defect, area: panel.to_own(defect.area) }
+}
+
+pub fn defects_on(panel: Placement, defects: [Defect]) -> List<Defect> {
+  // **Every panel that it touches.** A panel lists each defect that covers any of it, and no other.
+  claim every defect in defects {
+    if spoils(defect, panel) {
+      any listed in result { as_listed(defect, panel) == listed }
+    }
+  }
+
+  claim every listed in result {
+    any defect in defects { as_listed(defect, panel) == listed }
+  }
+
+  claim result.size == defects.count(defect => panel.area.touches(defect.area))
+
+  defects.filter_map(defect => as_listed(defect, panel))
+}
+
+pub fn defects_in_offcuts(panels: [Panel], defects: [Defect]) -> List<Defect> {
+  // **Offcuts.** They get just the defects that are on no panel.
+  claim every defect in defects {
+    result.has(defect) == not any panel in panels { spoils(defect, panel.placement) }
+  }
+
+  claim every defect in result { defects.has(defect) }
+
+  defects.filter(defect => not panels.any(panel => panel.placement.area.touches(defect.area)))
+}
+
+// **No defect vanishes.** Wherever it lies, some list still names its picture.
+pub proof fn no_defect_vanishes(panels: [Panel], defects: [Defect], defect: Defect) {
+  require defects.has(defect)
+
+  claim defects_in_offcuts(panels, defects).has(defect) or any panel in panels {
+    any listed in defects_on(panel.placement, defects) { listed.picture == defect.picture }
+  }
+}
