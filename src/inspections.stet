@@ -65,3 +65,8 @@ pub fn Inspection.to_csv(self) -> Text {
 
   writer.take_text()
 }
+
+// Returns the path of each defect's picture, given the prefix that leads to the inspection.
+pub fn Inspection.picture_paths(self, prefix: Str) -> List<Text> {
+  @defects.filter_map(defect => defect.picture.map(picture => prefix + picture))
+}

@@ -1,0 +1,28 @@
+// A small sheet that several modules' tests share.
+
+// Two panels, with a gap between them and a strip of scrap below.
+pub const layout = """
+    \{"width": 100, "height": 60, "panels": [
+      \{"name": "A", "x": 0, "y": 0, "width": 49, "height": 50},
+      \{"name": "B", "x": 51, "y": 0, "width": 49, "height": 50}
+    ]}
+    """
+
+// Upright, these are at (10, 20), at (45, 5) across the cut, and at (70, 55) in the scrap.
+pub const defects = """
+    picture,x,y,width,height
+    dust.png,38,10,2,3
+    scratch.png,54,45,1,10
+    chip.png,4,70,1,1
+    """
+
+pub const files: List<(Text, Text)> = [
+  ("layout.json", layout),
+  ("sheets/G1/glass.json", `{"width": 100, "height": 60, "lot": "L7"}`),
+  ("sheets/G1/route.log", "washed"),
+  ("sheets/G1/aoi/station.json", `{"rotation": 90, "flipped": false}`),
+  ("sheets/G1/aoi/defects.csv", defects),
+  ("sheets/G1/aoi/dust.png", "dust"),
+  ("sheets/G1/aoi/scratch.png", "scratch"),
+  ("sheets/G1/aoi/chip.png", "chip"),
+]

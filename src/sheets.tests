@@ -1,0 +1,60 @@
+import file_details
+import system { FakeDisk }
+import ./samples
+
+fn sample_disk() -> FakeDisk {
+  var disk = FakeDisk.new()
+  for (path, text) in samples.files { disk.write_file(path, text) }
+  disk
+}
+
+with Fs, Disk, FileInfo, FileControl = sample_disk()
+
+fn read_sample() -> Sheet { Sheet.read(io.Folder.open_to_read("sheets/G1"), "G1") }
+
+fn complaint() -> Text {
+  _ = read_sample() catch e { return "{e}" }
+  ""
+}
+
+test "whatever no table names is a shared record" {
+  Fs.write_file("sheets/G1/aoi/overview.png", "")
+  Fs.write_file("sheets/G1/aoi/old-defects.csv", "")
+  Fs.write_file("sheets/G1/cut-from/G0/aoi/defects.csv", "")
+  sheet = read_sample()
+  expect sheet.descriptions.keys() == ["glass.json", "aoi/defects.csv", "aoi/station.json"]
+  expect sheet.records
+    == ["aoi/old-defects.csv", "aoi/overview.png", "cut-from/G0/aoi/defects.csv", "route.log"]
+}
+
+test "an inspection can be at any depth" {
+  prefix = each("", "tft/pass 2/")
+  Fs.write_file("sheets/G1/{prefix}station.json", `{"rotation": 0, "flipped": true}`)
+  Fs.write_file("sheets/G1/{prefix}defects.csv", "picture,x,y,width,height\nimg/a.png,0,0,1,1")
+  Fs.write_file("sheets/G1/{prefix}img/a.png", "")
+  sheet = read_sample()
+  expect (try sheet.inspections.get(prefix)).defects[0].area.x == 99
+  expect sheet.records == ["route.log"]
+}
+
+test "an inspection needs both of its descriptions" {
+  name = each("station.json", "defects.csv")
+  io.remove("sheets/G1/aoi/{name}")
+  expect complaint() == "\"sheets/G1/aoi/{name}\": no such file or folder"
+}
+
+test "a station has to say whether the sheet was flipped" {
+  Fs.write_file("sheets/G1/aoi/station.json", `{"rotation": 90, "fliped": true}`)
+  expect complaint() == `"sheets/G1/aoi/station.json": "flipped": is needed`
+}
+
+test "a listed picture has to be a file of the inspection's" {
+  picture = each("gone.png", "../route.log", "/etc/passwd", "station.json", ".")
+  Fs.write_file("sheets/G1/aoi/defects.csv", "picture,x,y,width,height\n{picture},0,0,1,1")
+  expect complaint().ends_with("it's listed as a picture, but there's no such picture")
+}
+
+test "a symbolic link is refused" {
+  file_details.make_symlink("route.log", "sheets/G1/latest")
+  expect complaint() == `"sheets/G1/latest": it isn't a regular file or a folder`
+}
