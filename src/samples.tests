@@ -1,4 +1,5 @@
 // A small sheet that several modules' tests share.
+import system { FakeDisk }
 
 // Two panels, with a gap between them and a strip of scrap below.
 pub const layout = """
@@ -26,3 +27,9 @@ pub const files: List<(Text, Text)> = [
   ("sheets/G1/aoi/scratch.png", "scratch"),
   ("sheets/G1/aoi/chip.png", "chip"),
 ]
+
+pub fn disk() -> FakeDisk {
+  var fake = FakeDisk.new()
+  for (path, text) in files { fake.write_file(path, text) }
+  fake
+}

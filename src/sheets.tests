@@ -1,14 +1,7 @@
 import file_details
-import system { FakeDisk }
 import ./samples
 
-fn sample_disk() -> FakeDisk {
-  var disk = FakeDisk.new()
-  for (path, text) in samples.files { disk.write_file(path, text) }
-  disk
-}
-
-with Fs, Disk, FileInfo, FileControl = sample_disk()
+with Fs, Disk, FileInfo, FileControl = samples.disk()
 
 fn read_sample() -> Sheet { Sheet.read(io.Folder.open_to_read("sheets/G1"), "G1") }
 
