@@ -10,6 +10,10 @@ pub type Length = Int where 1 <= it <= max_units
 pub data Extent { width: Length, height: Length }
 pub data Rect { x: Coordinate, y: Coordinate, width: Length, height: Length }
 
+pub Extent is Shown {
+  fn text(self) -> LogLine { "{@width} x {@height}" }
+}
+
 pub spec data Cell { x: Int, y: Int }
 
 pub spec fn covers(rect: Rect, cell: Cell) -> Bool {

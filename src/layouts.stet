@@ -21,9 +21,9 @@ pub LayoutError is Shown {
 
 // A panel's name becomes part of its folder's.
 type PanelName = Text
-  where is_panel_name(it), "can't be empty or have a slash or a control character"
+  where is_folder_name(it), "can't be empty or have a slash or a control character"
 
-fn is_panel_name(name: Str) -> Bool {
+pub fn is_folder_name(name: Str) -> Bool {
   not name.is_empty() and name.bytes.all(byte => byte >= ' ' and byte != '/' and byte != 0x7f)
 }
 

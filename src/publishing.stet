@@ -1,0 +1,47 @@
+// Carries out a plan on the disk. Nothing here changes the sheet's folder.
+import io
+import system
+import unix { FileControl }
+import ./plans { Link, NewFolder, Plan }
+
+// Makes the folder `name` in `into`, with all of the plan's folders in it. They're built under a
+// hidden name and then renamed, so they appear all at once or not at all.
+pub fn publish(plan: Plan, source: io.Folder, into: io.Folder, name: Str) {
+  draft = ".{name}.draft"
+
+  // A crash may have left one. It has nothing that can't be made again from the sheet.
+  into.remove_tree(draft)
+  {
+    into.make_folders(draft, durable: false)
+    for folder in plan.folders { build(plan, folder, source, into.subfolder(draft)) }
+    into.sync_tree(draft)
+    into.rename_new(draft, name)
+  } catch failure {
+    into.remove_tree(draft) catch e { Log.line("cutsheet: couldn't remove a draft: {e}") }
+    fail failure
+  }
+}
+
+fn build(plan: Plan, folder: NewFolder, source: io.Folder, draft: io.Folder) {
+  draft.make_folders(folder.name, durable: false)
+  target = draft.subfolder(folder.name)
+  for path in plan.subfolders { target.make_folders(path, durable: false) }
+  for link in plan.links(folder) { make_link(link, source, target) }
+  for path, text in folder.descriptions {
+    // This has to be a new file, since writing through a link would change the sheet's own.
+    file = target.create_new(path, replacing: none)
+    file.add(text)
+    file.close()
+  }
+}
+
+// This works on open folders, so that no symbolic link is followed on the way to either name.
+fn make_link(link: Link, source: io.Folder, target: io.Folder) {
+  source.with_parent(link.from, (from_folder, from) => {
+    target.with_parent(link.to, (to_folder, to) => {
+      (from_name, to_name) = (system.raw_name_bytes(from), system.raw_name_bytes(to))
+      outcome = FileControl.link_in(from_folder.handle, from_name, to_folder.handle, to_name)
+      if outcome is :failed(reason) { fail reason }
+    })
+  })
+}
