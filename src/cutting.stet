@@ -3,6 +3,7 @@ import io
 import ./layouts { Layout }
 import ./plans { Plan }
 import ./publishing
+import ./retiring
 import ./sheets { Sheet, glass_file, refusal }
 
 // Cuts the sheet whose folder is `name` in `from`. The new folders go under that name in `into`.
@@ -10,6 +11,7 @@ pub fn cut(layout: Layout, from: io.Folder, into: io.Folder, name: Str) -> Plan 
   source = from.subfolder(name)
   plan = plan_for(Sheet.read(source, name), layout, source)
   publishing.publish(plan, source, into, name)
+  retiring.retire(source, from, into, name)
   plan
 }
 

@@ -38,7 +38,11 @@ fn main() -> u8 {
 fn run(options: Options) -> u8 {
   source = io.read(options.layout.path())
   layout = Layout.parse(source) catch e { fail error.other("{options.layout}: {e}") }
+  for name in options.sheets { check_apart(options.from.path(), options.into.path(), name) }
   from = io.Folder.open_to_edit(options.from.path())
+
+  // Even if the folder exists, this makes its name durable, which every new home depends on.
+  io.make_folders(options.into.path())
   into = io.Folder.open_to_edit(options.into.path())
 
   var exit_code: u8 = 0
@@ -52,6 +56,15 @@ fn run(options: Options) -> u8 {
   }
 
   exit_code
+}
+
+// If one of these folders were in the other, a file's old name could pass for its new home.
+fn check_apart(from: Path, into: Path, name: Str) {
+  sheet: Path = "{from}/{name}"
+  panels: Path = "{into}/{name}"
+  if io.is_within(sheet, panels) or io.is_within(panels, sheet) {
+    fail error.other("{name}: its folder in --from and its folder in --into have to be apart")
+  }
 }
 
 fn print_plan(name: Str, plan: Plan) {

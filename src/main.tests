@@ -45,7 +45,7 @@ test "a sheet is cut into panels that share its files" with scenarios {
   with_sample(() => {
     sheet = inodes("sheets/G1")
     expect run_command(cut_sample) == CommandResult { stdout: "{sample_report}\n" }
-    expect names_in("panels") == ["G1"]
+    expect names_in("sheets").is_empty() and names_in("panels") == ["G1"]
     expect names_in("panels/G1") == ["G1-A", "G1-B", "offcuts"]
 
     panel = inodes("panels/G1/G1-B")
@@ -91,5 +91,38 @@ test "a wrong command line or layout exits with 2" with scenarios {
 
     write_file("layout.json", samples.layout.replace("51", "48"))
     expect_refusal(cut_sample, "panels A and B overlap", exit_code: 2)
+  })
+}
+
+test "a sheet can't be its own new home" with scenarios {
+  with_sample(() => {
+    for into in ["sheets", "panels/../sheets/", "sheets/G1", "sheets/G1/aoi/new"] {
+      expect_refusal("--layout layout.json --from sheets --into {into} G1", "apart", exit_code: 2)
+    }
+
+    expect_refusal("--layout layout.json --from sheets/G1 --into sheets G1", "apart", exit_code: 2)
+  })
+}
+
+test "a panel can be inspected and cut again later" with scenarios {
+  with_sample(() => {
+    sheet = inodes("sheets/G1")
+    expect run_command(cut_sample).exit_code == 0
+    write_file("panels/G1/G1-B/edge/station.json", `{"rotation": 180, "flipped": false}`)
+    write_file("panels/G1/G1-B/edge/defects.csv", "picture,x,y,width,height\nburr.png,0,0,1,1")
+    write_file("panels/G1/G1-B/edge/burr.png", "burr")
+    panel = `{"name": "1", "x": 2, "y": 2, "width": 20, "height": 20}`
+    write_file("second.json", `{"width": 49, "height": 50, "panels": [` + panel + "]}")
+
+    expect run_command("--layout second.json --from panels/G1 --into panels G1-B").exit_code == 0
+    expect names_in("panels/G1") == ["G1-A", "offcuts"]
+    expect read_file("panels/G1-B/G1-B-1/aoi/defects.csv")
+      == "picture,x,y,width,height\nscratch.png,-8,3,10,1\n"
+    expect read_file("panels/G1-B/offcuts/edge/burr.png") == "burr"
+
+    inherited = inodes("panels/G1-B/G1-B-1")
+    expect inherited.get("route.log") == sheet.get("route.log")
+    expect inherited.get("cut-from/G1/aoi/defects.csv") == sheet.get("aoi/defects.csv")
+    expect inherited.has("cut-from/G1-B/edge/defects.csv")
   })
 }

@@ -31,3 +31,6 @@ for panel in panels/G1/G1-A panels/G1/G1-B; do
   [ "$(stat -c '%i %a' "$panel/$log")" = "$record 440" ] || fail "$panel's record has changed"
   [ -d "$panel/empty" ] || fail "$panel lacks the empty folder"
 done
+
+[ ! -e sheets/G1 ] || fail "the sheet wasn't retired"
+[ "$(stat -c %h "panels/G1/offcuts/$log")" = 3 ] || fail "the record should have three names"

@@ -1,0 +1,75 @@
+// Removes a sheet's folder once its files live elsewhere. No other module removes a sheet's files.
+//
+// It goes by what's on the disk and not by a plan, so a mistake in a plan can't lose a file.
+import file_details
+import io
+import ./sheets { glass_file, list_tree, refusal }
+
+// A file's device and inode, which all of its hard links share.
+type Identity = (Int, Int)
+
+// A file has this name in the sheet's folder for the moment before it's removed.
+const aside = ".cutsheet-removing"
+
+// Removes `source`, which is `name` in `from`, if all of its files are below `name` in `into`.
+pub fn retire(source: io.Folder, from: io.Folder, into: io.Folder, name: Str) {
+  homes = durable_homes(into, name)
+  entries = list_tree(source)
+  files = entries.filter(entry => entry.stat.kind is not :folder).map(entry => entry.name)
+  for path in files {
+    if not has_home(source, path, homes) { fail refusal(source, path, "it has no new home") }
+  }
+
+  // A crash may have left a file set aside.
+  if files.has(aside) { remove_aside(source, aside, homes) }
+
+  // Without this file, what's left can never be mistaken for a whole sheet and cut again.
+  if files.has(glass_file) { remove_file(source, glass_file, homes) }
+  source.sync()
+
+  for path in files {
+    if path != aside and path != glass_file { remove_file(source, path, homes) }
+  }
+
+  // The system only removes empty folders, so a file that has just arrived keeps those above it.
+  for entry in reverse entries {
+    if entry.stat.kind is :folder {
+      _ = source.remove_folder_if_empty(entry.name, durable: false)
+    }
+  }
+
+  if not from.remove_folder_if_empty(name) {
+    fail refusal(from, name, "something arrived while it was being retired, and is still there")
+  }
+}
+
+// Returns the files below `name` in `into`, once a power failure can no longer take them away.
+fn durable_homes(into: io.Folder, name: Str) -> Set<Identity> {
+  entries = list_tree(into.subfolder(name))
+  into.sync_tree(name)
+  into.sync()
+  Set.of(entries.map(entry => (entry.stat.device, entry.stat.inode)))
+}
+
+fn has_home(source: io.Folder, path: Str, homes: Set<Identity>) -> Bool {
+  file = file_details.metadata_in(source, path) else fail source.error(path, :missing)
+
+  // The count of links catches a file whose homes were removed after they were listed.
+  homes.has((file.device, file.inode)) and file.links > 1
+}
+
+// A station could replace the file between a check and a removal, so it's renamed first.
+fn remove_file(source: io.Folder, path: Str, homes: Set<Identity>) {
+  source.rename_new(path, aside, durable: false)
+  remove_aside(source, path, homes)
+}
+
+// Removes the file that's set aside if it has a home, and otherwise puts it back at `path`.
+fn remove_aside(source: io.Folder, path: Str, homes: Set<Identity>) {
+  if not has_home(source, aside, homes) {
+    source.rename_new(aside, path)
+    fail refusal(source, path, "it has no new home")
+  }
+
+  source.remove(aside, durable: false)
+}
