@@ -47,12 +47,15 @@ fn run(options: Options) -> u8 {
 
   var exit_code: u8 = 0
   for name in options.sheets {
-    plan = cutting.cut(layout, from, into, name) catch e {
+    outcome = cutting.cut(layout, from, into, name) catch e {
       exit_code = io.report(1, "cutsheet: {name}: {e}")
       continue
     }
 
-    print_plan(name, plan)
+    match outcome {
+      :cut(plan) => print_plan(name, plan)
+      :already_cut => Console.print("{name}: already cut")
+    }
   }
 
   exit_code

@@ -1,5 +1,6 @@
 // These tests run the real main on a simulated machine.
-import server/scenarios { CommandResult, main_host, read_file, run_command, write_file }
+import server/scenarios { CommandResult, main_host, power_loss, run_command, write_file }
+import ./publishing
 import ./samples
 import ./sheets
 
@@ -14,11 +15,16 @@ fn with_sample(scene: fn()) {
   })
 }
 
-fn on_machine<T: Owned>(work: fn() -> T fails io.Error) -> T {
+fn on_machine<T: Owned, E: Shown>(work: fn() -> T fails E) -> T {
   main_host().run_function(() => work() catch e { panic("{e}") })
 }
 
 fn names_in(folder: Path) -> List<Text> { on_machine(() => io.list_names(folder)) }
+
+// The scene's own `read_file` finds a file with several names under only one of them.
+fn text_of(path: Str) -> Text {
+  on_machine(() => io.Folder.open_to_read(".").read_text(path))
+}
 
 // Returns the inode of each file below the folder, by its path.
 fn inodes(folder: Path) -> Map<Text, Int> {
@@ -54,7 +60,7 @@ test "a sheet is cut into panels that share its files" with scenarios {
       "cut-from/G1/aoi/station.json", "cut-from/G1/glass.json", "glass.json", "route.log",
     ]
     for path in ["aoi/scratch.png", "route.log"] { expect panel.get(path) == sheet.get(path) }
-    expect read_file("panels/G1/offcuts/aoi/defects.csv")
+    expect text_of("panels/G1/offcuts/aoi/defects.csv")
       == "picture,x,y,width,height\nchip.png,70,55,1,1\n"
   })
 }
@@ -116,13 +122,90 @@ test "a panel can be inspected and cut again later" with scenarios {
 
     expect run_command("--layout second.json --from panels/G1 --into panels G1-B").exit_code == 0
     expect names_in("panels/G1") == ["G1-A", "offcuts"]
-    expect read_file("panels/G1-B/G1-B-1/aoi/defects.csv")
+    expect text_of("panels/G1-B/G1-B-1/aoi/defects.csv")
       == "picture,x,y,width,height\nscratch.png,-8,3,10,1\n"
-    expect read_file("panels/G1-B/offcuts/edge/burr.png") == "burr"
+    expect text_of("panels/G1-B/offcuts/edge/burr.png") == "burr"
 
     inherited = inodes("panels/G1-B/G1-B-1")
     expect inherited.get("route.log") == sheet.get("route.log")
     expect inherited.get("cut-from/G1/aoi/defects.csv") == sheet.get("aoi/defects.csv")
     expect inherited.has("cut-from/G1-B/edge/defects.csv")
+  })
+}
+
+test "cutting a sheet a second time does nothing" with scenarios {
+  with_sample(() => {
+    expect run_command(cut_sample).exit_code == 0
+    before = inodes(".")
+    expect run_command(cut_sample) == CommandResult { stdout: "G1: already cut\n" }
+    expect inodes(".") == before
+  })
+}
+
+test "another sheet of the same name is refused" with scenarios {
+  with_sample(() => {
+    expect run_command(cut_sample).exit_code == 0
+    write_file("sheets/G1/route.log", "washed")
+    expect_refusal(cut_sample, "it has no new home")
+    for (path, text) in samples.files { write_file(path, text) }
+    expect_refusal(cut_sample, "it doesn't match this sheet and layout")
+  })
+}
+
+// Leaves things as a crash does when it comes between publishing and retiring.
+fn publish_without_retiring() {
+  on_machine(() => {
+    source = io.Folder.open_to_edit("sheets/G1")
+    plan = Plan(sheets.Sheet.read(source, "G1"), Layout.parse(samples.layout).panels)
+    publishing.publish(plan, source, io.Folder.open_to_edit("panels"), "G1")
+  })
+}
+
+test "an interrupted cut can only be finished with its own layout" with scenarios {
+  with_sample(() => {
+    publish_without_retiring()
+    write_file(
+      "layout.json",
+      each(samples.layout.replace("51", "50"), samples.layout.replace("B", "C")),
+    )
+    expect_refusal(cut_sample, "it doesn't match this sheet and layout")
+    write_file("layout.json", samples.layout)
+    expect run_command(cut_sample) == CommandResult { stdout: "{sample_report}\n" }
+  })
+}
+
+// Returns the text of every file below the folder, other than those in a draft.
+fn contents(folder: Path) -> List<Text> {
+  paths = inodes(folder).keys().filter(path => not path.contains(".draft/"))
+  on_machine(() => paths.map(path => io.Folder.open_to_read(folder).read_text(path)))
+}
+
+// Expects that none of the sample's files is lost, and that its panels are whole if they exist.
+fn expect_nothing_lost() {
+  everything = contents(".")
+  for (_, text) in samples.files { expect everything.has(text) }
+  if names_in("panels").has("G1") {
+    published = contents("panels/G1")
+    expect published.size == 24 and not published.has("")
+  } else {
+    for (path, text) in samples.files { expect text_of(path) == text }
+  }
+}
+
+fn expect_finished() {
+  expect_nothing_lost()
+  expect names_in("sheets").is_empty() and names_in("panels") == ["G1"]
+}
+
+test "whatever fails, nothing is lost, and another run finishes the cut" with scenarios {
+  set_time_limit(120s)
+  with_sample(() => {
+    outcome = simulate(() => run_command(cut_sample))
+    if each(true, false) { power_loss() }
+    if outcome.exit_code == 0 { expect_finished() } else { expect_nothing_lost() }
+
+    expect run_command(cut_sample).exit_code == 0
+    power_loss()
+    expect_finished()
   })
 }

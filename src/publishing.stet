@@ -3,6 +3,7 @@ import io
 import system
 import unix { FileControl }
 import ./plans { Link, NewFolder, Plan }
+import ./sheets { refusal }
 
 // Makes the folder `name` in `into`, with all of the plan's folders in it. They're built under a
 // hidden name and then renamed, so they appear all at once or not at all.
@@ -44,4 +45,30 @@ fn make_link(link: Link, source: io.Folder, target: io.Folder) {
       if outcome is :failed(reason) { fail reason }
     })
   })
+}
+
+// Fails unless `published` has all that the plan would put there. If it was there already, it may
+// have come from another layout, or from another sheet of the same name.
+pub fn check_published(plan: Plan, source: io.Folder, published: io.Folder) {
+  mismatch: LogLine = "it doesn't match this sheet and layout"
+  if Set.of(published.list_names()) != Set.of(plan.folders.map(folder => folder.name)) {
+    fail refusal(published, "", mismatch)
+  }
+
+  for folder in plan.folders {
+    target = published.subfolder(folder.name)
+    for link in plan.links(folder) {
+      if not is_linked(link, source, target) { fail refusal(target, link.to, mismatch) }
+    }
+
+    for path, text in folder.descriptions {
+      if target.read(path) != text.bytes { fail refusal(target, path, mismatch) }
+    }
+  }
+}
+
+fn is_linked(link: Link, source: io.Folder, target: io.Folder) -> Bool {
+  source.stat(link.from) is some(from)
+    and target.stat(link.to) is some(to)
+    and from.is_same_file(to)
 }
