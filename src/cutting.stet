@@ -11,21 +11,34 @@ pub type Outcome = cut(Plan) | already_cut
 // Cuts the sheet whose folder is `name` in `from`. The new folders go under that name in `into`.
 // It picks up wherever an earlier run stopped, which it can tell from those two folders alone.
 pub fn cut(layout: Layout, from: io.Folder, into: io.Folder, name: Str) -> Outcome {
+  // Runs take turns at `into`, since each clears away the draft that it finds there.
+  _turn = into.lock()
   is_published = into.stat(name) is some(found) and found.kind is :folder
   if is_published and not from.exists(name) {
     from.sync()  // The run that removed the sheet may have been killed before it could do this.
     return :already_cut
   }
 
+  // This keeps out a run with another `into`, and lets a station hold the sheet.
   source = from.subfolder(name)
+  _hold = source.lock(wait: 0s) catch io.Error { reason: :busy, .. } {
+    fail refusal(from, name, "another program has it locked")
+  }
+
   if is_published and not source.exists(glass_file) {
     retiring.retire(source, from, into, name)
     return :already_cut
   }
 
-  plan = plan_for(Sheet.read(source, name), layout, source)
-  if not is_published { publishing.publish(plan, source, into, name) }
-  publishing.check_published(plan, source, into.subfolder(name))
+  sheet = Sheet.read(source, name)
+  plan = plan_for(sheet, layout, source)
+  if is_published {
+    publishing.check_published(plan, source, into.subfolder(name))
+  } else {
+    publishing.publish(plan, source, into, name, () => sheet.check_settled(source))
+  }
+
+  sheet.check_settled(source)
   retiring.retire(source, from, into, name)
   :cut(plan)
 }

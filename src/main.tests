@@ -1,4 +1,6 @@
 // These tests run the real main on a simulated machine.
+import sim
+import tasks
 import server/scenarios { CommandResult, main_host, power_loss, run_command, write_file }
 import ./publishing
 import ./samples
@@ -157,7 +159,7 @@ fn publish_without_retiring() {
   on_machine(() => {
     source = io.Folder.open_to_edit("sheets/G1")
     plan = Plan(sheets.Sheet.read(source, "G1"), Layout.parse(samples.layout).panels)
-    publishing.publish(plan, source, io.Folder.open_to_edit("panels"), "G1")
+    publishing.publish(plan, source, io.Folder.open_to_edit("panels"), "G1", () => {})
   })
 }
 
@@ -207,5 +209,61 @@ test "whatever fails, nothing is lost, and another run finishes the cut" with sc
     expect run_command(cut_sample).exit_code == 0
     power_loss()
     expect_finished()
+  })
+}
+
+test "of three runs at once, just one cuts the sheet" with scenarios {
+  set_time_limit(120s)
+  with_sample(() => {
+    outcomes = simulate(only: [], () => tasks.map_index(3, _ => run_command(cut_sample)))
+    expect outcomes.all(outcome => outcome.exit_code == 0)
+    expect outcomes.map(outcome => outcome.stdout).sorted()
+      == ["{sample_report}\n", "G1: already cut\n", "G1: already cut\n"]
+    expect_finished()
+  })
+}
+
+// This is more than the file operations that it takes to cut the sample.
+const max_operations = 900
+
+// Cuts the sample, with a pause for `interfere`. The test runs again for each place to pause.
+fn cut_with_pause(interfere: concurrent fn()) -> CommandResult {
+  operation = each(1..=max_operations)
+  (outcome, paused) = sim.pause_at_file_operation(
+    operation,
+    1m,
+    () => run_command(cut_sample),
+    _ => {
+      interfere()
+      true
+    },
+  )
+  if operation == max_operations { expect paused is none }
+  if paused is none { interfere() }
+  outcome
+}
+
+test "two runs can't cut one sheet into different places" with scenarios {
+  set_time_limit(120s)
+  with_sample(() => {
+    on_machine(() => io.make_folders("other"))
+    outcome = cut_with_pause(() => { _ = run_command(cut_sample.replace("panels", "other")) })
+    expect names_in("panels") + names_in("other") == ["G1"] and names_in("sheets").is_empty()
+    expect outcome.exit_code == if names_in("panels") == ["G1"] { 0 } else { 1 }
+  })
+}
+
+test "a file that a station adds or replaces at any moment is kept" with scenarios {
+  set_time_limit(120s)
+  with_sample(() => {
+    name = each("late.log", "route.log")
+    _ = cut_with_pause(() => on_machine(() => {
+      io.make_folders("sheets/G1")
+      io.save("sheets/G1/{name}", "late")
+    }))
+
+    expect text_of(
+      if names_in("sheets").has("G1") { "sheets/G1/{name}" } else { "panels/G1/G1-A/{name}" }
+    ) == "late"
   })
 }

@@ -6,8 +6,15 @@ import ./plans { Link, NewFolder, Plan }
 import ./sheets { refusal }
 
 // Makes the folder `name` in `into`, with all of the plan's folders in it. They're built under a
-// hidden name and then renamed, so they appear all at once or not at all.
-pub fn publish(plan: Plan, source: io.Folder, into: io.Folder, name: Str) {
+// hidden name and then renamed, so they appear all at once or not at all. `last_check` can still
+// call it off just before then, by failing.
+pub fn publish<E>(
+  plan: Plan,
+  source: io.Folder,
+  into: io.Folder,
+  name: Str,
+  last_check: fn() fails E | io.Error,
+) {
   draft = ".{name}.draft"
 
   // A crash may have left one. It has nothing that can't be made again from the sheet.
@@ -16,6 +23,7 @@ pub fn publish(plan: Plan, source: io.Folder, into: io.Folder, name: Str) {
     into.make_folders(draft, durable: false)
     for folder in plan.folders { build(plan, folder, source, into.subfolder(draft)) }
     into.sync_tree(draft)
+    last_check()
     into.rename_new(draft, name)
   } catch failure {
     into.remove_tree(draft) catch e { Log.line("cutsheet: couldn't remove a draft: {e}") }

@@ -66,6 +66,20 @@ pub fn Sheet.read(folder: io.Folder, name: Str) -> Sheet {
   Sheet { name, extent, entries, inspections, descriptions, records }
 }
 
+// Fails if a station is still at work in the folder, or has changed it since it was read.
+pub fn Sheet.check_settled(self, folder: io.Folder) {
+  for entry in @entries {
+    // Linux only tells a file's owner or root, and only on a local disk.
+    if folder.is_open_for_writing(entry.name) == true {
+      fail refusal(folder, entry.name, "another program has it open for writing")
+    }
+  }
+
+  if list_tree(folder) != @entries {
+    fail refusal(folder, "", "it changed while it was being cut")
+  }
+}
+
 // A symbolic link could lead somewhere else from a panel's folder, so it's refused like a pipe.
 fn regular_files(folder: io.Folder, entries: [io.Entry]) -> Set<Text> {
   var files = Set<Text>()

@@ -25,6 +25,16 @@ echo washed > "sheets/G1/$log"
 chmod 440 "sheets/G1/$log"
 record=$(inode "sheets/G1/$log")
 
+expect_refusal() {
+  code=0
+  cutsheet G1 2> err || code=$?
+  [ "$code" = 1 ] && grep -qF "$1" err || fail "expected '$1', but got $code: $(cat err)"
+  [ -z "$(ls -A panels)" ] || fail "a refused cut left something behind"
+}
+
+(exec 3>> sheets/G1/검사/defects.csv; expect_refusal 'open for writing')
+(exec 3< sheets/G1; flock --shared 3; expect_refusal 'has it locked')
+
 cutsheet G1 > out
 for panel in panels/G1/G1-A panels/G1/G1-B; do
   [ "$(inode "$panel/검사/긁힘.png")" = "$picture" ] || fail "$panel has a copy of the picture"
