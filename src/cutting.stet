@@ -43,6 +43,12 @@ pub fn cut(layout: Layout, from: io.Folder, into: io.Folder, name: Str) -> Outco
   :cut(plan)
 }
 
+// Returns what cutting the sheet would make.
+pub fn preview(layout: Layout, from: io.Folder, name: Str) -> Plan {
+  source = from.subfolder(name)
+  plan_for(Sheet.read(source, name), layout, source)
+}
+
 fn plan_for(sheet: Sheet, layout: Layout, source: io.Folder) -> Plan {
   if sheet.extent != layout.extent {
     fail refusal(source, glass_file, "it's {sheet.extent}, but the layout is for {layout.extent}")

@@ -1,8 +1,8 @@
-// cutsheet --layout FILE --from FOLDER --into FOLDER SHEET...
+// cutsheet [--dry-run] --layout FILE --from FOLDER --into FOLDER SHEET...
 import cli
 import error
 import io
-import ./cutting
+import ./cutting { Outcome }
 import ./layouts { Layout }
 import ./plans { Plan }
 
@@ -11,6 +11,7 @@ data Options {
   layout: cli.File,  // where the panels lie on each sheet
   from: cli.File,    // the folder that holds the sheets' folders
   into: cli.File,    // the folder to put the panels in, on the same file system
+  dry_run: Bool,     // say what each panel would get, and change nothing
   sheets: SheetNames,
 }
 
@@ -18,6 +19,7 @@ Options is cli.Cli {
   layout as "--layout FILE"
   from as "--from FOLDER"
   into as "--into FOLDER"
+  dry_run as "-n --dry-run"
   sheets as "SHEET"
 }
 
@@ -33,21 +35,35 @@ fn main() -> u8 {
   run(options) catch e { io.report(2, "cutsheet: {e}") }
 }
 
-// Returns the exit code, and fails only if it can't start. One sheet's trouble doesn't stop the
-// rest.
+// Returns the exit code, and fails only if it can't start.
 fn run(options: Options) -> u8 {
+  // **A dry run changes nothing.**
+  claim never uses files except [files.read, cut_all]
+  claim if options.dry_run { cut_all never called }
+
   source = io.read(options.layout.path())
   layout = Layout.parse(source) catch e { fail error.other("{options.layout}: {e}") }
   for name in options.sheets { check_apart(options.from.path(), options.into.path(), name) }
+  if not options.dry_run { return cut_all(layout, options) }
+
+  from = io.Folder.open_to_read(options.from.path())
+  for_each_sheet(options.sheets, name => :cut(cutting.preview(layout, from, name)))
+}
+
+fn cut_all(layout: Layout, options: Options) -> u8 {
   from = io.Folder.open_to_edit(options.from.path())
 
   // Even if the folder exists, this makes its name durable, which every new home depends on.
   io.make_folders(options.into.path())
   into = io.Folder.open_to_edit(options.into.path())
+  for_each_sheet(options.sheets, name => cutting.cut(layout, from, into, name))
+}
 
+// Reports on each sheet, and returns the exit code. One sheet's trouble doesn't stop the rest.
+fn for_each_sheet<E: Shown>(names: [SheetName], handle: fn(Str) -> Outcome fails E) -> u8 {
   var exit_code: u8 = 0
-  for name in options.sheets {
-    outcome = cutting.cut(layout, from, into, name) catch e {
+  for name in names {
+    outcome = handle(name) catch e {
       exit_code = io.report(1, "cutsheet: {name}: {e}")
       continue
     }

@@ -67,6 +67,15 @@ test "a sheet is cut into panels that share its files" with scenarios {
   })
 }
 
+test "a dry run gives the same report, and changes nothing" with scenarios {
+  with_sample(() => {
+    before = inodes(".")
+    expect run_command("--dry-run " + cut_sample.replace("panels", "new"))
+      == CommandResult { stdout: "{sample_report}\n" }
+    expect inodes(".") == before and not names_in(".").has("new")
+  })
+}
+
 test "a layout for glass of another size is refused" with scenarios {
   with_sample(() => {
     write_file("sheets/G1/glass.json", `{"width": 120, "height": 60}`)
