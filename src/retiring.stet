@@ -13,6 +13,19 @@ const aside = ".cutsheet-removing"
 
 // Removes `source`, which is `name` in `from`, if all of its files are below `name` in `into`.
 pub fn retire(source: io.Folder, from: io.Folder, into: io.Folder, name: Str) {
+  // **Homes come first.** No file is removed until the new folders are synced, and then only right
+  // after a check has found it a home.
+  claim before io.Folder.remove { io.Folder.sync_tree(path: name) returned _ }
+  claim before io.Folder.remove(path: removed) { last has_home(path: removed) returned true }
+  claim never uses files except [
+    files.read,
+    io.Folder.sync,
+    io.Folder.sync_tree,
+    io.Folder.rename_new,
+    io.Folder.remove,
+    io.Folder.remove_folder_if_empty,
+  ]
+
   homes = durable_homes(into, name)
   entries = list_tree(source)
   files = entries.filter(entry => entry.stat.kind is not :folder).map(entry => entry.name)
