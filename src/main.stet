@@ -81,9 +81,16 @@ fn for_each_sheet<E: Shown>(names: [SheetName], handle: fn(Str) -> Outcome fails
 fn check_apart(from: Path, into: Path, name: Str) {
   sheet: Path = "{from}/{name}"
   panels: Path = "{into}/{name}"
+
+  // A link is never followed, so it's refused later without stopping the other sheets.
+  if is_link(sheet) or is_link(panels) { return }
   if io.is_within(sheet, panels) or io.is_within(panels, sheet) {
     fail error.other("{name}: its folder in --from and its folder in --into have to be apart")
   }
+}
+
+fn is_link(path: Path) -> Bool {
+  io.stat_no_follow(path) is some(found) and found.kind is :link
 }
 
 fn print_plan(name: Str, plan: Plan) {

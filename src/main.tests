@@ -1,4 +1,5 @@
 // These tests run the real main on a simulated machine.
+import file_details
 import sim
 import tasks
 import server/scenarios { CommandResult, main_host, power_loss, run_command, write_file }
@@ -96,6 +97,22 @@ test "one sheet's trouble doesn't stop the next" with scenarios {
     outcome = run_command("{options} G0 G1")
     expect outcome.stderr == "cutsheet: G0: \"sheets/G0\": no such file or folder\n"
     expect outcome.exit_code == 1 and names_in("panels") == ["G1"]
+  })
+}
+
+test "a sheet that's a symbolic link is refused by itself" with scenarios {
+  with_sample(() => {
+    on_machine(() => file_details.make_symlink("/tmp", "sheets/G0"))
+    outcome = run_command("{options} G0 G1")
+    expect outcome.stderr.contains("it's a symbolic link")
+    expect outcome.exit_code == 1 and names_in("panels") == ["G1"]
+  })
+}
+
+test "a symbolic link to the sheet isn't taken for its panels" with scenarios {
+  with_sample(() => {
+    on_machine(() => file_details.make_symlink("../sheets/G1", "panels/G1"))
+    expect_refusal(cut_sample, "exists")
   })
 }
 
