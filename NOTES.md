@@ -19,3 +19,28 @@
    the sheet and however many cuts there are.
 5. Every panel has every shared record, as a hard link to the same file.
 6. Nobody sees half of a sheet's panels, and nothing that's already there is overwritten.
+
+## Other rules
+- A defect isn't clipped at a cut, so its `x` or `y` on a panel may be negative. Pictures aren't
+  cropped or turned.
+- A sheet is refused, and left as it is, if a defect misses the glass altogether, if an inspection
+  has only one of `station.json` and `defects.csv`, or if it holds a symbolic link or a special file.
+- It's also refused while another program has an flock on its folder, or has one of its files open
+  for writing. Linux only reveals the latter to the file's owner or root, and on a local disk.
+- A row that's appended to a `defects.csv` once retiring has begun is kept, but only in `cut-from/`.
+  A station can rule that out by holding the flock.
+- Runs with the same `--into` take turns, a sheet at a time. On a network disk that may only hold
+  for runs on one machine.
+- One sheet's trouble doesn't stop the sheets after it.
+- A sheet that's gone from `--from` and has a folder in `--into` is "already cut", which is a success.
+- `--into` is created if it's missing. A dry run doesn't look at what's in it.
+- Each cut has one `offcuts` folder, even with second cuts or no defects in the scrap. It has the
+  shared records and the sheet's upright coordinates, but no `glass.json`, so it can't be cut again.
+- Every new folder has all of the sheet's subfolders, and a table for each inspection even if that
+  has no rows.
+- A panel's `glass.json` also says which sheet it was cut from, and where it lay.
+- Linked files keep their owner, mode and modification time, and editing one in place changes it for
+  every panel. New folders and tables follow the umask.
+- A layout can't have unknown members. `glass.json` and `station.json` can.
+- A sheet's name can't start with a dot. `.SHEET.draft` in `--into`, and `cut-from` and
+  `.cutsheet-removing` in a sheet, are the program's own names.

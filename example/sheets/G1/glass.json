@@ -1,0 +1,1 @@
+{"width": 1850000, "height": 1500000}

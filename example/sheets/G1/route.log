@@ -1,0 +1,1 @@
+washed, coated, inspected
