@@ -202,6 +202,15 @@ test "an interrupted cut can only be finished with its own layout" with scenario
   })
 }
 
+test "an interrupted cut isn't finished if its panels lack one of the sheet's folders"
+    with scenarios {
+  with_sample(() => {
+    publish_without_retiring()
+    on_machine(() => io.make_folders("sheets/G1/late"))
+    expect_refusal(cut_sample, `"panels/G1/G1-A/late": it doesn't match this sheet and layout`)
+  })
+}
+
 // Returns the text of every file below the folder, other than those in a draft.
 fn contents(folder: Path) -> List<Text> {
   paths = inodes(folder).keys().filter(path => not path.contains(".draft/"))
@@ -291,5 +300,66 @@ test "a file that a station adds or replaces at any moment is kept" with scenari
     expect text_of(
       if names_in("sheets").has("G1") { "sheets/G1/{name}" } else { "panels/G1/G1-A/{name}" }
     ) == "late"
+  })
+}
+
+// What a station may still do to the sample while it's being cut.
+type LateChange = new_log | replaced_log | new_picture | new_inspection
+
+// Returns each file that the change saves, with its text. It saves them in this order.
+fn LateChange.files(self) -> List<(Text, Text)> {
+  match self {
+    :new_log => [("late.log", "late")]
+    :replaced_log => [("route.log", "late")]
+    :new_picture => [
+      ("aoi/late.png", "late"),
+      ("aoi/defects.csv", samples.defects + "\nlate.png,0,60,20,1"),
+    ]
+    :new_inspection => [
+      ("edge/late.png", "late"),
+      ("edge/defects.csv", "picture,x,y,width,height\nlate.png,60,40,1,20"),
+      ("edge/station.json", `{"rotation": 0, "flipped": false}`),
+    ]
+  }
+}
+
+fn LateChange.make(self) {
+  io.make_folders("sheets/G1")
+  sheet = io.Folder.open_to_edit("sheets/G1")
+  for (path, text) in @files() {
+    if path.cut('/') is (folder, some(_)) { sheet.make_folders(folder) }
+    sheet.save(path, text)
+  }
+}
+
+// Expects the panels to be as they'd be if the change had come before the cut.
+fn LateChange.expect_in_panels(self) {
+  match self {
+    :new_log | :replaced_log => for folder in names_in("panels/G1") {
+      expect text_of("panels/G1/{folder}/{@files()[0].0}") == "late"
+    }
+    :new_picture | :new_inspection => {
+      prefix = if self is :new_picture { "aoi" } else { "edge" }
+      expect text_of("panels/G1/G1-B/{prefix}/defects.csv").ends_with("late.png,9,40,1,20\n")
+      expect inodes("panels/G1").keys().filter(path => path.ends_with("late.png"))
+        == ["G1-B/{prefix}/late.png"]
+    }
+  }
+}
+
+test "a late change reaches the panels, or else stays in the sheet" with scenarios {
+  set_time_limit(120s)
+  with_sample(() => {
+    change = each(LateChange.all)
+    _ = cut_with_pause(() => on_machine(() => change.make()))
+
+    // Whatever the first run left behind, the next one mustn't clear it away.
+    outcome = run_command(cut_sample)
+    expect outcome.exit_code == if names_in("sheets").is_empty() { 0 } else { 1 }
+    if outcome.exit_code == 0 {
+      change.expect_in_panels()
+    } else {
+      for (path, text) in change.files() { expect text_of("sheets/G1/{path}") == text }
+    }
   })
 }

@@ -65,6 +65,10 @@ pub fn check_published(plan: Plan, source: io.Folder, published: io.Folder) {
 
   for folder in plan.folders {
     target = published.subfolder(folder.name)
+    for path in plan.subfolders {
+      if not target.exists(path) { fail refusal(target, path, mismatch) }
+    }
+
     for link in plan.links(folder) {
       if not is_linked(link, source, target) { fail refusal(target, link.to, mismatch) }
     }
