@@ -50,8 +50,9 @@ pub fn preview(layout: Layout, from: io.Folder, name: Str) -> Plan {
 }
 
 fn plan_for(sheet: Sheet, layout: Layout, source: io.Folder) -> Plan {
-  if sheet.extent != layout.extent {
-    fail refusal(source, glass_file, "it's {sheet.extent}, but the layout is for {layout.extent}")
+  extent = sheet.descriptions.extent
+  if extent != layout.extent {
+    fail refusal(source, glass_file, "it's {extent}, but the layout is for {layout.extent}")
   }
 
   Plan(sheet, layout.panels)

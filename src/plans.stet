@@ -27,12 +27,14 @@ PanelGlassFile is Json
 pub fn Plan.new(sheet: Sheet, panels: [Panel]) -> Plan {
   history = "{history_folder}/{sheet.name}"
   shared = sheet.records.map(path => Link { from: path, to: path })
-    + sheet.descriptions.keys().map(path => Link { from: path, to: "{history}/{path}" })
+    + sheet.descriptions.texts.keys().map(path => Link { from: path, to: "{history}/{path}" })
 
   var subfolders =
     sheet.entries.filter(entry => entry.stat.kind is :folder).map(entry => entry.name)
   subfolders.push(history)
-  for prefix, _ in sheet.inspections { subfolders.push("{history}/{prefix}".trim_suffix("/")) }
+  for prefix, _ in sheet.descriptions.inspections {
+    subfolders.push("{history}/{prefix}".trim_suffix("/"))
+  }
 
   var folders = panels.map(panel => panel_folder(sheet, panel))
   folders.push(new_folder("offcuts", sheet, all => dividing.defects_in_offcuts(panels, all)))
@@ -57,7 +59,7 @@ fn panel_folder(sheet: Sheet, panel: Panel) -> NewFolder {
 fn new_folder(name: Str, sheet: Sheet, select: fn([Defect]) -> List<Defect>) -> NewFolder {
   upright_station = json.encode(StationFile { rotation: 0, flipped: false }) + "\n"
   var folder = NewFolder { name }
-  for prefix, whole in sheet.inspections {
+  for prefix, whole in sheet.descriptions.inspections {
     part = Inspection { detail_names: whole.detail_names, defects: select(whole.defects) }
     folder.defect_count += part.defects.size
     folder.pictures.extend(part.picture_paths(prefix))

@@ -1,4 +1,6 @@
 // A small sheet that several modules' tests share.
+import file_details
+import io
 import system { FakeDisk }
 
 // Two panels, with a gap between them and a strip of scrap below.
@@ -32,4 +34,11 @@ pub fn disk() -> FakeDisk {
   var fake = FakeDisk.new()
   for (path, text) in files { fake.write_file(path, text) }
   fake
+}
+
+// Writes over a file in place, and keeps its modification time, as `cp -p` can.
+pub fn overwrite(folder: io.Folder, path: Str, text: Str) {
+  modified = folder.stat(path)?.modified
+  folder.open_to_write(path).write_at(0, text)
+  file_details.set_metadata(folder, path, modified: modified)
 }

@@ -13,6 +13,8 @@ pub const defects_file = "defects.csv"
 // coordinates, so a later cut treats them as plain records.
 pub const history_folder = "cut-from"
 
+const changed: LogLine = "it changed while it was being cut"
+
 pub data GlassFile { width: Length, height: Length }
 pub GlassFile is Json
 
@@ -20,14 +22,19 @@ pub GlassFile is Json
 pub data StationFile { rotation: Rotation, flipped: Bool }
 pub StationFile is Json
 
+// The files that give a sheet's coordinates their meaning, and what they said when they were read.
+pub type Descriptions {
+  pub readonly texts: Map<Text, Text>,  // by path
+  pub readonly extent: Extent,
+  pub readonly inspections: Map<Text, Inspection>,  // by their paths' prefix, such as "aoi/"
+}
+
 // All paths are relative to the sheet's folder.
 pub data Sheet {
   name: Text,
-  extent: Extent,
-  entries: List<io.Entry>,             // everything that was in the folder when it was read
-  inspections: Map<Text, Inspection>,  // by their paths' prefix, such as "aoi/"
-  descriptions: Set<Text>,             // the files that give coordinates their meaning
-  records: List<Text>,                 // the files that are neither descriptions nor pictures
+  entries: List<io.Entry>,  // everything that was in the folder when it was read
+  descriptions: Descriptions,
+  records: List<Text>,  // the files that are neither descriptions nor pictures
 }
 
 // Lists everything below a folder, sorted by path.
@@ -41,29 +48,42 @@ pub fn refusal(folder: io.Folder, path: Str, reason: LogLine) -> error.Error {
 pub fn Sheet.read(folder: io.Folder, name: Str) -> Sheet {
   entries = list_tree(folder)
   files = regular_files(folder, entries)
-  glass = read_as(folder, glass_file, text => json.decode<GlassFile>(text))
-  extent = Extent { width: glass.width, height: glass.height }
-
-  var inspections = Map<Text, Inspection>(), descriptions = Set<Text>()
-  descriptions.add(glass_file)
-  for path in files {
-    prefix = inspection_prefix(path) else continue
-    descriptions.add(path)
-    if not inspections.has(prefix) {
-      inspections[prefix] = read_inspection(folder, prefix, extent)
-    }
-  }
+  descriptions = Descriptions.read(folder, files)
 
   var pictures = Set<Text>()
-  for prefix, inspection in inspections { pictures.extend(inspection.picture_paths(prefix)) }
+  for prefix, inspection in descriptions.inspections {
+    pictures.extend(inspection.picture_paths(prefix))
+  }
+
   for picture in pictures {
-    if not files.has(picture) or descriptions.has(picture) {
+    if not files.has(picture) or descriptions.texts.has(picture) {
       fail refusal(folder, picture, "it's listed as a picture, but there's no such picture")
     }
   }
 
-  records = files.keys().filter(path => not descriptions.has(path) and not pictures.has(path))
-  Sheet { name, extent, entries, inspections, descriptions, records }
+  records = files.keys().filter(path => not descriptions.texts.has(path) and not pictures.has(path))
+  Sheet { name, entries, descriptions, records }
+}
+
+// Reads the descriptions that are among these files of the folder's.
+fn Descriptions.read(folder: io.Folder, files: Set<Text>) -> Descriptions {
+  var texts = Map<Text, Text>()
+  texts[glass_file] = folder.read_text(glass_file)
+  for path in files {
+    if inspection_prefix(path) is not none { texts[path] = folder.read_text(path) }
+  }
+
+  glass = parse_as(folder, texts, glass_file, text => json.decode<GlassFile>(text))
+  extent = Extent { width: glass.width, height: glass.height }
+
+  var inspections = Map<Text, Inspection>()
+  for path, _ in texts {
+    if inspection_prefix(path) is some(prefix) and not inspections.has(prefix) {
+      inspections[prefix] = parse_inspection(folder, texts, prefix, extent)
+    }
+  }
+
+  Descriptions { texts, extent, inspections }
 }
 
 // Fails if a station is still at work in the folder, or has changed it since it was read.
@@ -75,8 +95,10 @@ pub fn Sheet.check_settled(self, folder: io.Folder) {
     }
   }
 
-  if list_tree(folder) != @entries {
-    fail refusal(folder, "", "it changed while it was being cut")
+  // A rewrite can keep a file's size and time, so the descriptions are read again too.
+  if list_tree(folder) != @entries { fail refusal(folder, "", changed) }
+  for path, text in @descriptions.texts {
+    if folder.read(path) != text.bytes { fail refusal(folder, path, changed) }
   }
 }
 
@@ -101,14 +123,24 @@ fn inspection_prefix(path: Str) -> Str? {
   if prefix.is_empty() or prefix.ends_with("/") { prefix } else { none }
 }
 
-fn read_inspection(folder: io.Folder, prefix: Str, extent: Extent) -> Inspection {
-  station = read_as(folder, prefix + station_file, text => json.decode<StationFile>(text))
+fn parse_inspection(
+  folder: io.Folder,
+  texts: Map<Text, Text>,
+  prefix: Str,
+  extent: Extent,
+) -> Inspection {
+  station = parse_as(folder, texts, prefix + station_file, text => json.decode<StationFile>(text))
   held = Placement.at_origin(extent, Pose { rotation: station.rotation, flipped: station.flipped })
-  read_as(folder, prefix + defects_file, text => Inspection.parse(text, held))
+  parse_as(folder, texts, prefix + defects_file, text => Inspection.parse(text, held))
 }
 
-// Parses a file, and names it in any failure.
-fn read_as<T: Owned, E: Shown>(folder: io.Folder, path: Str, parse: fn(Str) -> T fails E) -> T {
-  text = folder.read_text(path)
+// Parses one of the texts that were read from the folder, and names its file in any failure.
+fn parse_as<T: Owned, E: Shown>(
+  folder: io.Folder,
+  texts: Map<Text, Text>,
+  path: Str,
+  parse: fn(Str) -> T fails E,
+) -> T {
+  text = texts.get(path) else fail folder.error(path, :missing)
   parse(text) catch e { fail refusal(folder, path, "{e}") }
 }

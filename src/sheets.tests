@@ -15,7 +15,7 @@ test "whatever no table names is a shared record" {
   Fs.write_file("sheets/G1/aoi/old-defects.csv", "")
   Fs.write_file("sheets/G1/cut-from/G0/aoi/defects.csv", "")
   sheet = read_sample()
-  expect sheet.descriptions.keys() == ["glass.json", "aoi/defects.csv", "aoi/station.json"]
+  expect sheet.descriptions.texts.keys() == ["glass.json", "aoi/defects.csv", "aoi/station.json"]
   expect sheet.records
     == ["aoi/old-defects.csv", "aoi/overview.png", "cut-from/G0/aoi/defects.csv", "route.log"]
 }
@@ -26,7 +26,7 @@ test "an inspection can be at any depth" {
   Fs.write_file("sheets/G1/{prefix}defects.csv", "picture,x,y,width,height\nimg/a.png,0,0,1,1")
   Fs.write_file("sheets/G1/{prefix}img/a.png", "")
   sheet = read_sample()
-  expect (try sheet.inspections.get(prefix)).defects[0].area.x == 99
+  expect (try sheet.descriptions.inspections.get(prefix)).defects[0].area.x == 99
   expect sheet.records == ["route.log"]
 }
 
@@ -50,4 +50,27 @@ test "a listed picture has to be a file of the inspection's" {
 test "a symbolic link is refused" {
   file_details.make_symlink("route.log", "sheets/G1/latest")
   expect complaint() == `"sheets/G1/latest": it isn't a regular file or a folder`
+}
+
+test "a description that's rewritten at the same size and time counts as a change" {
+  (name, text) = each(
+    ("aoi/defects.csv", samples.defects.replace("38,10", "38,80")),
+    ("aoi/station.json", `{"rotation": 90, "flipped":  true}`),
+    ("glass.json", `{"width": 120, "height": 60, "lot": "L7"}`),
+  )
+  folder = io.Folder.open_to_edit("sheets/G1")
+  sheet = read_sample()
+  expect sheet.check_settled(folder) succeeds
+
+  samples.overwrite(folder, name, text)
+  expect list_tree(folder) == sheet.entries
+  expect sheet.check_settled(folder) fails _
+}
+
+test "a sheet isn't settled while one of its files is open for writing" {
+  sheet = read_sample()
+  picture = io.open_to_write("sheets/G1/aoi/dust.png")
+  expect sheet.check_settled(io.Folder.open_to_read("sheets/G1")) fails _
+  picture.close()
+  expect sheet.check_settled(io.Folder.open_to_read("sheets/G1")) succeeds
 }
