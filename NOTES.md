@@ -27,8 +27,8 @@
   has only one of `station.json` and `defects.csv`, or if it holds a symbolic link or a special file.
 - It's also refused while another program has an flock on its folder, or has one of its files open
   for writing. Linux only reveals the latter to the file's owner or root, and on a local disk.
-- A row that's appended to a `defects.csv` once retiring has begun is kept, but only in `cut-from/`.
-  A station can rule that out by holding the flock.
+- If a `defects.csv` or a `station.json` is edited after the panels appear, the run fails and leaves
+  it in the sheet, and so do later runs. A station can rule that out by holding the flock.
 - Runs with the same `--into` take turns, a sheet at a time. On a network disk that may only hold
   for runs on one machine.
 - One sheet's trouble doesn't stop the sheets after it.

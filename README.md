@@ -52,6 +52,8 @@ piece's name, such as `G1-A`.
 **If a run is interrupted,** run the same command again. If a station has changed the sheet since
 its panels appeared, that's refused. While the sheet still has its `glass.json` it's whole, so move
 `panels/SHEET` out of the way and cut it again. Otherwise move the late file to where it belongs.
+If it edited a `defects.csv` or a `station.json`, correct the panels by hand, and then remove all of
+those files from the sheet, along with any `.cutsheet-removing`.
 
 ## What's proved, and what's tested
 

@@ -4,7 +4,7 @@ import ./layouts { Layout }
 import ./plans { Plan }
 import ./publishing
 import ./retiring
-import ./sheets { Sheet, glass_file, refusal }
+import ./sheets { Descriptions, Sheet, glass_file, list_tree, refusal }
 
 pub type Outcome = cut(Plan) | already_cut
 
@@ -26,7 +26,8 @@ pub fn cut(layout: Layout, from: io.Folder, into: io.Folder, name: Str) -> Outco
   }
 
   if is_published and not source.exists(glass_file) {
-    retiring.retire(source, from, into, name)
+    cut_by = recover_descriptions(layout, source, into.subfolder(name), name)
+    retiring.retire(source, from, into, name, cut_by)
     return :already_cut
   }
 
@@ -39,8 +40,28 @@ pub fn cut(layout: Layout, from: io.Folder, into: io.Folder, name: Str) -> Outco
   }
 
   sheet.check_settled(source)
-  retiring.retire(source, from, into, name)
+  retiring.retire(source, from, into, name, sheet.descriptions.texts)
   :cut(plan)
+}
+
+// Returns the texts that a half-retired sheet was cut by, if it may still have any of those files.
+// They're read from the new folders. An edit in place would have changed them there too, so this
+// fails unless they still give the tables that were published.
+fn recover_descriptions(
+  layout: Layout,
+  source: io.Folder,
+  published: io.Folder,
+  name: Str,
+) -> Map<Text, Text> {
+  left = list_tree(source)
+  if not left.any(entry => sheets.describes_inspection(entry) or entry.name == retiring.aside) {
+    return Map()
+  }
+
+  history = published.subfolder("{plans.offcuts}/{plans.history_of(name)}")
+  descriptions = Descriptions.read(history, list_tree(history))
+  publishing.check_descriptions(plans.new_folders(name, descriptions, layout.panels), published)
+  descriptions.texts
 }
 
 // Returns what cutting the sheet would make.

@@ -4,6 +4,7 @@ import sim
 import tasks
 import server/scenarios { CommandResult, main_host, power_loss, run_command, write_file }
 import ./publishing
+import ./retiring
 import ./samples
 import ./sheets
 
@@ -361,5 +362,58 @@ test "a late change reaches the panels, or else stays in the sheet" with scenari
     } else {
       for (path, text) in change.files() { expect text_of("sheets/G1/{path}") == text }
     }
+  })
+}
+
+// These keep the file's inode, so its link under cut-from/ changes too, and it still has a home.
+table InPlaceEdit | path: Str          | text: Str {
+  added_row       | "aoi/defects.csv"  | samples.defects + "\n,0,60,20,1"
+  moved_defect    | "aoi/defects.csv"  | samples.defects.replace("38,10", "38,80")
+  other_pose      | "aoi/station.json" | `{"rotation": 90, "flipped":  true}`
+}
+
+fn InPlaceEdit.make(self) {
+  io.make_folders("sheets/G1/aoi")
+  samples.overwrite(io.Folder.open_to_edit("sheets/G1"), @path, @text)
+}
+
+// Returns the rows that panel B has if the edit came before the cut.
+table rows_on_b(change: InPlaceEdit) -> Str {
+  :added_row    => "scratch.png,-6,5,10,1\n,9,40,1,20\n"
+  :moved_defect => "dust.png,29,20,3,2\nscratch.png,-6,5,10,1\n"
+  :other_pose   => "dust.png,36,20,3,2\nscratch.png,-6,5,10,1\n"
+}
+
+fn expect_not_ignored(change: InPlaceEdit) {
+  outcome = run_command(cut_sample)
+  expect outcome.exit_code == if names_in("sheets").is_empty() { 0 } else { 1 }
+  if outcome.exit_code == 0 {
+    expect text_of("panels/G1/G1-B/aoi/defects.csv")
+      == "picture,x,y,width,height\n" + rows_on_b(change)
+  } else {
+    expect text_of("sheets/G1/{change.path}") == change.text
+  }
+}
+
+test "an edit in place reaches the panels, or else stays in the sheet" with scenarios {
+  set_time_limit(120s)
+  with_sample(() => {
+    change = each(InPlaceEdit.all)
+    _ = cut_with_pause(() => on_machine(() => change.make()))
+    expect_not_ignored(change)
+  })
+}
+
+test "an edit in place to a half-retired sheet stops the next run" with scenarios {
+  with_sample(() => {
+    publish_without_retiring()
+    on_machine(() => io.remove("sheets/G1/glass.json"))
+    change = each(InPlaceEdit.all)
+    on_machine(() => change.make())
+    if each(true, false) {
+      on_machine(() => io.Folder.open_to_edit("sheets/G1").rename(change.path, retiring.aside))
+    }
+
+    expect_refusal(cut_sample, "it doesn't match this sheet and layout")
   })
 }

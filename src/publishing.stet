@@ -5,6 +5,8 @@ import unix { FileControl }
 import ./plans { Link, NewFolder, Plan }
 import ./sheets { refusal }
 
+const mismatch: LogLine = "it doesn't match this sheet and layout"
+
 // Makes the folder `name` in `into`, with all of the plan's folders in it. They're built under a
 // hidden name and then renamed, so they appear all at once or not at all. `last_check` can still
 // call it off just before then, by failing.
@@ -58,7 +60,6 @@ fn make_link(link: Link, source: io.Folder, target: io.Folder) {
 // Fails unless `published` has all that the plan would put there. If it was there already, it may
 // have come from another layout, or from another sheet of the same name.
 pub fn check_published(plan: Plan, source: io.Folder, published: io.Folder) {
-  mismatch: LogLine = "it doesn't match this sheet and layout"
   if Set.of(published.list_names()) != Set.of(plan.folders.map(folder => folder.name)) {
     fail refusal(published, "", mismatch)
   }
@@ -72,7 +73,16 @@ pub fn check_published(plan: Plan, source: io.Folder, published: io.Folder) {
     for link in plan.links(folder) {
       if not is_linked(link, source, target) { fail refusal(target, link.to, mismatch) }
     }
+  }
 
+  check_descriptions(plan.folders, published)
+}
+
+// Fails unless each of these folders is in `published`, and has just the text that's planned in
+// each of its descriptions.
+pub fn check_descriptions(folders: [NewFolder], published: io.Folder) {
+  for folder in folders {
+    target = published.subfolder(folder.name)
     for path, text in folder.descriptions {
       if target.read(path) != text.bytes { fail refusal(target, path, mismatch) }
     }

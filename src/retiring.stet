@@ -3,16 +3,23 @@
 // It goes by what's on the disk and not by a plan, so a mistake in a plan can't lose a file.
 import file_details
 import io
-import ./sheets { glass_file, list_tree, refusal }
+import ./sheets { being_written, changed, glass_file, list_tree, refusal }
 
 // A file's device and inode, which all of its hard links share.
 type Identity = (Int, Int)
 
 // A file has this name in the sheet's folder for the moment before it's removed.
-const aside = ".cutsheet-removing"
+pub const aside = ".cutsheet-removing"
 
 // Removes `source`, which is `name` in `from`, if all of its files are below `name` in `into`.
-pub fn retire(source: io.Folder, from: io.Folder, into: io.Folder, name: Str) {
+// `cut_by` has the text that each description had when the panels were planned, by its path.
+pub fn retire(
+  source: io.Folder,
+  from: io.Folder,
+  into: io.Folder,
+  name: Str,
+  cut_by: Map<Text, Text>,
+) {
   // **Homes come first.** No file is removed until the new folders are synced, and then only right
   // after a check has found it a home.
   claim before io.Folder.remove { io.Folder.sync_tree(path: name) returned _ }
@@ -30,18 +37,20 @@ pub fn retire(source: io.Folder, from: io.Folder, into: io.Folder, name: Str) {
   entries = list_tree(source)
   files = entries.filter(entry => entry.stat.kind is not :folder).map(entry => entry.name)
   for path in files {
-    if not has_home(source, path, homes) { fail refusal(source, path, "it has no new home") }
+    if reason_to_stay(source, path, homes, cut_by.get(path)) is some(reason) {
+      fail refusal(source, path, reason)
+    }
   }
 
   // A crash may have left a file set aside.
-  if files.has(aside) { remove_aside(source, aside, homes) }
+  if files.has(aside) { remove_aside(source, aside, homes, cut_by) }
 
   // Without this file, what's left can never be mistaken for a whole sheet and cut again.
-  if files.has(glass_file) { remove_file(source, glass_file, homes) }
+  if files.has(glass_file) { remove_file(source, glass_file, homes, cut_by) }
   source.sync()
 
   for path in files {
-    if path != aside and path != glass_file { remove_file(source, path, homes) }
+    if path != aside and path != glass_file { remove_file(source, path, homes, cut_by) }
   }
 
   // The system only removes empty folders, so a file that has just arrived keeps those above it.
@@ -71,17 +80,26 @@ fn has_home(source: io.Folder, path: Str, homes: Set<Identity>) -> Bool {
   homes.has((file.device, file.inode)) and file.links > 1
 }
 
-// A station could replace the file between a check and a removal, so it's renamed first.
-fn remove_file(source: io.Folder, path: Str, homes: Set<Identity>) {
-  source.rename_new(path, aside, durable: false)
-  remove_aside(source, path, homes)
+// Returns why the file at `path` can't go, or none if it can. If it's a description, `cut_by` is
+// the text that the panels were planned from. A row that's been added since then is on no panel.
+fn reason_to_stay(source: io.Folder, path: Str, homes: Set<Identity>, cut_by: Str?) -> LogLine? {
+  if not has_home(source, path, homes) { return "it has no new home" }
+  text = try cut_by
+  if source.is_open_for_writing(path) == true { return being_written }
+  if source.read(path) != text.bytes { changed } else { none }
 }
 
-// Removes the file that's set aside if it has a home, and otherwise puts it back at `path`.
-fn remove_aside(source: io.Folder, path: Str, homes: Set<Identity>) {
-  if not has_home(source, aside, homes) {
+// A station could replace or edit the file between a check and a removal, so it's renamed first.
+fn remove_file(source: io.Folder, path: Str, homes: Set<Identity>, cut_by: Map<Text, Text>) {
+  source.rename_new(path, aside, durable: false)
+  remove_aside(source, path, homes, cut_by)
+}
+
+// Removes the file that's set aside if it can go, and otherwise puts it back at `path`.
+fn remove_aside(source: io.Folder, path: Str, homes: Set<Identity>, cut_by: Map<Text, Text>) {
+  if reason_to_stay(source, aside, homes, cut_by.get(path)) is some(reason) {
     source.rename_new(aside, path)
-    fail refusal(source, path, "it has no new home")
+    fail refusal(source, path, reason)
   }
 
   source.remove(aside, durable: false)

@@ -11,9 +11,9 @@ fn make_sheet(names: [Str]) {
   }
 }
 
-fn retire_sheet() -> Text {
+fn retire_sheet(cut_by: Map<Text, Text> = Map()) -> Text {
   from = io.Folder.open_to_edit("sheets")
-  retire(from.subfolder("G1"), from, io.Folder.open_to_edit("panels"), "G1") catch e {
+  retire(from.subfolder("G1"), from, io.Folder.open_to_edit("panels"), "G1", cut_by) catch e {
     return "{e}"
   }
 
@@ -39,6 +39,20 @@ test "a file whose home has gone since it was listed is put back" {
   make_sheet(["z"])
   homes = durable_homes(io.Folder.open_to_edit("panels"), "G1")
   io.remove("panels/G1/A/z")
-  expect remove_file(io.Folder.open_to_edit("sheets/G1"), "z", homes) fails _
+  expect remove_file(io.Folder.open_to_edit("sheets/G1"), "z", homes, Map()) fails _
   expect io.list_names("sheets/G1") == ["z"]
+}
+
+test "a description that has changed, or still may, keeps the sheet whole" {
+  make_sheet([glass_file, "z"])
+  expect retire_sheet(Map.of_pairs([("z", "some bytes")]))
+    == `"sheets/G1/z": it changed while it was being cut`
+
+  cut_by: Map<Text, Text> = Map.of_pairs([("z", "same bytes")])
+  writer = io.open_to_write("sheets/G1/z")
+  expect retire_sheet(cut_by) == `"sheets/G1/z": another program has it open for writing`
+  expect io.list_names("sheets/G1") == [glass_file, "z"]
+
+  writer.close()
+  expect retire_sheet(cut_by) == "retired"
 }

@@ -13,7 +13,8 @@ pub const defects_file = "defects.csv"
 // coordinates, so a later cut treats them as plain records.
 pub const history_folder = "cut-from"
 
-const changed: LogLine = "it changed while it was being cut"
+pub const being_written: LogLine = "another program has it open for writing"
+pub const changed: LogLine = "it changed while it was being cut"
 
 pub data GlassFile { width: Length, height: Length }
 pub GlassFile is Json
@@ -48,7 +49,7 @@ pub fn refusal(folder: io.Folder, path: Str, reason: LogLine) -> error.Error {
 pub fn Sheet.read(folder: io.Folder, name: Str) -> Sheet {
   entries = list_tree(folder)
   files = regular_files(folder, entries)
-  descriptions = Descriptions.read(folder, files)
+  descriptions = Descriptions.read(folder, entries)
 
   var pictures = Set<Text>()
   for prefix, inspection in descriptions.inspections {
@@ -65,12 +66,12 @@ pub fn Sheet.read(folder: io.Folder, name: Str) -> Sheet {
   Sheet { name, entries, descriptions, records }
 }
 
-// Reads the descriptions that are among these files of the folder's.
-fn Descriptions.read(folder: io.Folder, files: Set<Text>) -> Descriptions {
+// Reads the descriptions that are among these entries of the folder's.
+pub fn Descriptions.read(folder: io.Folder, entries: [io.Entry]) -> Descriptions {
   var texts = Map<Text, Text>()
   texts[glass_file] = folder.read_text(glass_file)
-  for path in files {
-    if inspection_prefix(path) is not none { texts[path] = folder.read_text(path) }
+  for entry in entries {
+    if describes_inspection(entry) { texts[entry.name] = folder.read_text(entry.name) }
   }
 
   glass = parse_as(folder, texts, glass_file, text => json.decode<GlassFile>(text))
@@ -91,7 +92,7 @@ pub fn Sheet.check_settled(self, folder: io.Folder) {
   for entry in @entries {
     // Linux only tells a file's owner or root, and only on a local disk.
     if folder.is_open_for_writing(entry.name) == true {
-      fail refusal(folder, entry.name, "another program has it open for writing")
+      fail refusal(folder, entry.name, being_written)
     }
   }
 
@@ -114,6 +115,10 @@ fn regular_files(folder: io.Folder, entries: [io.Entry]) -> Set<Text> {
   }
 
   files
+}
+
+pub fn describes_inspection(entry: io.Entry) -> Bool {
+  entry.stat.kind is :file and inspection_prefix(entry.name) is not none
 }
 
 // If this file makes its folder an inspection, returns the path up to the file's name.
