@@ -139,17 +139,23 @@ test "a sheet can't be its own new home" with scenarios {
   })
 }
 
+const cut_panel = "--layout second.json --from panels/G1 --into panels G1-B"
+
+// Cuts the sample, and has another station inspect panel B, which is then ready for `cut_panel`.
+fn prepare_second_cut() {
+  expect run_command(cut_sample).exit_code == 0
+  write_file("panels/G1/G1-B/edge/station.json", `{"rotation": 180, "flipped": false}`)
+  write_file("panels/G1/G1-B/edge/defects.csv", "picture,x,y,width,height\nburr.png,0,0,1,1")
+  write_file("panels/G1/G1-B/edge/burr.png", "burr")
+  panel = `{"name": "1", "x": 2, "y": 2, "width": 20, "height": 20}`
+  write_file("second.json", `{"width": 49, "height": 50, "panels": [` + panel + "]}")
+}
+
 test "a panel can be inspected and cut again later" with scenarios {
   with_sample(() => {
     sheet = inodes("sheets/G1")
-    expect run_command(cut_sample).exit_code == 0
-    write_file("panels/G1/G1-B/edge/station.json", `{"rotation": 180, "flipped": false}`)
-    write_file("panels/G1/G1-B/edge/defects.csv", "picture,x,y,width,height\nburr.png,0,0,1,1")
-    write_file("panels/G1/G1-B/edge/burr.png", "burr")
-    panel = `{"name": "1", "x": 2, "y": 2, "width": 20, "height": 20}`
-    write_file("second.json", `{"width": 49, "height": 50, "panels": [` + panel + "]}")
-
-    expect run_command("--layout second.json --from panels/G1 --into panels G1-B").exit_code == 0
+    prepare_second_cut()
+    expect run_command(cut_panel).exit_code == 0
     expect names_in("panels/G1") == ["G1-A", "offcuts"]
     expect text_of("panels/G1-B/G1-B-1/aoi/defects.csv")
       == "picture,x,y,width,height\nscratch.png,-8,3,10,1\n"
@@ -245,6 +251,58 @@ test "whatever fails, nothing is lost, and another run finishes the cut" with sc
     expect run_command(cut_sample).exit_code == 0
     power_loss()
     expect_finished()
+  })
+}
+
+// Returns the text of each file below the folder, by its path.
+fn texts(folder: Path) -> Map<Text, Text> {
+  paths = inodes(folder).keys()
+  on_machine(() => Map.of(paths, path => (path, io.Folder.open_to_read(folder).read_text(path))))
+}
+
+// Expects the second cut's folders to be whole, given what panel B held before it.
+fn expect_second_cut_whole(panel: Map<Text, Text>) {
+  published = texts("panels/G1-B")
+  expect published.size == 29 and not published.values().has("")
+  for path, text in panel {
+    homes = match path {
+      "aoi/scratch.png" => ["G1-B-1/{path}"]
+      "edge/burr.png" => ["offcuts/{path}"]
+      else => {
+        is_record = path == "route.log" or path.starts_with("cut-from/")
+        place = if is_record { path } else { "cut-from/G1-B/{path}" }
+        ["G1-B-1/{place}", "offcuts/{place}"]
+      }
+    }
+
+    for home in homes { expect published.get(home) == text }
+  }
+}
+
+// Most of a panel's files have other names already, so a count of links says little here.
+test "whatever fails in a later cut, nothing is lost, and the other panels are left alone"
+    with scenarios {
+  set_time_limit(120s)
+  with_sample(() => {
+    prepare_second_cut()
+    panel = texts("panels/G1/G1-B")
+    others = (texts("panels/G1/G1-A"), texts("panels/G1/offcuts"))
+
+    outcome = simulate(() => run_command(cut_panel))
+    if each(true, false) { power_loss() }
+    if outcome.exit_code == 0 { expect names_in("panels/G1") == ["G1-A", "offcuts"] }
+    is_published = names_in("panels").has("G1-B")
+    if is_published {
+      expect_second_cut_whole(panel)
+    } else {
+      expect texts("panels/G1/G1-B") == panel
+    }
+
+    expect run_command(cut_panel).exit_code == 0
+    power_loss()
+    expect_second_cut_whole(panel)
+    expect names_in("panels") == ["G1", "G1-B"] and names_in("panels/G1") == ["G1-A", "offcuts"]
+    expect (texts("panels/G1/G1-A"), texts("panels/G1/offcuts")) == others
   })
 }
 
