@@ -29,6 +29,8 @@
   for writing. Linux only reveals the latter to the file's owner or root, and on a local disk.
 - If a `defects.csv` or a `station.json` is edited after the panels appear, the run fails and leaves
   it in the sheet, and so do later runs. A station can rule that out by holding the flock.
+- If a sheet's folders can be read but not changed, its panels still appear, and the run then fails
+  partway through retiring it. Another run finishes once the folders are writable.
 - Runs with the same `--into` take turns, a sheet at a time. On a network disk that may only hold
   for runs on one machine.
 - One sheet's trouble doesn't stop the sheets after it.
