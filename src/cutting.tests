@@ -1,8 +1,11 @@
 // Compares whole cuts with a model that has no coordinate formulas. It numbers every cell of the
 // glass, and flips, turns and cuts the grid of numbers itself.
 import csv
+import json
+import random { Rng }
 import system { FakeDisk }
 import ./geometry { Pose }
+import ./sheets { GlassFile }
 
 with Fs, Disk, FileInfo, FileControl = FakeDisk.new()
 
@@ -110,4 +113,185 @@ test "a cut matches the model" (poses: Poses, spots: [Spot; 6]) {
     sheet,
     defects.filter(defect => not defect.1.any(cell => used.has(cell))),
   )
+}
+
+// The rest of this file draws everything at random: the sheet, its layout and its files.
+
+fn any_pose(edit rng: Rng) -> Pose {
+  Pose { rotation: 90 * rng.below(4), flipped: rng.below(2) == 0 }
+}
+
+// Returns an area that has some cell of the grid, and may reach `overhang` cells past each edge.
+fn any_area(edit rng: Rng, grid: Grid, overhang: Int) -> Area {
+  (x, width) = any_span(edit rng, grid[0].size, overhang)
+  (y, height) = any_span(edit rng, grid.size, overhang)
+  Area { x, y, width, height }
+}
+
+fn any_span(edit rng: Rng, size: Int, overhang: Int) -> (Int, Int) {
+  inside = rng.below(size)
+  first = max(inside - rng.below(4), -overhang)
+  last = min(inside + rng.below(4), size - 1 + overhang)
+  (first, last - first + 1)
+}
+
+// Returns the JSON of some pieces of the grid, and adds each finished panel's own grid to `panels`.
+fn any_pieces(
+  edit rng: Rng,
+  grid: Grid,
+  name: Str,
+  cuts: Int,
+  edit panels: Map<Text, Grid>,
+) -> Text {
+  var pieces = List<Text>(), used = List<Int>()
+  for index in 0..6 {
+    area = any_area(edit rng, grid, 0)
+    glass = cropped(grid, area)
+    if cells(glass).any(cell => used.has(cell)) { continue }
+    used += cells(glass)
+
+    pose = any_pose(edit rng)
+    own = taken_out_of(pose, glass)
+    var inner = ""
+    if cuts > 1 and rng.below(3) == 0 {
+      inner = any_pieces(edit rng, own, "{name}-{index}", cuts - 1, edit panels)
+    } else {
+      panels["{name}-{index}"] = own
+    }
+
+    pieces.push(piece_json("{index}", area, pose, inner))
+  }
+
+  pieces.join(",")
+}
+
+// A defect, by the cells that it spoils. `size` also counts those that are past an edge.
+data Flaw { id: Int, picture: Text, size: Int, cells: List<Int> }
+
+// What a sheet's or a panel's folder should hold.
+data Glass { grid: Grid, flaws: Map<Text, List<Flaw>> = Map(), records: List<Text> = [] }
+
+data NumberedRow { id: Int, picture: Text, x: Int, y: Int, width: Int, height: Int }
+
+NumberedRow is csv.Csv
+
+fn flaws_in(table: Str, grid: Grid) -> List<Flaw> {
+  csv.decode<NumberedRow>(table, ',').map(row => {
+    NumberedRow { id, picture, x, y, width, height } = row
+    Flaw {
+      id,
+      picture,
+      size: width * height,
+      cells: cells(cropped(grid, Area { x, y, width, height })),
+    }
+  })
+}
+
+// Has a station inspect the glass, whose folder is `folder`. Its defects may share a picture.
+fn inspect(edit rng: Rng, edit glass: Glass, folder: Str, prefix: Str) {
+  pose = any_pose(edit rng)
+  view = put_in(pose, glass.grid)
+  var table = "id,picture,x,y,width,height\n"
+  for id in 0..rng.below(8) {
+    Area { x, y, width, height } = any_area(edit rng, view, 2)
+    picture = ["", "a.png", "b.png", "c.png", "close/d.png"][rng.below(5)]
+    table.add("{id},{picture},{x},{y},{width},{height}\n")
+    if picture != "" { Fs.write_file("{folder}/{prefix}{picture}", "picture") }
+  }
+
+  Fs.write_file("{folder}/{prefix}defects.csv", table)
+  Fs.write_file("{folder}/{prefix}station.json", "\{{pose_json(pose)}}")
+  glass.flaws[prefix] = flaws_in(table, view)
+}
+
+fn Glass.inspection_files(self) -> List<Text> {
+  @flaws.keys().flat_map(prefix => ["{prefix}defects.csv", "{prefix}station.json"])
+}
+
+// Returns the part of the glass that has this grid, and the flaws that pass `keep`.
+fn Glass.part(self, name: Str, grid: Grid, keep: fn(Flaw) -> Bool) -> Glass {
+  history = (@inspection_files() + ["glass.json"]).map(path => "cut-from/{name}/{path}")
+  var part = Glass { grid, records: @records + history }
+  own = cells(grid)
+  for prefix, flaws in @flaws {
+    part.flaws[prefix] = flaws.filter(keep)
+      .map(flaw => Flaw { ..flaw, cells: flaw.cells.filter(cell => own.has(cell)) })
+  }
+
+  part
+}
+
+fn inodes_in(folder: io.Folder) -> Map<Text, Int> {
+  files = list_tree(folder).filter(entry => entry.stat.kind is :file)
+  Map.of(files, entry => (entry.name, entry.stat.inode))
+}
+
+// Expects the folder to hold just this glass. `originals` has the inode that each link should have.
+fn expect_glass(folder: io.Folder, glass: Glass, is_panel: Bool, originals: Map<Text, Int>) {
+  var linked = Set.of(glass.records)
+  for prefix, flaws in glass.flaws {
+    expect flaws_in(folder.read_text("{prefix}defects.csv"), glass.grid) == flaws
+    expect folder.read_text("{prefix}station.json") == "\{\"rotation\":0,\"flipped\":false}\n"
+    for flaw in flaws {
+      if flaw.picture != "" { linked.add(prefix + flaw.picture) }
+    }
+  }
+
+  var written = glass.inspection_files()
+  if is_panel {
+    written.push("glass.json")
+    extent = json.decode<GlassFile>(folder.read_text("glass.json"))
+    expect (extent.width, extent.height) == (glass.grid[0].size, glass.grid.size)
+  }
+
+  found = inodes_in(folder)
+  expect found.keys().sorted() == (linked.keys() + written).sorted()
+  for path in linked { expect found.get(path) == originals.get(path) }
+}
+
+// Cuts the glass by a new layout, compares each new folder with the model, and returns the panels.
+fn cut_and_compare(edit rng: Rng, glass: Glass, from: io.Folder, name: Str) -> Map<Text, Glass> {
+  var originals = inodes_in(from.subfolder(name))
+  for path, inode in copy originals { originals["cut-from/{name}/{path}"] = inode }
+
+  var grids = Map<Text, Grid>()
+  pieces = any_pieces(edit rng, glass.grid, name, 3, edit grids)
+  layout = Layout.parse("\{{extent_json(glass.grid)},\"panels\":[{pieces}]}")
+  into = io.Folder.open_or_create("panels")
+  _ = cut(layout, from, into, name)
+  expect not from.exists(name) and into.list_names(name) == grids.keys() + ["offcuts"]
+
+  var panels = Map<Text, Glass>(), used = List<Int>()
+  for folder, grid in grids {
+    own = cells(grid)
+    used += own
+    panel = glass.part(name, grid, flaw => flaw.cells.any(cell => own.has(cell)))
+    expect_glass(into.subfolder("{name}/{folder}"), panel, true, originals)
+    panels[folder] = panel
+  }
+
+  offcuts = glass.part(name, glass.grid, flaw => not flaw.cells.any(cell => used.has(cell)))
+  expect_glass(into.subfolder("{name}/offcuts"), offcuts, false, originals)
+  panels
+}
+
+fn extent_json(grid: Grid) -> Text { "\"width\":{grid[0].size},\"height\":{grid.size}" }
+
+test "any sheet, and then one of its panels, is cut as the model says" (seed: u64) {
+  var rng = random.new(seed)
+  (width, height) = (1 + rng.below(14), 1 + rng.below(14))
+  var sheet = Glass { grid: List.filled_by(height, y => List.filled_by(width, x => width * y + x)) }
+  Fs.write_file("sheets/G/glass.json", "\{{extent_json(sheet.grid)}}")
+  for prefix in ["", "aoi/", "aoi/pass 2/"] {
+    if rng.below(3) > 0 { inspect(edit rng, edit sheet, "sheets/G", prefix) }
+    if rng.below(2) > 0 { sheet.records.push("{prefix}overview.png") }
+  }
+
+  for path in sheet.records { Fs.write_file("sheets/G/{path}", "record") }
+  panels = cut_and_compare(edit rng, sheet, io.Folder.open_to_edit("sheets"), "G")
+
+  name = panels.keys()[rng.below(panels.size)]
+  var panel = copy panels[name]
+  inspect(edit rng, edit panel, "panels/G/{name}", "edge/")
+  _ = cut_and_compare(edit rng, panel, io.Folder.open_to_edit("panels/G"), name)
 }
