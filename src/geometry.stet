@@ -39,6 +39,14 @@ pub fn Rect.touches(self, other: Rect) -> Bool {
 }
 
 pub fn Rect.contains(self, inner: Rect) -> Bool {
+  claim result == every cell: Cell {
+    if covers(inner, cell) { covers(self, cell) }
+  }
+
+  // If any cell is outside, one of these corners is.
+  spec last = Cell { x: inner.x + inner.width - 1, y: inner.y + inner.height - 1 }
+  prove covers(inner, Cell { x: inner.x, y: inner.y }) and covers(inner, last)
+
   fits_across = @x <= inner.x and inner.x + inner.width <= @x + @width
   fits_down = @y <= inner.y and inner.y + inner.height <= @y + @height
   fits_across and fits_down

@@ -1,11 +1,24 @@
 // Cutting layouts, which say where each panel lies on a sheet.
 import json { Json }
-import ./geometry { Coordinate, Extent, Length, Placement, Pose, Rect, Rotation }
+import ./geometry { Cell, Coordinate, Extent, Length, Placement, Pose, Rect, Rotation, placed }
 
 pub data Panel { name: Text, placement: Placement }
 
 // `panels` are the pieces that are left after the last cut, each placed on the whole sheet.
 pub type Layout { pub readonly extent: Extent, pub readonly panels: List<Panel> }
+  // **Panels are on the sheet, and apart.** No two share any glass, or a name.
+  claim fit_apart(@extent.rect(), @panels)
+  claim every j in 0..@panels.size {
+    every i in 0..j { @panels[i].name != @panels[j].name }
+  }
+
+spec fn fit_apart(area: Rect, panels: [Panel]) -> Bool {
+  every j in 0..panels.size {
+    area.contains(panels[j].placement.area) and every i in 0..j {
+      not panels[i].placement.area.touches(panels[j].placement.area)
+    }
+  }
+}
 
 pub type LayoutError = outside(Text) | overlap(Text, Text) | same_name(Text)
 
@@ -52,7 +65,50 @@ fn Piece.placement(self) -> Placement {
   }
 }
 
+// A finished panel, with the place where one of its own cells lies.
+spec data Traced { name: [u8], extent: Extent, cell: Cell }
+
+spec fn trace_panel(panel: Panel, cell: Cell) -> Traced {
+  Traced {
+    name: panel.name.bytes,
+    extent: panel.placement.own_extent(),
+    cell: placed(panel.placement, cell),
+  }
+}
+
+// Defines what nested pieces mean. It lists the pieces that aren't cut again, and carries this cell
+// of each outward through the pieces around it, one at a time.
+spec fn trace_pieces(pieces: [Piece], name_prefix: [u8], cell: Cell) -> [Traced] {
+  pieces.flat_map(piece => trace_piece(piece, name_prefix + piece.name.bytes, cell))
+}
+
+spec fn trace_piece(piece: Piece, name: [u8], cell: Cell) -> [Traced] {
+  placement = piece.placement()
+  if piece.panels.is_empty() {
+    return [Traced { name, extent: placement.own_extent(), cell: placed(placement, cell) }]
+  }
+
+  trace_pieces(piece.panels, name + ['-'], cell).map(inner => carry_out(placement, inner))
+}
+
+spec fn carry_out(outer: Placement, inner: Traced) -> Traced {
+  Traced { ..inner, cell: placed(outer, inner.cell) }
+}
+
 pub fn Layout.parse(source: [u8]) -> Layout {
+  // **Panels lie where the layout says.** They're just its finished pieces, however deeply those
+  // are nested.
+  claim if succeeds {
+    any json.decode_strict<LayoutFile>(text) returned file {
+      text == source
+        and result.extent == Extent { width: file.width, height: file.height }
+        and every cell: Cell {
+          result.panels.map(panel => trace_panel(panel, cell))
+            == trace_pieces(file.panels, [], cell)
+        }
+    }
+  }
+
   // This is strict, since a misspelled "rotation" would give a panel the wrong coordinates.
   file = json.decode_strict<LayoutFile>(source)
   extent = Extent { width: file.width, height: file.height }
@@ -69,24 +125,66 @@ pub fn Layout.parse(source: [u8]) -> Layout {
 
 // Returns the finished panels that come from glass of this extent, in that glass's coordinates.
 fn cut(extent: Extent, pieces: [Piece], name_prefix: Str) -> List<Panel> {
+  claim if succeeds { fit_apart(extent.rect(), result) }
+  claim if succeeds {
+    every cell: Cell {
+      result.map(panel => trace_panel(panel, cell)) == trace_pieces(pieces, name_prefix.bytes, cell)
+    }
+  }
+
   parts =
     pieces.map(piece => Panel { name: name_prefix + piece.name, placement: piece.placement() })
   check_cut(extent, parts)
 
   var panels = List<Panel>()
   for index, part in parts {
-    second_cut = pieces[index].panels
-    if second_cut.is_empty() { panels.push(part) }
-    for inner in cut(part.placement.own_extent(), second_cut, "{part.name}-") {
-      panels.push(Panel { name: inner.name, placement: part.placement.nest(inner.placement) })
+    invariant fit_apart(extent.rect(), panels)
+    invariant every panel in panels {
+      every later in index..parts.size {
+        not panel.placement.area.touches(parts[later].placement.area)
+      }
     }
+
+    invariant every cell: Cell {
+      panels.map(panel => trace_panel(panel, cell))
+        == trace_pieces(pieces[..index], name_prefix.bytes, cell)
+    }
+
+    panels.append(finish(pieces[index], part.name))
   }
 
   panels
 }
 
+// Returns the finished panels that come from one piece, in the coordinates that it's placed in.
+fn finish(piece: Piece, name: Str) -> List<Panel> {
+  claim if succeeds { fit_apart(piece.placement().area, result) }
+  claim if succeeds {
+    every cell: Cell {
+      result.map(panel => trace_panel(panel, cell)) == trace_piece(piece, name.bytes, cell)
+    }
+  }
+
+  placement = piece.placement()
+  if piece.panels.is_empty() { return [Panel { name, placement }] }
+  nest_all(placement, cut(placement.own_extent(), piece.panels, "{name}-"))
+}
+
+fn nest_all(outer: Placement, panels: [Panel]) -> List<Panel> {
+  proved require fit_apart(outer.own_extent().rect(), panels)
+  claim fit_apart(outer.area, result)
+  claim every cell: Cell {
+    result.map(panel => trace_panel(panel, cell))
+      == panels.map(panel => trace_panel(panel, cell)).map(inner => carry_out(outer, inner))
+  }
+
+  panels.map(panel => Panel { name: panel.name, placement: outer.nest(panel.placement) })
+}
+
 // Fails unless all of these panels can be cut from one piece of glass of this extent.
 fn check_cut(extent: Extent, panels: [Panel]) {
+  claim succeeds == fit_apart(extent.rect(), panels)
+
   for index, panel in panels {
     area = panel.placement.area
     if not extent.rect().contains(area) { fail LayoutError.outside(panel.name) }
