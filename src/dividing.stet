@@ -1,6 +1,6 @@
 // Decides which panels inherit each defect.
 import ./geometry { Cell, Placement, covers, placed }
-import ./inspections { Defect }
+import ./inspections { Defect, Row, is_read_from, row_covers }
 import ./layouts { Panel }
 
 // Whether the defect covers any of the panel's glass.
@@ -55,5 +55,48 @@ pub proof fn no_defect_vanishes(panels: [Panel], defects: [Defect], defect: Defe
 
   claim defects_in_offcuts(panels, defects).has(defect) or any panel in panels {
     any listed in defects_on(panel.placement, defects) { listed.picture == defect.picture }
+  }
+}
+
+// Whether the station's row covers any of the panel's own cells.
+spec fn row_spoils(row: Row, held: Placement, panel: Placement) -> Bool {
+  any cell: Cell {
+    covers(panel.own_extent().rect(), cell) and row_covers(row, held, placed(panel, cell))
+  }
+}
+
+// Whether the panel's defect has the picture of the station's row, and names just the same glass.
+spec fn is_same_defect(listed: Defect, panel: Placement, row: Row, held: Placement) -> Bool {
+  listed.picture == row.picture and every cell: Cell {
+    covers(listed.area, cell) == row_covers(row, held, placed(panel, cell))
+  }
+}
+
+// **From the station's row to the panel's.** Given a table that's read as `Inspection.parse`
+// claims, a panel lists just the rows that cover any of its glass, and each names that same glass.
+pub proof fn rows_reach_their_panels(
+  rows: [Row],
+  held: Placement,
+  defects: [Defect],
+  panel: Placement,
+) {
+  require every row in rows {
+    any defect in defects { is_read_from(defect, row, held) }
+  }
+
+  require every defect in defects {
+    any row in rows { is_read_from(defect, row, held) }
+  }
+
+  claim every row in rows {
+    if row_spoils(row, held, panel) {
+      any listed in defects_on(panel, defects) { is_same_defect(listed, panel, row, held) }
+    }
+  }
+
+  claim every listed in defects_on(panel, defects) {
+    any row in rows {
+      row_spoils(row, held, panel) and is_same_defect(listed, panel, row, held)
+    }
   }
 }

@@ -1,6 +1,6 @@
 // The table of defects that one inspection found.
 import csv
-import ./geometry { Coordinate, Length, Placement, Rect }
+import ./geometry { Cell, Coordinate, Length, Placement, Rect, covers, placed }
 
 // `picture` is a path below the inspection's folder. `details` are the row's other cells.
 pub data Defect { picture: Text?, area: Rect, details: List<Text> = [] }
@@ -19,14 +19,46 @@ pub TableError is Shown {
   }
 }
 
-data Row { picture: Text?, x: Coordinate, y: Coordinate, width: Length, height: Length }
+pub data Row { picture: Text?, x: Coordinate, y: Coordinate, width: Length, height: Length }
 
 Row is csv.Csv
 
 const row_names: List<Text> = ["picture", "x", "y", "width", "height"]
 
+// Whether the station's row covers this cell of the glass, which lay in its view as `held` says.
+pub spec fn row_covers(row: Row, held: Placement, cell: Cell) -> Bool {
+  seen = placed(held, cell)
+  row.x <= seen.x < row.x + row.width and row.y <= seen.y < row.y + row.height
+}
+
+pub spec fn is_read_from(defect: Defect, row: Row, held: Placement) -> Bool {
+  defect.picture == row.picture
+    and every cell: Cell { covers(defect.area, cell) == row_covers(row, held, cell) }
+}
+
 // Reads a station's table. `held` says how the glass lay in that station's view.
 pub fn Inspection.parse(text: Str, held: Placement) -> Inspection {
+  // **Every row is read exactly.** Each becomes one defect, with the same picture and the same
+  // glass.
+  claim if succeeds {
+    every csv.Reader.decode<Row>(_) returned row {
+      any defect in result.defects { is_read_from(defect, row, held) }
+    }
+  }
+
+  claim if succeeds {
+    every defect in result.defects {
+      any csv.Reader.decode<Row>(_) returned row { is_read_from(defect, row, held) }
+    }
+  }
+
+  // None is skipped. The two extra steps are for the header and the end.
+  claim if succeeds { last csv.Reader.next returned false }
+  claim if succeeds {
+    result.defects.size + 2 == csv.Reader.next.calls.size
+      and result.defects.size == csv.Reader.decode<Row>.calls.size
+  }
+
   var reader = csv.named_reader(text, ',')
   var detail_columns = List<Int>()
   for column, name in reader.names {
@@ -40,6 +72,12 @@ pub fn Inspection.parse(text: Str, held: Placement) -> Inspection {
 
   var defects = List<Defect>()
   while reader.next() {
+    invariant defects.size + 1 == csv.Reader.next.calls.size
+    invariant defects.size == csv.Reader.decode<Row>.calls.size
+    invariant every csv.Reader.decode<Row>(_) returned row {
+      any defect in defects { is_read_from(defect, row, held) }
+    }
+
     Row { picture, x, y, width, height } = reader.decode<Row>()
     seen = Rect { x, y, width, height }
 
@@ -52,18 +90,42 @@ pub fn Inspection.parse(text: Str, held: Placement) -> Inspection {
   Inspection { detail_names: detail_columns.map(column => reader.names[column]), defects }
 }
 
+// Whether these cells give the defect's picture, coordinates and details, in the columns' order.
+pub spec fn is_written_from(cells: [Text], defect: Defect) -> Bool {
+  Rect { x, y, width, height } = defect.area
+  cells.size >= 5
+    and cells[0] == (defect.picture else "")
+    and cells[5..] == defect.details
+    and parsed_int(cells[1]) == x
+    and parsed_int(cells[2]) == y
+    and parsed_int(cells[3]) == width
+    and parsed_int(cells[4]) == height
+}
+
 pub fn Inspection.to_csv(self) -> Text {
-  var writer = csv.Writer.for_programs(',', line_ending: :lf)
-  writer.write_row(row_names + @detail_names)
-  for defect in @defects {
-    Rect { x, y, width, height } = defect.area
-    writer.write_cell(defect.picture else "")
-    for number in [x, y, width, height] { writer.write_cell("{number}") }
-    for detail in defect.details { writer.write_cell(detail) }
-    writer.end_row()
+  // **Every defect is written exactly.** There's the header, and then a row for each, in order.
+  claim csv.Writer.write_row.calls.size == 1 + @defects.size
+  claim before csv.Writer.write_row(_, cells) {
+    done = csv.Writer.write_row.calls.size
+    if done == 0 {
+      cells == ["picture", "x", "y", "width", "height"] + @detail_names
+    } else {
+      done <= @defects.size and is_written_from(cells, @defects[done - 1])
+    }
   }
 
+  var writer = csv.Writer.for_programs(',', line_ending: :lf)
+  writer.write_row(row_names + @detail_names)
+  for defect in @defects { writer.write_row(defect.cells()) }
   writer.take_text()
+}
+
+fn Defect.cells(self) -> List<Text> {
+  claim is_written_from(result, self)
+
+  Rect { x, y, width, height } = @area
+  place: List<Text> = [@picture else "", "{x}", "{y}", "{width}", "{height}"]
+  place + @details
 }
 
 // Returns the path of each defect's picture, given the prefix that leads to the inspection.
