@@ -128,7 +128,16 @@ fn Defect.cells(self) -> List<Text> {
   place + @details
 }
 
+// Whether `path` is the defect's picture, given the prefix that leads to its inspection.
+pub spec fn is_picture_of(path: Str, defect: Defect, prefix: Str) -> Bool {
+  defect.picture is some(picture) and path.bytes == prefix.bytes + picture.bytes
+}
+
 // Returns the path of each defect's picture, given the prefix that leads to the inspection.
 pub fn Inspection.picture_paths(self, prefix: Str) -> List<Text> {
+  claim every path: Text {
+    result.has(path) == any defect in @defects { is_picture_of(path, defect, prefix) }
+  }
+
   @defects.filter_map(defect => defect.picture.map(picture => prefix + picture))
 }

@@ -3,7 +3,7 @@ import error
 import io
 import json { Json }
 import ./geometry { Extent, Length, Placement, Pose, Rotation }
-import ./inspections { Inspection }
+import ./inspections { Inspection, is_picture_of }
 
 pub const glass_file = "glass.json"
 pub const station_file = "station.json"
@@ -31,11 +31,29 @@ pub type Descriptions {
 }
 
 // All paths are relative to the sheet's folder.
-pub data Sheet {
-  name: Text,
-  entries: List<io.Entry>,  // everything that was in the folder when it was read
-  descriptions: Descriptions,
-  records: List<Text>,  // the files that are neither descriptions nor pictures
+pub type Sheet {
+  pub readonly name: Text,
+  pub readonly entries: List<io.Entry>,  // everything that was in the folder when it was read
+  pub readonly descriptions: Descriptions,
+  pub readonly records: List<Text>,
+}
+  // **Every file is accounted for.** The records are just those that are neither descriptions nor
+  // pictures.
+  claim every entry in @entries {
+    entry.stat.kind is :folder
+      or @records.has(entry.name)
+      or @descriptions.texts.has(entry.name)
+      or is_picture(entry.name, @descriptions)
+  }
+  claim every path in @records {
+    not @descriptions.texts.has(path) and not is_picture(path, @descriptions)
+  }
+
+// Whether any row of any inspection names this file.
+pub spec fn is_picture(path: Str, descriptions: Descriptions) -> Bool {
+  any prefix, inspection in descriptions.inspections {
+    any defect in inspection.defects { is_picture_of(path, defect, prefix) }
+  }
 }
 
 // Lists everything below a folder, sorted by path.
@@ -47,15 +65,17 @@ pub fn refusal(folder: io.Folder, path: Str, reason: LogLine) -> error.Error {
 }
 
 pub fn Sheet.read(folder: io.Folder, name: Str) -> Sheet {
+  claim if succeeds {
+    any list_tree(listed) returned entries {
+      listed.name == folder.name and entries == result.entries
+    }
+  }
+
   entries = list_tree(folder)
   files = regular_files(folder, entries)
   descriptions = Descriptions.read(folder, entries)
 
-  var pictures = Set<Text>()
-  for prefix, inspection in descriptions.inspections {
-    pictures.extend(inspection.picture_paths(prefix))
-  }
-
+  pictures = descriptions.pictures()
   for picture in pictures {
     if not files.has(picture) or descriptions.texts.has(picture) {
       fail refusal(folder, picture, "it's listed as a picture, but there's no such picture")
@@ -66,11 +86,38 @@ pub fn Sheet.read(folder: io.Folder, name: Str) -> Sheet {
   Sheet { name, entries, descriptions, records }
 }
 
+fn Descriptions.pictures(self) -> Set<Text> {
+  claim every path: Text { result.has(path) == is_picture(path, self) }
+
+  var pictures = Set<Text>()
+  for prefix, inspection in @inspections { pictures.extend(inspection.picture_paths(prefix)) }
+  pictures
+}
+
 // Reads the descriptions that are among these entries of the folder's.
 pub fn Descriptions.read(folder: io.Folder, entries: [io.Entry]) -> Descriptions {
+  // **No inspection is left out,** and each is read with its own station's pose.
+  claim if succeeds {
+    every entry in entries {
+      if entry.stat.kind is :file and inspection_prefix(entry.name) is some(prefix) {
+        result.inspections.has(prefix)
+      }
+    }
+  }
+
+  claim if succeeds {
+    every prefix, inspection in result.inspections {
+      is_parsed_from(inspection, result.texts, prefix, result.extent)
+    }
+  }
+
   var texts = Map<Text, Text>()
   texts[glass_file] = folder.read_text(glass_file)
-  for entry in entries {
+  for at, entry in entries {
+    invariant every done in entries[..at] {
+      if describes_inspection(done) { texts.has(done.name) }
+    }
+
     if describes_inspection(entry) { texts[entry.name] = folder.read_text(entry.name) }
   }
 
@@ -79,6 +126,14 @@ pub fn Descriptions.read(folder: io.Folder, entries: [io.Entry]) -> Descriptions
 
   var inspections = Map<Text, Inspection>()
   for path, _ in texts {
+    invariant every done, _ in texts {
+      if not _rest.has(done) and inspection_prefix(done) is some(prefix) { inspections.has(prefix) }
+    }
+
+    invariant every prefix, inspection in inspections {
+      is_parsed_from(inspection, texts, prefix, extent)
+    }
+
     if inspection_prefix(path) is some(prefix) and not inspections.has(prefix) {
       inspections[prefix] = parse_inspection(folder, texts, prefix, extent)
     }
@@ -105,6 +160,10 @@ pub fn Sheet.check_settled(self, folder: io.Folder) {
 
 // A symbolic link could lead somewhere else from a panel's folder, so it's refused like a pipe.
 fn regular_files(folder: io.Folder, entries: [io.Entry]) -> Set<Text> {
+  claim if succeeds {
+    every entry in entries { entry.stat.kind is :folder or result.has(entry.name) }
+  }
+
   var files = Set<Text>()
   for entry in entries {
     match entry.stat.kind {
@@ -128,12 +187,30 @@ fn inspection_prefix(path: Str) -> Str? {
   if prefix.is_empty() or prefix.ends_with("/") { prefix } else { none }
 }
 
+spec fn is_parsed_from(
+  inspection: Inspection,
+  texts: Map<Text, Text>,
+  prefix: Str,
+  extent: Extent,
+) -> Bool {
+  texts.get(prefix + station_file) is some(station_text)
+    and texts.get(prefix + defects_file) is some(table)
+    and json.decode<StationFile>(station_text) returns station
+    and Inspection.parse(table, Placement.at_origin(extent, Pose {
+      rotation: station.rotation,
+      flipped: station.flipped,
+    })) returns parsed
+    and parsed == inspection
+}
+
 fn parse_inspection(
   folder: io.Folder,
   texts: Map<Text, Text>,
   prefix: Str,
   extent: Extent,
 ) -> Inspection {
+  claim if succeeds { is_parsed_from(result, texts, prefix, extent) }
+
   station = parse_as(folder, texts, prefix + station_file, text => json.decode<StationFile>(text))
   held = Placement.at_origin(extent, Pose { rotation: station.rotation, flipped: station.flipped })
   parse_as(folder, texts, prefix + defects_file, text => Inspection.parse(text, held))
