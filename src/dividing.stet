@@ -4,7 +4,7 @@ import ./inspections { Defect, Row, is_read_from, row_covers }
 import ./layouts { Panel }
 
 // Whether the defect covers any of the panel's glass.
-spec fn spoils(defect: Defect, panel: Placement) -> Bool {
+pub spec fn spoils(defect: Defect, panel: Placement) -> Bool {
   any cell: Cell { covers(panel.area, cell) and covers(defect.area, cell) }
 }
 

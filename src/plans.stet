@@ -1,11 +1,12 @@
 // Works out what each new folder will hold, without touching the disk.
 import json { Json }
-import ./dividing
+import ./dividing { spoils }
 import ./geometry { Length, Placement }
-import ./inspections { Defect, Inspection }
+import ./inspections { Defect, Inspection, is_picture_of }
 import ./layouts { Panel }
 import ./sheets {
-  Descriptions, Sheet, StationFile, defects_file, glass_file, history_folder, station_file,
+  Descriptions, Sheet, StationFile, defects_file, glass_file, history_folder, is_picture,
+  station_file,
 }
 
 // A hard link, from a path in the sheet's folder to one in a new folder.
@@ -32,6 +33,28 @@ pub const offcuts = "offcuts"
 pub fn history_of(sheet_name: Str) -> Text { "{history_folder}/{sheet_name}" }
 
 pub fn Plan.new(sheet: Sheet, panels: [Panel]) -> Plan {
+  // **Every file has a home.** It's linked into every folder, or is a picture of at least one.
+  claim every entry in sheet.entries {
+    entry.stat.kind is :folder
+      or (any link in result.shared { link.from == entry.name })
+      or any folder in result.folders { folder.pictures.has(entry.name) }
+  }
+
+  // **Every folder has every shared record,** and the sheet's own descriptions as its history.
+  claim every path in sheet.records { result.shared.has(Link { from: path, to: path }) }
+  claim every path, _ in sheet.descriptions.texts {
+    any link in result.shared {
+      link.from == path and link.to == history_of(sheet.name) + "/" + path
+    }
+  }
+
+  // No picture is among what's shared, so a folder has only those that are its own.
+  claim every link in result.shared {
+    sheet.records.has(link.from) or sheet.descriptions.texts.has(link.from)
+  }
+
+  claim result.folders == new_folders(sheet.name, sheet.descriptions, panels)
+
   history = history_of(sheet.name)
   shared = sheet.records.map(path => Link { from: path, to: path })
     + sheet.descriptions.texts.keys().map(path => Link { from: path, to: "{history}/{path}" })
@@ -47,11 +70,56 @@ pub fn Plan.new(sheet: Sheet, panels: [Panel]) -> Plan {
 }
 
 pub fn Plan.links(self, folder: NewFolder) -> List<Link> {
+  claim every link: Link {
+    result.has(link)
+      == (@shared.has(link) or (link.from == link.to and folder.pictures.has(link.from)))
+  }
+
   @shared + folder.pictures.keys().map(path => Link { from: path, to: path })
 }
 
 // Plans a folder for each panel, and then one for the offcuts.
 pub fn new_folders(sheet_name: Str, sheet: Descriptions, panels: [Panel]) -> List<NewFolder> {
+  claim result.size == panels.size + 1
+  claim every path: Text {
+    if is_picture(path, sheet) {
+      any folder in result { folder.pictures.has(path) }
+    }
+  }
+
+  // **A panel has just the pictures of the defects that touch it,** and the offcuts have the rest.
+  claim every at, panel in panels {
+    every path: Text {
+      result[at].pictures.has(path) == any prefix, whole in sheet.inspections {
+        any defect in whole.defects {
+          is_picture_of(path, defect, prefix) and spoils(defect, panel.placement)
+        }
+      }
+    }
+  }
+
+  claim every path: Text {
+    result[panels.size].pictures.has(path) == any prefix, whole in sheet.inspections {
+      any defect in whole.defects {
+        is_picture_of(path, defect, prefix)
+          and not any panel in panels { spoils(defect, panel.placement) }
+      }
+    }
+  }
+
+  // **Each table lists just those defects.**
+  claim every at, panel in panels {
+    every prefix, whole in sheet.inspections {
+      result[at].descriptions.get(prefix + defects_file)
+        == table_of(whole, dividing.defects_on(panel.placement, whole.defects))
+    }
+  }
+
+  claim every prefix, whole in sheet.inspections {
+    result[panels.size].descriptions.get(prefix + defects_file)
+      == table_of(whole, dividing.defects_in_offcuts(panels, whole.defects))
+  }
+
   var folders = panels.map(panel => panel_folder(sheet_name, sheet, panel))
   folders.push(new_folder(offcuts, sheet, all => dividing.defects_in_offcuts(panels, all)))
   folders
@@ -69,9 +137,32 @@ fn panel_folder(sheet_name: Str, sheet: Descriptions, panel: Panel) -> NewFolder
 // Plans a folder that has the defects that `select` returns from each of the sheet's inspections.
 // It has a table even where that's none, to show that the glass was inspected and found clean.
 fn new_folder(name: Str, sheet: Descriptions, select: fn([Defect]) -> List<Defect>) -> NewFolder {
+  claim every path: Text {
+    result.pictures.has(path) == any prefix, whole in sheet.inspections {
+      any defect in select(whole.defects) { is_picture_of(path, defect, prefix) }
+    }
+  }
+
+  claim every prefix, whole in sheet.inspections {
+    result.descriptions.get(prefix + defects_file) == table_of(whole, select(whole.defects))
+  }
+
   upright_station = json.encode(StationFile { rotation: 0, flipped: false }) + "\n"
   var folder = NewFolder { name }
   for prefix, whole in sheet.inspections {
+    invariant every path: Text {
+      folder.pictures.has(path) == any done, inspection in sheet.inspections {
+        not _rest.has(done)
+          and any defect in select(inspection.defects) { is_picture_of(path, defect, done) }
+      }
+    }
+
+    invariant every done, inspection in sheet.inspections {
+      _rest.has(done)
+        or folder.descriptions.get(done + defects_file)
+          == table_of(inspection, select(inspection.defects))
+    }
+
     part = Inspection { detail_names: whole.detail_names, defects: select(whole.defects) }
     folder.defect_count += part.defects.size
     folder.pictures.extend(part.picture_paths(prefix))
@@ -80,4 +171,8 @@ fn new_folder(name: Str, sheet: Descriptions, select: fn([Defect]) -> List<Defec
   }
 
   folder
+}
+
+fn table_of(whole: Inspection, defects: [Defect]) -> Text {
+  Inspection { detail_names: whole.detail_names, defects }.to_csv()
 }
