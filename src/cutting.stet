@@ -11,6 +11,35 @@ pub type Outcome = cut(Plan) | already_cut
 // Cuts the sheet whose folder is `name` in `from`. The new folders go under that name in `into`.
 // It picks up wherever an earlier run stopped, which it can tell from those two folders alone.
 pub fn cut(layout: Layout, from: io.Folder, into: io.Folder, name: Str) -> Outcome {
+  // **Retiring comes last.** It starts only once the plan has been published, or found on the disk,
+  // and the sheet has then been found unchanged. Otherwise the sheet has already lost its
+  // glass.json.
+  claim before retiring.retire {
+    (any plan_for returned plan {
+      publishing.publish(plan) returned _ or publishing.check_published(plan) returned _
+    })
+      or (last io.Folder.exists(path: glass_file) returned false
+        and recover_descriptions returned _)
+  }
+
+  claim before retiring.retire {
+    (after publishing.publish returned _ { Sheet.check_settled returned _ })
+      and after publishing.check_published returned _ { Sheet.check_settled returned _ }
+  }
+
+  // The sheet is also checked before its panels appear.
+  claim before io.Folder.rename_new {
+    Sheet.check_settled returned _ or recover_descriptions returned _
+  }
+
+  claim never uses files except [
+    files.read,
+    io.Folder.lock,
+    io.Folder.sync,
+    publishing.publish,
+    retiring.retire,
+  ]
+
   // Runs take turns at `into`, since each clears away the draft that it finds there.
   _turn = into.lock()
   is_published = into.stat(name) is some(found) and found.kind is :folder

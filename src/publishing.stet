@@ -17,7 +17,40 @@ pub fn publish<E>(
   name: Str,
   last_check: fn() fails E | io.Error,
 ) {
-  draft = ".{name}.draft"
+  // **Panels appear whole.** They get their name by one rename, once every folder is built and all
+  // of that work is synced.
+  claim io.Folder.rename_new.calls.size <= 1
+  claim if succeeds { io.Folder.rename_new(to: name) returned _ }
+  claim before io.Folder.rename_new(parent, from, _) {
+    parent.name == into.name
+      and from == draft_of(name)
+      and (every folder in plan.folders { build(plan, folder) returned _ })
+      and build never failed
+      and after build returned _ {
+        any io.Folder.sync_tree(synced, path) returned _ {
+          synced.name == into.name and path == from
+        }
+      }
+  }
+
+  claim before build { io.Folder.rename_new never called }
+
+  // **Nothing is overwritten.** Each of these calls needs a free name, and only the draft is
+  // removed.
+  claim before io.Folder.remove_tree(parent, path) {
+    parent.name == into.name and path == draft_of(name)
+  }
+
+  claim never uses files except [
+    files.read,
+    io.Folder.make_folders,
+    io.Folder.sync_tree,
+    io.Folder.rename_new,
+    io.Folder.remove_tree,
+    build,
+  ]
+
+  draft = draft_of(name)
 
   // A crash may have left one. It has nothing that can't be made again from the sheet.
   into.remove_tree(draft)
@@ -33,21 +66,55 @@ pub fn publish<E>(
   }
 }
 
+fn draft_of(name: Str) -> Text { ".{name}.draft" }
+
 fn build(plan: Plan, folder: NewFolder, source: io.Folder, draft: io.Folder) {
+  // It only succeeds if it has made all that's planned.
+  claim if succeeds {
+    every path in plan.subfolders { io.Folder.make_folders(path: path) returned _ }
+  }
+
+  claim if succeeds {
+    every link in plan.links(folder) { make_link(link) returned _ }
+  }
+
+  claim if succeeds {
+    every path, text in folder.descriptions { write_new(path: path, text: text) returned _ }
+  }
+
+  claim never uses files except [
+    files.read,
+    io.Folder.make_folders,
+    FileControl.link_in,
+    io.Folder.create_new,
+    io.File.add,
+    io.File.close,
+  ]
+
   draft.make_folders(folder.name, durable: false)
   target = draft.subfolder(folder.name)
   for path in plan.subfolders { target.make_folders(path, durable: false) }
   for link in plan.links(folder) { make_link(link, source, target) }
-  for path, text in folder.descriptions {
-    // This has to be a new file, since writing through a link would change the sheet's own.
-    file = target.create_new(path, replacing: none)
-    file.add(text)
-    file.close()
+  for path, text in folder.descriptions { write_new(target, path, text) }
+}
+
+// This has to be a new file, since writing through a link would change the sheet's own.
+fn write_new(target: io.Folder, path: Str, text: Str) {
+  claim if succeeds {
+    io.Folder.create_new(path: path) returned _
+      and io.File.add(_, text.bytes) returned _
+      and io.File.close returned _
   }
+
+  file = target.create_new(path, replacing: none)
+  file.add(text)
+  file.close()
 }
 
 // This works on open folders, so that no symbolic link is followed on the way to either name.
 fn make_link(link: Link, source: io.Folder, target: io.Folder) {
+  claim if succeeds { FileControl.link_in returned :done }
+
   source.with_parent(link.from, (from_folder, from) => {
     target.with_parent(link.to, (to_folder, to) => {
       (from_name, to_name) = (system.raw_name_bytes(from), system.raw_name_bytes(to))
@@ -60,6 +127,16 @@ fn make_link(link: Link, source: io.Folder, target: io.Folder) {
 // Fails unless `published` has all that the plan would put there. If it was there already, it may
 // have come from another layout, or from another sheet of the same name.
 pub fn check_published(plan: Plan, source: io.Folder, published: io.Folder) {
+  claim if succeeds {
+    every folder in plan.folders {
+      every link in plan.links(folder) { is_linked(link) returned true }
+    }
+  }
+
+  claim if succeeds {
+    is_linked never returned false and check_descriptions(plan.folders) returned _
+  }
+
   if Set.of(published.list_names()) != Set.of(plan.folders.map(folder => folder.name)) {
     fail refusal(published, "", mismatch)
   }
