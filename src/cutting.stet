@@ -27,6 +27,13 @@ pub fn cut(layout: Layout, from: io.Folder, into: io.Folder, name: Str) -> Outco
       and after publishing.check_published returned _ { Sheet.check_settled returned _ }
   }
 
+  // It's told the texts that the panels were planned from.
+  claim before retiring.retire(_, _, _, retired, cut_by) {
+    retired == name
+      and ((any plan_for(sheet) returned _ { cut_by == sheet.descriptions.texts })
+        or any recover_descriptions returned texts { cut_by == texts })
+  }
+
   // The sheet is also checked before its panels appear.
   claim before io.Folder.rename_new {
     Sheet.check_settled returned _ or recover_descriptions returned _

@@ -24,6 +24,25 @@ pub fn retire(
   // after a check has found it a home.
   claim before io.Folder.remove { io.Folder.sync_tree(path: name) returned _ }
   claim before io.Folder.remove(path: removed) { last has_home(path: removed) returned true }
+  claim before has_home(_, _, homes) {
+    any durable_homes(parent, listed) returned found {
+      parent.name == into.name and listed == name and homes == found
+    }
+  }
+
+  // **A sheet stays whole** unless every one of its files can go.
+  claim before remove_file {
+    any list_tree(folder) returned entries {
+      folder.name == source.name and every entry in entries {
+        entry.stat.kind is :folder or reason_to_stay(path: entry.name) returned none
+      }
+    }
+  }
+
+  // **No late row is dropped.** A description only goes if it still says what the panels were cut
+  // by.
+  claim before remove_aside(_, _, _, texts) { texts == cut_by }
+  claim never uses io.Folder.remove except [remove_aside]
   claim never uses files except [
     files.read,
     io.Folder.sync,
@@ -36,11 +55,15 @@ pub fn retire(
   homes = durable_homes(into, name)
   entries = list_tree(source)
   files = entries.filter(entry => entry.stat.kind is not :folder).map(entry => entry.name)
-  for path in files {
+  for at, path in files {
+    invariant every checked in files[..at] { reason_to_stay(path: checked) returned none }
+
     if reason_to_stay(source, path, homes, cut_by.get(path)) is some(reason) {
       fail refusal(source, path, reason)
     }
   }
+
+  prove every entry in entries { entry.stat.kind is :folder or files.has(entry.name) }
 
   // A crash may have left a file set aside.
   if files.has(aside) { remove_aside(source, aside, homes, cut_by) }
@@ -67,6 +90,25 @@ pub fn retire(
 
 // Returns the files below `name` in `into`, once a power failure can no longer take them away.
 fn durable_homes(into: io.Folder, name: Str) -> Set<Identity> {
+  // They're listed first, so that the syncs cover them all, and the folder's own name.
+  claim if succeeds {
+    after list_tree returned _ {
+      (any io.Folder.sync_tree(parent, path) returned _ {
+        parent.name == into.name and path == name
+      }) and any io.Folder.sync(parent, path) returned _ { parent.name == into.name and path == "" }
+    }
+  }
+
+  claim if succeeds {
+    any io.Folder.subfolder(parent, path) returned published {
+      parent.name == into.name and path == name and any list_tree(folder) returned entries {
+        folder.name == published.name and every home in result {
+          any entry in entries { home == (entry.stat.device, entry.stat.inode) }
+        }
+      }
+    }
+  }
+
   entries = list_tree(into.subfolder(name))
   into.sync_tree(name)
   into.sync()
@@ -74,6 +116,15 @@ fn durable_homes(into: io.Folder, name: Str) -> Set<Identity> {
 }
 
 fn has_home(source: io.Folder, path: Str, homes: Set<Identity>) -> Bool {
+  // **A home is the file itself,** under another name. A copy won't do.
+  claim if succeeds {
+    any file_details.metadata_in(folder, asked) returned some(file) {
+      folder.name == source.name
+        and asked == path
+        and result == (homes.has((file.device, file.inode)) and file.links >= 2)
+    }
+  }
+
   file = file_details.metadata_in(source, path) else fail source.error(path, :missing)
 
   // The count of links catches a file whose homes were removed after they were listed.
@@ -83,6 +134,11 @@ fn has_home(source: io.Folder, path: Str, homes: Set<Identity>) -> Bool {
 // Returns why the file at `path` can't go, or none if it can. If it's a description, `cut_by` is
 // the text that the panels were planned from. A row that's been added since then is on no panel.
 fn reason_to_stay(source: io.Folder, path: Str, homes: Set<Identity>, cut_by: Str?) -> LogLine? {
+  claim if succeeds and result is none { has_home(path: path) returned true }
+  claim if succeeds and result is none and cut_by is some(text) {
+    any io.Folder.read(_, asked) returned contents { asked == path and contents == text.bytes }
+  }
+
   if not has_home(source, path, homes) { return "it has no new home" }
   text = try cut_by
   if source.is_open_for_writing(path) == true { return being_written }
@@ -97,6 +153,12 @@ fn remove_file(source: io.Folder, path: Str, homes: Set<Identity>, cut_by: Map<T
 
 // Removes the file that's set aside if it can go, and otherwise puts it back at `path`.
 fn remove_aside(source: io.Folder, path: Str, homes: Set<Identity>, cut_by: Map<Text, Text>) {
+  claim before io.Folder.remove(_, removed) {
+    any reason_to_stay(_, checked, _, text) returned none {
+      checked == removed and text == cut_by.get(path)
+    }
+  }
+
   if reason_to_stay(source, aside, homes, cut_by.get(path)) is some(reason) {
     source.rename_new(aside, path)
     fail refusal(source, path, reason)
