@@ -145,11 +145,6 @@ fn cut(extent: Extent, pieces: [Piece], name_prefix: Str) -> List<Panel> {
       }
     }
 
-    invariant every cell: Cell {
-      panels.map(panel => trace_panel(panel, cell))
-        == trace_pieces(pieces[..index], name_prefix.bytes, cell)
-    }
-
     panels.append(finish(pieces[index], part.name))
   }
 

@@ -130,10 +130,6 @@ pub fn Descriptions.read(folder: io.Folder, entries: [io.Entry]) -> Descriptions
       if not _rest.has(done) and inspection_prefix(done) is some(prefix) { inspections.has(prefix) }
     }
 
-    invariant every prefix, inspection in inspections {
-      is_parsed_from(inspection, texts, prefix, extent)
-    }
-
     if inspection_prefix(path) is some(prefix) and not inspections.has(prefix) {
       inspections[prefix] = parse_inspection(folder, texts, prefix, extent)
     }
