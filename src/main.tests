@@ -475,3 +475,30 @@ test "an edit in place to a half-retired sheet stops the next run" with scenario
     expect_refusal(cut_sample, "it doesn't match this sheet and layout")
   })
 }
+
+// A station that saves by renaming leaves files whose inodes were already linked, as plain records.
+test "an inspection that's renamed into place at any moment isn't taken for records"
+    with scenarios {
+  set_time_limit(120s)
+  with_sample(() => {
+    write_file("sheets/G1/station.tmp", `{"rotation": 0, "flipped": false}`)
+    write_file("sheets/G1/defects.tmp", "picture,x,y,width,height\n,60,40,1,20")
+    _ = cut_with_pause(() => on_machine(() => {
+      if io.exists("sheets/G1/station.tmp") and io.exists("sheets/G1/defects.tmp") {
+        io.rename("sheets/G1/station.tmp", "sheets/G1/station.json")
+        io.rename("sheets/G1/defects.tmp", "sheets/G1/defects.csv")
+        io.save("renamed", "")
+      }
+    }))
+
+    outcome = run_command(cut_sample)
+    if not names_in(".").has("renamed") {
+      expect outcome.exit_code == 0
+    } else if outcome.exit_code == 0 {
+      expect text_of("panels/G1/G1-B/defects.csv") == "picture,x,y,width,height\n,9,40,1,20\n"
+    } else {
+      expect outcome.exit_code == 1
+        and ["defects.csv", "station.json"].all(name => names_in("sheets/G1").has(name))
+    }
+  })
+}

@@ -65,6 +65,13 @@ pub fn retire(
 
   prove every entry in entries { entry.stat.kind is :folder or files.has(entry.name) }
 
+  // A table that's been renamed into place since the plan was made only has a home as a record.
+  for entry in entries {
+    if sheets.describes_inspection(entry) and not cut_by.has(entry.name) {
+      fail refusal(source, entry.name, changed)
+    }
+  }
+
   // A crash may have left a file set aside.
   if files.has(aside) { remove_aside(source, aside, homes, cut_by) }
 
