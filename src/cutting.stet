@@ -27,7 +27,13 @@ pub fn cut(layout: Layout, from: io.Folder, into: io.Folder, name: Str) -> Outco
       and after publishing.check_published returned _ { Sheet.check_settled returned _ }
   }
 
-  // It's told the texts that the panels were planned from.
+  // That plan is for this sheet and this layout.
+  claim before plan_for(planned, used, _) {
+    used == layout
+      and any Sheet.read(_, asked) returned sheet { asked == name and planned == sheet }
+  }
+
+  // Retiring is given the texts that the panels were planned from.
   claim before retiring.retire(_, _, _, retired, cut_by) {
     retired == name
       and ((any plan_for(sheet) returned _ { cut_by == sheet.descriptions.texts })
@@ -107,6 +113,10 @@ pub fn preview(layout: Layout, from: io.Folder, name: Str) -> Plan {
 }
 
 fn plan_for(sheet: Sheet, layout: Layout, source: io.Folder) -> Plan {
+  // The plan is for the layout's own panels, and only a sheet of another size is refused.
+  claim succeeds == (sheet.descriptions.extent == layout.extent)
+  claim if succeeds { result == Plan(sheet, layout.panels) }
+
   extent = sheet.descriptions.extent
   if extent != layout.extent {
     fail refusal(source, glass_file, "it's {extent}, but the layout is for {layout.extent}")
