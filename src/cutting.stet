@@ -82,7 +82,10 @@ pub fn cut(layout: Layout, from: io.Folder, into: io.Folder, name: Str) -> Outco
   }
 
   sheet.check_settled(source)
-  retiring.retire(source, from, into, name, sheet.descriptions.texts)
+
+  // With a copy, the rest of the sheet is freed before retiring lists everything again.
+  cut_by = copy sheet.descriptions.texts
+  retiring.retire(source, from, into, name, cut_by)
   :cut(plan)
 }
 
