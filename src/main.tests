@@ -502,3 +502,18 @@ test "an inspection that's renamed into place at any moment isn't taken for reco
     }
   })
 }
+
+test "an edited table that a crash set aside is kept, even if it's the last description"
+    with scenarios {
+  with_sample(() => {
+    publish_without_retiring()
+    on_machine(() => {
+      InPlaceEdit.added_row.make()
+      sheet = io.Folder.open_to_edit("sheets/G1")
+      for path in ["glass.json", "aoi/station.json"] { sheet.remove(path) }
+      sheet.rename("aoi/defects.csv", retiring.aside)
+    })
+
+    expect_refusal(cut_sample, "it doesn't match this sheet and layout")
+  })
+}
