@@ -27,8 +27,10 @@
   has only one of `station.json` and `defects.csv`, or if it holds a symbolic link or a special file.
 - It's also refused while another program has an flock on its folder, or has one of its files open
   for writing. Linux only reveals the latter to the file's owner or root, and on a local disk.
-- If a `defects.csv` or a `station.json` is edited after the panels appear, the run fails and leaves
-  it in the sheet, and so do later runs. A station can rule that out by holding the flock.
+- If a `defects.csv` or a `station.json` arrives or is edited after the panels appear, the run fails
+  and leaves it in the sheet, and so do later runs. A station can rule that out by holding the flock.
+- While a half-retired sheet still has such a file, only its own layout can finish it, and the new
+  folders' tables have to be as they were written.
 - If a sheet's folders can be read but not changed, its panels still appear, and the run then fails
   partway through retiring it. Another run finishes once the folders are writable.
 - Runs with the same `--into` take turns, a sheet at a time. On a network disk that may only hold

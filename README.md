@@ -57,22 +57,47 @@ those files from the sheet, along with any `.cutsheet-removing`.
 
 ## What's proved, and what's tested
 
-Proved for all inputs:
-- A panel's list has every defect that covers any of its glass, and no other. The offcuts' list has
-  just the defects that are on no panel.
-- Converted coordinates cover exactly the same glass as the originals, for every flip and rotation.
-  Combining a first and a second cut puts each point where the two would in turn.
-- Retiring a sheet removes a file only after the new folders were synced, and only if the latest
-  check of it found a home. That check, of its inode and link count, is itself only tested.
-- A dry run changes no file.
+Each of these is proved for all inputs, as far as the line below it says.
 
-Checked on every run: the layout fits the sheet and has no overlaps, every listed picture exists,
-the sheet hasn't changed since it was read, and each file has a hard link in the new folders before
-its old name goes.
+- **Layouts.** An accepted layout's panels are just its finished pieces, and each lies where the
+  nested pieces say. They're on the sheet, and no two share any glass or a name.
+  - Decoding the JSON into pieces is only tested, and so is that every good layout is accepted.
+- **Defects.** Every row of a station's table becomes a defect, using that station's own pose. A
+  panel's table has every defect that covers any of its glass, and no other. Each keeps its picture
+  and covers exactly the same glass as the station's row, for every flip and rotation and however
+  many cuts there are. The offcuts' table has just the defects that are on no panel.
+  - The proof runs from the row that the CSV reader decodes to the cells that its writer is given.
+    The CSV text is only tested. So are reading the other columns, telling a table by its name, the
+    size in each `glass.json`, and the new `station.json` files.
+- **The plan.** Every file that was listed in the sheet is planned for at least one new folder.
+  Every folder is to get every shared record and the sheet's original descriptions, and just the
+  pictures of its own defects.
+  - Listing the sheet is only tested, and so are the new folders' names and subfolders.
+- **Publishing.** The panels get their name by one rename, after every planned link and file has
+  been made and then synced. It only uses calls that overwrite nothing, and only removes its draft.
+  - That each link and file lands at the planned path, in the planned folder, is only tested.
+- **Retiring.** It starts only after this sheet's plan has been published or checked on the disk,
+  unless it's resuming for a sheet whose `glass.json` is gone. A file is removed only after the new
+  folders were synced, and only if the latest look at it found an inode that was listed there, with
+  more than one name. A description that the plan was made from also has to have the same text still.
+  - How published folders are compared with a plan, how a sheet is found to have changed, and how a
+    resumed run recovers the descriptions' texts are only tested. So is that retiring finishes.
+- **A dry run** changes no file.
 
-Only tested: reading and writing the files, applying the conversions and turning the lists into
-folders (whole cuts are compared with a model), that every panel gets every record, and that panels
-appear all at once and overwrite nothing. So is surviving kills, power failures, disk errors, other
-runs and late stations, which are simulated at each file operation.
+The proofs are about which calls the program makes, and in what order. They don't say what the disk
+or another program does in between.
 
-By hand, a sheet with a million pictures and 300 panels took 56 seconds and 480 MB.
+Checked on every run: the layout is for glass of the sheet's size, every listed picture exists, and
+the sheet hasn't changed since it was read.
+
+Only tested:
+- Whole cuts are compared with a model that turns a grid of cells, on random sheets and layouts with
+  up to three levels of cuts, and then on a later cut of one panel.
+- Kills, power failures and disk errors are simulated during a first cut and a later one.
+- Another run, or a late station, is simulated at each file operation. The station adds or replaces
+  a log, adds a picture or an inspection, appends a row, or rewrites a table or its pose at the same
+  size and time.
+- Scripts on a real disk try a large sheet with kills, and missing permissions. Files that belong to
+  another user and network disks haven't been tried.
+
+By hand, a sheet with a million pictures and 300 panels took 59 seconds and 500 MB.
