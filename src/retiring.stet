@@ -154,6 +154,11 @@ fn reason_to_stay(source: io.Folder, path: Str, homes: Set<Identity>, cut_by: St
 
 // A station could replace or edit the file between a check and a removal, so it's renamed first.
 fn remove_file(source: io.Folder, path: Str, homes: Set<Identity>, cut_by: Map<Text, Text>) {
+  // It's still judged by its own name, which says whether it's a description.
+  claim before remove_aside(_, original) {
+    original == path and io.Folder.rename_new(_, path, aside) returned _
+  }
+
   source.rename_new(path, aside, durable: false)
   remove_aside(source, path, homes, cut_by)
 }
