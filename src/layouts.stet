@@ -138,6 +138,7 @@ fn cut(extent: Extent, pieces: [Piece], name_prefix: Str) -> List<Panel> {
 
   var panels = List<Panel>()
   for index, part in parts {
+    // The panels so far are apart from each other, and from the pieces that are still to come.
     invariant fit_apart(extent.rect(), panels)
     invariant every panel in panels {
       every later in index..parts.size {
