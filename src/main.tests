@@ -101,6 +101,13 @@ test "one sheet's trouble doesn't stop the next" with scenarios {
   })
 }
 
+test "a name that's too long to look up doesn't stop the next sheet" with scenarios {
+  with_sample(() => {
+    outcome = run_command("{options} {"G".repeat(300)} G1")
+    expect outcome.exit_code == 1 and names_in("panels") == ["G1"]
+  })
+}
+
 test "a sheet that's a symbolic link is refused by itself" with scenarios {
   with_sample(() => {
     on_machine(() => file_details.make_symlink("/tmp", "sheets/G0"))
