@@ -108,6 +108,17 @@ test "a name that's too long to look up doesn't stop the next sheet" with scenar
   })
 }
 
+test "an error at any of one sheet's paths doesn't stop the next" with scenarios {
+  with_sample(() => {
+    for (path, text) in samples.files { write_file(path.replace("G1", "G0"), text) }
+    denied = each("sheets/G0", "sheets/G0/glass.json", "panels/G0", "panels/.G0.draft")
+    main_host().edit_disk(disk => disk.denied = [denied])
+
+    outcome = run_command("{options} G0 G1")
+    expect outcome.exit_code == 1 and outcome.stdout == "{sample_report}\n"
+  })
+}
+
 test "a sheet that's a symbolic link is refused by itself" with scenarios {
   with_sample(() => {
     on_machine(() => file_details.make_symlink("/tmp", "sheets/G0"))
