@@ -43,7 +43,12 @@ fn run(options: Options) -> u8 {
 
   source = io.read(options.layout.path())
   layout = Layout.parse(source) catch e { fail error.other("{options.layout}: {e}") }
-  for name in options.sheets { check_apart(options.from.path(), options.into.path(), name) }
+
+  // A sheet that can't be looked up is refused by itself, when its turn comes.
+  for name in options.sheets {
+    check_apart(options, name) catch io.Error(_) {}
+  }
+
   if not options.dry_run { return cut_all(layout, options) }
 
   from = io.Folder.open_to_read(options.from.path())
@@ -51,12 +56,17 @@ fn run(options: Options) -> u8 {
 }
 
 fn cut_all(layout: Layout, options: Options) -> u8 {
+  claim before cutting.cut(name: sheet) { check_apart(name: sheet) returned _ }
+
   from = io.Folder.open_to_edit(options.from.path())
 
   // Even if the folder exists, this makes its name durable, which every new home depends on.
   io.make_folders(options.into.path())
   into = io.Folder.open_to_edit(options.into.path())
-  for_each_sheet(options.sheets, name => cutting.cut(layout, from, into, name))
+  for_each_sheet(options.sheets, name => {
+    check_apart(options, name)
+    cutting.cut(layout, from, into, name)
+  })
 }
 
 // Reports on each sheet, and returns the exit code. One sheet's trouble doesn't stop the rest.
@@ -78,7 +88,8 @@ fn for_each_sheet<E: Shown>(names: [SheetName], handle: fn(Str) -> Outcome fails
 }
 
 // If one of these folders were in the other, a file's old name could pass for its new home.
-fn check_apart(from: Path, into: Path, name: Str) {
+fn check_apart(options: Options, name: Str) {
+  (from, into) = (options.from.path(), options.into.path())
   sheet: Path = "{from}/{name}"
   panels: Path = "{into}/{name}"
 
