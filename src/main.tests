@@ -157,6 +157,13 @@ test "a sheet can't be its own new home" with scenarios {
   })
 }
 
+test "a sheet that's inside its own draft isn't cleared away with it" with scenarios {
+  with_sample(() => {
+    on_machine(() => io.rename("sheets", "panels/.G1.draft"))
+    expect_refusal(cut_sample.replace("sheets", "panels/.G1.draft"), "apart", exit_code: 2)
+  })
+}
+
 const cut_panel = "--layout second.json --from panels/G1 --into panels G1-B"
 
 // Cuts the sample, and has another station inspect panel B, which is then ready for `cut_panel`.
