@@ -164,6 +164,21 @@ test "a sheet that's inside its own draft isn't cleared away with it" with scena
   })
 }
 
+test "no file is lost, however --from and --into lie" with scenarios {
+  with_sample(() => {
+    places = ["top", "top/G1", "top/G1/G1", "top/.G1.draft", "top/.G1.draft/old"]
+    (from, into) = (each(places), each(places))
+    for (path, text) in samples.files { write_file(path.replace("sheets", from), text) }
+    if each(false, true) and not names_in("top").has("G1") {
+      on_machine(() => file_details.make_symlink("/tmp", "top/G1"))
+    }
+
+    before = texts("top").values()
+    _ = run_command("--layout layout.json --from {from} --into {into} G1")
+    expect Set.of(texts("top").values()).has_all(Set.of(before))
+  })
+}
+
 const cut_panel = "--layout second.json --from panels/G1 --into panels G1-B"
 
 // Cuts the sample, and has another station inspect panel B, which is then ready for `cut_panel`.
