@@ -35,7 +35,8 @@
   partway through retiring it. Another run finishes once the folders are writable.
 - Runs with the same `--into` take turns, a sheet at a time. On a network disk that may only hold
   for runs on one machine.
-- One sheet's trouble doesn't stop the sheets after it.
+- One sheet's trouble doesn't stop the sheets after it. But a run doesn't start if any sheet's folder
+  overlaps its own panels' folder or their draft.
 - A sheet that's gone from `--from` and has a folder in `--into` is "already cut", which is a success.
 - `--into` is created if it's missing. A dry run doesn't look at what's in it.
 - Each cut has one `offcuts` folder, even with second cuts or no defects in the scrap. It has the

@@ -5,6 +5,7 @@ import io
 import ./cutting { Outcome }
 import ./layouts { Layout }
 import ./plans { Plan }
+import ./publishing { draft_of }
 
 // Divides each glass sheet's inspection folder into folders for the panels that are cut from it.
 data Options {
@@ -87,17 +88,20 @@ fn for_each_sheet<E: Shown>(names: [SheetName], handle: fn(Str) -> Outcome fails
   exit_code
 }
 
-// If one of these folders were in the other, a file's old name could pass for its new home.
+// If the sheet overlapped its panels, a file's old name could pass for its new home. If it were in
+// their draft, it would be cleared away with that.
 fn check_apart(options: Options, name: Str) {
   (from, into) = (options.from.path(), options.into.path())
   sheet: Path = "{from}/{name}"
-  panels: Path = "{into}/{name}"
-
-  // A link is never followed, so it's refused later without stopping the other sheets.
-  if is_link(sheet) or is_link(panels) { return }
-  if io.is_within(sheet, panels) or io.is_within(panels, sheet) {
-    fail error.other("{name}: its folder in --from and its folder in --into have to be apart")
+  if overlap(sheet, "{into}/{name}") or overlap(sheet, "{into}/{draft_of(name)}") {
+    fail error.other("{name}: its folder in --from and its folders in --into have to be apart")
   }
+}
+
+// A link is never followed, so where it leads doesn't matter.
+fn overlap(first: Path, second: Path) -> Bool {
+  if is_link(first) or is_link(second) { return false }
+  io.is_within(first, second) or io.is_within(second, first)
 }
 
 fn is_link(path: Path) -> Bool {

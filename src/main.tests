@@ -3,7 +3,6 @@ import file_details
 import sim
 import tasks
 import server/scenarios { CommandResult, main_host, power_loss, run_command, write_file }
-import ./publishing
 import ./retiring
 import ./samples
 import ./sheets

@@ -66,7 +66,7 @@ pub fn publish<E>(
   }
 }
 
-fn draft_of(name: Str) -> Text { ".{name}.draft" }
+pub fn draft_of(name: Str) -> Text { ".{name}.draft" }
 
 fn build(plan: Plan, folder: NewFolder, source: io.Folder, draft: io.Folder) {
   // It only succeeds if it has made all that's planned.
