@@ -216,6 +216,12 @@ test "cutting a sheet a second time does nothing" with scenarios {
   })
 }
 
+test "with --from and --into swapped, an uncut sheet isn't called cut" with scenarios {
+  with_sample(() => {
+    expect_refusal("--layout layout.json --from panels --into sheets G1", "no such file or folder")
+  })
+}
+
 test "another sheet of the same name is refused" with scenarios {
   with_sample(() => {
     expect run_command(cut_sample).exit_code == 0
