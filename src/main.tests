@@ -222,6 +222,27 @@ test "with --from and --into swapped, an uncut sheet isn't called cut" with scen
   })
 }
 
+test "a sheet that's gone is already cut just if --into has something that was cut from it"
+    with scenarios {
+  with_sample(() => {
+    expect run_command(cut_sample).exit_code == 0
+    write_file("other/G1/notes/today.txt", "")
+    shipped = each("G1-A", "offcuts")
+    on_machine(() => {
+      io.make_folders("empty/G1")
+      io.make_folders("misnamed/G2")
+      io.rename("panels/G1/{shipped}", "misnamed/G2/{shipped}")
+    })
+
+    into = each("panels", "panels/G1", "panels/G1/G1-B/cut-from", "other", "empty", "misnamed")
+    name = each("G1", "G1-B", "G2")
+    outcome = run_command("--layout layout.json --from sheets --into {into} {name}")
+    is_cut = into == "panels" and name == "G1"
+    expect outcome.exit_code == if is_cut { 0 } else { 1 }
+    expect outcome.stdout == if is_cut { "G1: already cut\n" } else { "" }
+  })
+}
+
 test "another sheet of the same name is refused" with scenarios {
   with_sample(() => {
     expect run_command(cut_sample).exit_code == 0
