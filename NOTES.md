@@ -37,7 +37,8 @@
   for runs on one machine.
 - One sheet's trouble doesn't stop the sheets after it. But a run doesn't start if any sheet's folder
   overlaps its own panels' folder or their draft.
-- A sheet that's gone from `--from` and has a folder in `--into` is "already cut", which is a success.
+- A sheet that's gone from `--from` is "already cut", which is a success, if its folder in `--into`
+  still has one of its panels or its offcuts.
 - `--into` is created if it's missing. A dry run doesn't look at what's in it.
 - Each cut has one `offcuts` folder, even with second cuts or no defects in the scrap. It has the
   shared records and the sheet's upright coordinates, but no `glass.json`, so it can't be cut again.

@@ -56,7 +56,7 @@ pub fn cut(layout: Layout, from: io.Folder, into: io.Folder, name: Str) -> Outco
   // Runs take turns at `into`, since each clears away the draft that it finds there.
   _turn = into.lock()
   is_published = into.stat(name) is some(found) and found.kind is :folder
-  if is_published and not from.exists(name) {
+  if is_published and not from.exists(name) and has_part_of(name, into.subfolder(name)) {
     from.sync()  // The run that removed the sheet may have been killed before it could do this.
     return :already_cut
   }
@@ -87,6 +87,12 @@ pub fn cut(layout: Layout, from: io.Folder, into: io.Folder, name: Str) -> Outco
   cut_by = copy sheet.descriptions.texts
   retiring.retire(source, from, into, name, cut_by)
   :cut(plan)
+}
+
+// Whether a panel or the offcuts of this sheet are in the folder. The rest may have moved on.
+fn has_part_of(name: Str, folder: io.Folder) -> Bool {
+  original = "{plans.history_of(name)}/{glass_file}"
+  folder.list().any(part => part.stat.kind is :folder and folder.exists("{part.name}/{original}"))
 }
 
 // Returns the texts that a half-retired sheet was cut by, if it may still have any of those files.
