@@ -284,6 +284,14 @@ test "an interrupted cut isn't finished if its panels lack one of the sheet's fo
   })
 }
 
+test "an interrupted cut isn't finished if an inspection has been withdrawn" with scenarios {
+  with_sample(() => {
+    publish_without_retiring()
+    on_machine(() => io.remove_tree("sheets/G1/aoi"))
+    expect_refusal(cut_sample, "it doesn't match this sheet and layout")
+  })
+}
+
 // Returns the text of every file below the folder, other than those in a draft.
 fn contents(folder: Path) -> List<Text> {
   paths = inodes(folder).keys().filter(path => not path.contains(".draft/"))
