@@ -292,6 +292,27 @@ test "an interrupted cut isn't finished if an inspection has been withdrawn" wit
   })
 }
 
+test "an interrupted cut is finished just if its sheet has lost no file" with scenarios {
+  with_sample(() => {
+    publish_without_retiring()
+    write_file("panels/G1/G1-A/edge.log", "a panel may have been inspected meanwhile")
+
+    var removed = 0
+    for path, _ in inodes("sheets/G1") {
+      if path != "glass.json" and each(false, true) {
+        on_machine(() => io.Folder.open_to_edit("sheets/G1").remove(path))
+        removed += 1
+      }
+    }
+
+    if removed == 0 {
+      expect run_command(cut_sample) == CommandResult { stdout: "{sample_report}\n" }
+    } else {
+      expect_refusal(cut_sample, "cutsheet: G1: ")
+    }
+  })
+}
+
 // Returns the text of every file below the folder, other than those in a draft.
 fn contents(folder: Path) -> List<Text> {
   paths = inodes(folder).keys().filter(path => not path.contains(".draft/"))
