@@ -29,6 +29,8 @@
   for writing. Linux only reveals the latter to the file's owner or root, and on a local disk.
 - If a `defects.csv` or a `station.json` arrives or is edited after the panels appear, the run fails
   and leaves it in the sheet, and so do later runs. A station can rule that out by holding the flock.
+- An interrupted cut of a sheet that's still whole isn't finished if its offcuts have a file that the
+  sheet lacks. A file that's removed from a sheet once retiring has begun just stays in the panels.
 - While a half-retired sheet still has such a file, only its own layout can finish it, and the new
   folders' tables have to be as they were written.
 - If a sheet's folders can be read but not changed, its panels still appear, and the run then fails

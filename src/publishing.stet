@@ -3,7 +3,7 @@ import io
 import system
 import unix { FileControl }
 import ./plans { Link, NewFolder, Plan }
-import ./sheets { refusal }
+import ./sheets { list_tree, refusal }
 
 const mismatch: LogLine = "it doesn't match this sheet and layout"
 
@@ -124,8 +124,8 @@ fn make_link(link: Link, source: io.Folder, target: io.Folder) {
   })
 }
 
-// Fails unless `published` has all that the plan would put there. If it was there already, it may
-// have come from another layout, or from another sheet of the same name.
+// Fails unless `published` was made by this plan. If it was there already, it may have come from
+// another layout, from another sheet of the same name, or from this one before a change.
 pub fn check_published(plan: Plan, source: io.Folder, published: io.Folder) {
   claim if succeeds {
     every folder in plan.folders {
@@ -150,9 +150,22 @@ pub fn check_published(plan: Plan, source: io.Folder, published: io.Folder) {
     for link in plan.links(folder) {
       if not is_linked(link, source, target) { fail refusal(target, link.to, mismatch) }
     }
+
+    // A record or an inspection that the sheet has lost is still in every new folder. Stations may
+    // have added to the panels since, but not to the offcuts.
+    if folder.name == plans.offcuts { check_no_other_file(plan, folder, target) }
   }
 
   check_descriptions(plan.folders, published)
+}
+
+fn check_no_other_file(plan: Plan, folder: NewFolder, target: io.Folder) {
+  planned = Set.of(plan.links(folder).map(link => link.to) + folder.descriptions.keys())
+  for entry in list_tree(target) {
+    if entry.stat.kind is not :folder and not planned.has(entry.name) {
+      fail refusal(target, entry.name, mismatch)
+    }
+  }
 }
 
 // Fails unless each of these folders is in `published`, and has just the text that's planned in
