@@ -612,3 +612,16 @@ test "an edited table that a crash set aside is kept, even if it's the last desc
     expect_refusal(cut_sample, "it doesn't match this sheet and layout")
   })
 }
+
+test "a record that's renamed into place in a half-retired sheet is kept" with scenarios {
+  with_sample(() => {
+    write_file("sheets/G1/route.tmp", "washed, then dropped")
+    publish_without_retiring()
+    on_machine(() => {
+      io.remove("sheets/G1/glass.json")
+      io.rename("sheets/G1/route.tmp", "sheets/G1/route.log")
+    })
+
+    expect_refusal(cut_sample, `"sheets/G1/route.log": it has no new home`)
+  })
+}
