@@ -625,3 +625,21 @@ test "a record that's renamed into place in a half-retired sheet is kept" with s
     expect_refusal(cut_sample, `"sheets/G1/route.log": it has no new home`)
   })
 }
+
+test "no file is retired under a name that it doesn't have in the new folders" with scenarios {
+  with_sample(() => {
+    publish_without_retiring()
+    on_machine(() => io.remove("sheets/G1/glass.json"))
+    paths = inodes("sheets/G1").keys()
+    from = each(paths)
+    to = each(paths.filter(path => path != from) + ["late.log", "dust.png", "aoi/route.log"])
+    keeps_old_name = each(false, true)
+    on_machine(() => {
+      sheet = io.Folder.open_to_edit("sheets/G1")
+      sheet.rename(from, to)
+      if keeps_old_name { file_details.make_hard_link_in(sheet, to, from) }
+    })
+
+    expect_refusal(cut_sample, "\"sheets/G1/{to}\": ")
+  })
+}
