@@ -27,8 +27,9 @@
   has only one of `station.json` and `defects.csv`, or if it holds a symbolic link or a special file.
 - It's also refused while another program has an flock on its folder, or has one of its files open
   for writing. Linux only reveals the latter to the file's owner or root, and on a local disk.
-- If a `defects.csv` or a `station.json` arrives or is edited after the panels appear, the run fails
-  and leaves it in the sheet, and so do later runs. A station can rule that out by holding the flock.
+- If a file arrives or is renamed after the panels appear, or a `defects.csv` or a `station.json` is
+  edited, the run fails and leaves it in the sheet, and so do later runs. A station can rule that
+  out by holding the flock.
 - An interrupted cut of a sheet that's still whole isn't finished if its offcuts have a file that the
   sheet lacks. A file that's removed from a sheet once retiring has begun just stays in the panels.
 - While a half-retired sheet still has such a file, only its own layout can finish it, and the new

@@ -78,8 +78,9 @@ Each of these is proved for all inputs, as far as the line below it says.
   - That each link and file lands at the planned path, in the planned folder, is only tested.
 - **Retiring.** It starts only after this sheet's plan has been published or checked on the disk,
   unless it's resuming for a sheet whose `glass.json` is gone. A file is removed only after the new
-  folders were synced, and only if the latest look at it found an inode that was listed there, with
-  more than one name. A description that the plan was made from also has to have the same text still.
+  folders were synced, and only if the latest look found it to be a file that was listed there under
+  the same path, and to have more than one name. If a crash left it as `.cutsheet-removing`, any path
+  will do. A description that the plan was made from also has to have the same text still.
   - How published folders are compared with a plan, how a sheet is found to have changed, and how a
     resumed run recovers the descriptions' texts are only tested. So is that retiring finishes.
 - **A dry run** changes no file.

@@ -3,10 +3,14 @@
 // It goes by what's on the disk and not by a plan, so a mistake in a plan can't lose a file.
 import file_details
 import io
+import ./plans { history_of }
 import ./sheets { being_written, changed, glass_file, list_tree, refusal }
 
 // A file's device and inode, which all of its hard links share.
 type Identity = (Int, Int)
+
+// A file that's in one of the new folders, and the path that it came from in the sheet.
+data Home { identity: Identity, original: Text }
 
 // A file has this name in the sheet's folder for the moment before it's removed.
 pub const aside = ".cutsheet-removing"
@@ -24,7 +28,7 @@ pub fn retire(
   // after a check has found it a home.
   claim before io.Folder.remove { io.Folder.sync_tree(path: name) returned _ }
   claim before io.Folder.remove(path: removed) { last has_home(path: removed) returned true }
-  claim before has_home(_, _, homes) {
+  claim before has_home(_, _, _, homes) {
     any durable_homes(parent, listed) returned found {
       parent.name == into.name and listed == name and homes == found
     }
@@ -58,14 +62,14 @@ pub fn retire(
   for at, path in files {
     invariant every checked in files[..at] { reason_to_stay(path: checked) returned none }
 
-    if reason_to_stay(source, path, homes, cut_by.get(path)) is some(reason) {
+    if reason_to_stay(source, path, path, homes, cut_by.get(path)) is some(reason) {
       fail refusal(source, path, reason)
     }
   }
 
   prove every entry in entries { entry.stat.kind is :folder or files.has(entry.name) }
 
-  // A table that's been renamed into place since the plan was made only has a home as a record.
+  // A table that was out of the sheet when `cut_by` was recovered may have come back edited.
   for entry in entries {
     if sheets.describes_inspection(entry) and not cut_by.has(entry.name) {
       fail refusal(source, entry.name, changed)
@@ -96,7 +100,7 @@ pub fn retire(
 }
 
 // Returns the files below `name` in `into`, once a power failure can no longer take them away.
-fn durable_homes(into: io.Folder, name: Str) -> Set<Identity> {
+fn durable_homes(into: io.Folder, name: Str) -> Set<Home> {
   // They're listed first, so that the syncs cover them all, and the folder's own name.
   claim if succeeds {
     after list_tree returned _ {
@@ -110,7 +114,7 @@ fn durable_homes(into: io.Folder, name: Str) -> Set<Identity> {
     any io.Folder.subfolder(parent, path) returned published {
       parent.name == into.name and path == name and any list_tree(folder) returned entries {
         folder.name == published.name and every home in result {
-          any entry in entries { home == (entry.stat.device, entry.stat.inode) }
+          any entry in entries { is_home(entry, home, name) }
         }
       }
     }
@@ -119,41 +123,82 @@ fn durable_homes(into: io.Folder, name: Str) -> Set<Identity> {
   entries = list_tree(into.subfolder(name))
   into.sync_tree(name)
   into.sync()
-  Set.of(entries.map(entry => (entry.stat.device, entry.stat.inode)))
+
+  var homes = Set<Home>()
+  for entry in entries { homes.extend(as_homes(entry, name)) }
+  homes
 }
 
-fn has_home(source: io.Folder, path: Str, homes: Set<Identity>) -> Bool {
-  // **A home is the file itself,** under another name. A copy won't do.
+// Whether this entry of the new folders is that file, at the same path in one of them or in its
+// history of the sheet.
+spec fn is_home(entry: io.Entry, home: Home, sheet_name: Str) -> Bool {
+  home.identity == (entry.stat.device, entry.stat.inode)
+    and entry.name.cut('/').1 is some(path)
+    and (path == home.original
+      or path.bytes == history_of(sheet_name).bytes + ['/'] + home.original.bytes)
+}
+
+fn as_homes(entry: io.Entry, sheet_name: Str) -> List<Home> {
+  identity = (entry.stat.device, entry.stat.inode)
+  (_, some(path)) = entry.name.cut('/') else return []
+  var homes: List<Home> = [Home { identity, original: path }]
+  if path.strip_prefix("{history_of(sheet_name)}/") is some(original) {
+    homes.push(Home { identity, original })
+  }
+
+  homes
+}
+
+// Whether the file at `path` has a home for `original`, which is its path before it was set aside.
+fn has_home(source: io.Folder, path: Str, original: Str, homes: Set<Home>) -> Bool {
+  // **A home is the file itself, under the same path.** A copy won't do, and nor will a link that
+  // was made before a station renamed it. If a crash left it set aside, its path isn't known.
   claim if succeeds {
     any file_details.metadata_in(folder, asked) returned some(file) {
       folder.name == source.name
         and asked == path
-        and result == (homes.has((file.device, file.inode)) and file.links >= 2)
+        and result
+          == (file.links >= 2 and any home in homes {
+            home.identity == (file.device, file.inode)
+              and (home.original == original or original == aside)
+          })
     }
   }
 
   file = file_details.metadata_in(source, path) else fail source.error(path, :missing)
+  identity = (file.device, file.inode)
+  is_listed = if original == aside {
+    homes.any(home => home.identity == identity)
+  } else {
+    homes.has(Home { identity, original })
+  }
 
   // The count of links catches a file whose homes were removed after they were listed.
-  homes.has((file.device, file.inode)) and file.links > 1
+  is_listed and file.links > 1
 }
 
 // Returns why the file at `path` can't go, or none if it can. If it's a description, `cut_by` is
 // the text that the panels were planned from. A row that's been added since then is on no panel.
-fn reason_to_stay(source: io.Folder, path: Str, homes: Set<Identity>, cut_by: Str?) -> LogLine? {
-  claim if succeeds and result is none { has_home(path: path) returned true }
+fn reason_to_stay(
+  source: io.Folder,
+  path: Str,
+  original: Str,
+  homes: Set<Home>,
+  cut_by: Str?,
+) -> LogLine? {
+  claim if succeeds and result is none { has_home(_, path, original) returned true }
   claim if succeeds and result is none and cut_by is some(text) {
     any io.Folder.read(_, asked) returned contents { asked == path and contents == text.bytes }
   }
 
-  if not has_home(source, path, homes) { return "it has no new home" }
+  if not has_home(source, path, original, homes) { return "it has no new home" }
   text = try cut_by
   if source.is_open_for_writing(path) == true { return being_written }
   if source.read(path) != text.bytes { changed } else { none }
 }
 
 // A station could replace or edit the file between a check and a removal, so it's renamed first.
-fn remove_file(source: io.Folder, path: Str, homes: Set<Identity>, cut_by: Map<Text, Text>) {
+fn remove_file(source: io.Folder, path: Str, homes: Set<Home>, cut_by: Map<Text, Text>) {
   // It's still judged by its own name, which says whether it's a description.
   claim before remove_aside(_, original) {
     original == path and io.Folder.rename_new(_, path, aside) returned _
@@ -164,14 +209,14 @@ fn remove_file(source: io.Folder, path: Str, homes: Set<Identity>, cut_by: Map<T
 }
 
 // Removes the file that's set aside if it can go, and otherwise puts it back at `path`.
-fn remove_aside(source: io.Folder, path: Str, homes: Set<Identity>, cut_by: Map<Text, Text>) {
+fn remove_aside(source: io.Folder, path: Str, homes: Set<Home>, cut_by: Map<Text, Text>) {
   claim before io.Folder.remove(_, removed) {
-    any reason_to_stay(_, checked, _, text) returned none {
-      checked == removed and text == cut_by.get(path)
+    any reason_to_stay(_, checked, original, _, text) returned none {
+      checked == removed and original == path and text == cut_by.get(path)
     }
   }
 
-  if reason_to_stay(source, aside, homes, cut_by.get(path)) is some(reason) {
+  if reason_to_stay(source, aside, path, homes, cut_by.get(path)) is some(reason) {
     source.rename_new(aside, path)
     fail refusal(source, path, reason)
   }
