@@ -68,6 +68,16 @@ test "a sheet is cut into panels that share its files" with scenarios {
   })
 }
 
+test "a folder of one defect's pictures only goes where they do" with scenarios {
+  with_sample(() => {
+    write_file("sheets/G1/aoi/0004/top.png", "pit")
+    write_file("sheets/G1/aoi/defects.csv", samples.defects + "\n0004/top.png,38,10,1,1")
+    expect run_command(cut_sample).exit_code == 0
+    expect names_in("panels/G1/G1-A/aoi/0004") == ["top.png"]
+    expect names_in("panels/G1/G1-B/aoi") == ["defects.csv", "scratch.png", "station.json"]
+  })
+}
+
 test "a dry run gives the same report, and changes nothing" with scenarios {
   with_sample(() => {
     before = inodes(".")
