@@ -169,7 +169,12 @@ fn any_pieces(
 data Flaw { id: Int, picture: Text, size: Int, cells: List<Int> }
 
 // What a sheet's or a panel's folder should hold.
-data Glass { grid: Grid, flaws: Map<Text, List<Flaw>> = Map(), records: List<Text> = [] }
+data Glass {
+  grid: Grid,
+  flaws: Map<Text, List<Flaw>> = Map(),
+  records: List<Text> = [],
+  empty_folders: List<Text> = [],
+}
 
 data NumberedRow { id: Int, picture: Text, x: Int, y: Int, width: Int, height: Int }
 
@@ -211,7 +216,7 @@ fn Glass.inspection_files(self) -> List<Text> {
 // Returns the part of the glass that has this grid, and the flaws that pass `keep`.
 fn Glass.part(self, name: Str, grid: Grid, keep: fn(Flaw) -> Bool) -> Glass {
   history = (@inspection_files() + ["glass.json"]).map(path => "cut-from/{name}/{path}")
-  var part = Glass { grid, records: @records + history }
+  var part = Glass { grid, records: @records + history, empty_folders: @empty_folders }
   own = cells(grid)
   for prefix, flaws in @flaws {
     part.flaws[prefix] = flaws.filter(keep)
@@ -247,6 +252,10 @@ fn expect_glass(folder: io.Folder, glass: Glass, is_panel: Bool, originals: Map<
   found = inodes_in(folder)
   expect found.keys().sorted() == (linked.keys() + written).sorted()
   for path in linked { expect found.get(path) == originals.get(path) }
+
+  // The sheet's empty folders are kept, and the cut makes no more of them.
+  folders = list_tree(folder).filter(entry => entry.stat.kind is :folder).map(entry => entry.name)
+  expect folders.filter(path => folder.list_names(path).is_empty()) == glass.empty_folders.sorted()
 }
 
 // Cuts the glass by a new layout, compares each new folder with the model, and returns the panels.
@@ -285,10 +294,13 @@ test "any sheet, and then one of its panels, is cut as the model says" (seed: u6
   for prefix in ["", "aoi/", "aoi/pass 2/"] {
     if rng.below(3) > 0 { inspect(edit rng, edit sheet, "sheets/G", prefix) }
     if rng.below(2) > 0 { sheet.records.push("{prefix}overview.png") }
+    if rng.below(3) == 0 { sheet.empty_folders.push("{prefix}close/spare") }
   }
 
   for path in sheet.records { Fs.write_file("sheets/G/{path}", "record") }
-  panels = cut_and_compare(edit rng, sheet, io.Folder.open_to_edit("sheets"), "G")
+  from = io.Folder.open_to_edit("sheets")
+  for path in sheet.empty_folders { from.make_folders("G/{path}") }
+  panels = cut_and_compare(edit rng, sheet, from, "G")
 
   name = panels.keys()[rng.below(panels.size)]
   var panel = copy panels[name]
