@@ -45,8 +45,9 @@
 - `--into` is created if it's missing. A dry run doesn't look at what's in it.
 - Each cut has one `offcuts` folder, even with second cuts or no defects in the scrap. It has the
   shared records and the sheet's upright coordinates, but no `glass.json`, so it can't be cut again.
-- Every new folder has all of the sheet's subfolders, and a table for each inspection even if that
-  has no rows. A subfolder that's made once retiring has begun, and is still empty, is just removed.
+- Every new folder has a table for each inspection, even if that has no rows.
+- A subfolder goes wherever a file in it does, and an empty one goes to every new folder. One that's
+  made once retiring has begun, and is still empty, is just removed.
 - A panel's `glass.json` also says which sheet it was cut from, and where it lay.
 - Linked files keep their owner, mode and modification time, and editing one in place changes it for
   every panel. New folders and tables follow the umask.

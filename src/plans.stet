@@ -19,8 +19,8 @@ pub data NewFolder {
   descriptions: Map<Text, Text> = Map(),  // the text of each file that's written anew, by its path
 }
 
-// Each of the `folders` gets all of the `subfolders` and all of the `shared` links.
-pub data Plan { subfolders: List<Text>, shared: List<Link>, folders: List<NewFolder> }
+// Each of the `folders` gets the sheet's `empty_folders` and all of the `shared` links.
+pub data Plan { empty_folders: List<Text>, shared: List<Link>, folders: List<NewFolder> }
 
 // A panel's glass.json is like a sheet's, so that the panel can be cut again.
 data PanelGlassFile { width: Length, height: Length, cut_from: Text, placement: Placement }
@@ -59,14 +59,33 @@ pub fn Plan.new(sheet: Sheet, panels: [Panel]) -> Plan {
   shared = sheet.records.map(path => Link { from: path, to: path })
     + sheet.descriptions.texts.keys().map(path => Link { from: path, to: "{history}/{path}" })
 
-  var subfolders =
-    sheet.entries.filter(entry => entry.stat.kind is :folder).map(entry => entry.name)
-  subfolders.push(history)
-  for prefix, _ in sheet.descriptions.inspections {
-    subfolders.push("{history}/{prefix}".trim_suffix("/"))
+  parents = parents_of(sheet.entries.map(entry => entry.name))
+  empty_folders = sheet.entries
+    .filter(entry => entry.stat.kind is :folder and not parents.has(entry.name))
+    .map(entry => entry.name)
+
+  Plan { empty_folders, shared, folders: new_folders(sheet.name, sheet.descriptions, panels) }
+}
+
+// Returns the subfolders that directly hold these paths.
+fn parents_of(paths: [Text]) -> Set<Text> {
+  var parents = Set<Text>()
+  for path in paths {
+    if path.cut_last('/') is (parent, some(_)) { parents.add(parent) }
   }
 
-  Plan { subfolders, shared, folders: new_folders(sheet.name, sheet.descriptions, panels) }
+  parents
+}
+
+// Returns the subfolders to make in a new folder, along with any above them. It doesn't get all of
+// the sheet's, since a station may make one for each defect.
+pub fn Plan.subfolders(self, folder: NewFolder) -> List<Text> {
+  @empty_folders + parents_of(@files(folder)).keys()
+}
+
+// Returns the path of every file in a new folder.
+pub fn Plan.files(self, folder: NewFolder) -> List<Text> {
+  @links(folder).map(link => link.to) + folder.descriptions.keys()
 }
 
 pub fn Plan.links(self, folder: NewFolder) -> List<Link> {

@@ -71,7 +71,7 @@ pub fn draft_of(name: Str) -> Text { ".{name}.draft" }
 fn build(plan: Plan, folder: NewFolder, source: io.Folder, draft: io.Folder) {
   // It only succeeds if it has made all that's planned.
   claim if succeeds {
-    every path in plan.subfolders { io.Folder.make_folders(path: path) returned _ }
+    every path in plan.subfolders(folder) { io.Folder.make_folders(path: path) returned _ }
   }
 
   claim if succeeds {
@@ -93,7 +93,7 @@ fn build(plan: Plan, folder: NewFolder, source: io.Folder, draft: io.Folder) {
 
   draft.make_folders(folder.name, durable: false)
   target = draft.subfolder(folder.name)
-  for path in plan.subfolders { target.make_folders(path, durable: false) }
+  for path in plan.subfolders(folder) { target.make_folders(path, durable: false) }
   for link in plan.links(folder) { make_link(link, source, target) }
   for path, text in folder.descriptions { write_new(target, path, text) }
 }
@@ -143,7 +143,7 @@ pub fn check_published(plan: Plan, source: io.Folder, published: io.Folder) {
 
   for folder in plan.folders {
     target = published.subfolder(folder.name)
-    for path in plan.subfolders {
+    for path in plan.subfolders(folder) {
       if not target.exists(path) { fail refusal(target, path, mismatch) }
     }
 
@@ -160,7 +160,7 @@ pub fn check_published(plan: Plan, source: io.Folder, published: io.Folder) {
 }
 
 fn check_no_other_file(plan: Plan, folder: NewFolder, target: io.Folder) {
-  planned = Set.of(plan.links(folder).map(link => link.to) + folder.descriptions.keys())
+  planned = Set.of(plan.files(folder))
   for entry in list_tree(target) {
     if entry.stat.kind is not :folder and not planned.has(entry.name) {
       fail refusal(target, entry.name, mismatch)
