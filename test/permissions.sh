@@ -34,7 +34,7 @@ new_sheet() {
   listing sheets > whole
 }
 
-# Gives the path $1 the mode $2. The cut has to fail, and leave the sheet $3: whole or published.
+# Gives the path $1 the mode $2. The cut has to fail, and leave the sheet as it was.
 check() {
   new_sheet
   mode=$(stat -c %a "$1")
@@ -44,25 +44,21 @@ check() {
   chmod "$mode" "$1"
   [ "$code" = 1 ] && grep -q 'access is denied' err || fail "$1 with mode $2 gave $code: $(cat err)"
 
-  if [ "$3" = whole ]; then
-    listing sheets | cmp -s whole - || fail "$1: the sheet has changed"
-    [ -z "$(ls -A panels)" ] || fail "$1: a refused cut left something behind"
-  else
-    [ -z "$(inodes panels/G1 | comm -23 before -)" ] || fail "$1: a file has no new home"
-  fi
+  listing sheets | cmp -s whole - || fail "$1: the sheet has changed"
+  [ -z "$(ls -A panels)" ] || fail "$1: a refused cut left something behind"
 
   cutsheet || fail "$1: the second run failed: $(cat err)"
   [ -z "$(inodes panels/G1 | comm -23 before -)" ] || fail "$1: a file was lost"
   [ -z "$(ls -A sheets)" ] && [ "$(ls -A panels)" = G1 ] || fail "$1: the cut wasn't finished"
 }
 
-check panels 555 whole
-check sheets/G1/aoi 311 whole
-check sheets/G1/aoi 644 whole
-check sheets/G1/aoi/defects.csv 200 whole
-check sheets/G1/aoi 555 published
-check sheets/G1 555 published
-check sheets 555 published
+check panels 555
+check sheets/G1/aoi 311
+check sheets/G1/aoi 644
+check sheets/G1/aoi/defects.csv 200
+check sheets/G1/aoi 555
+check sheets/G1 555
+check sheets 555
 
 # A picture is only linked, so it doesn't have to be readable.
 new_sheet
