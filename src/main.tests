@@ -102,6 +102,22 @@ test "where links can't be made, no draft is left" with scenarios {
   })
 }
 
+test "a read-only folder stops a cut before it starts, unless it's empty" with scenarios {
+  with_sample(() => {
+    folder = each("", "G1", "G1/aoi", "G1/old", "G1/old/empty")
+    on_machine(() => {
+      io.make_folders("sheets/G1/old/empty")
+      file_details.set_metadata(io.Folder.open_to_edit("sheets"), folder, mode: 0o555)
+    })
+
+    if folder == "G1/old/empty" {
+      expect run_command(cut_sample) == CommandResult { stdout: "{sample_report}\n" }
+    } else {
+      expect_refusal(cut_sample, "access is denied")
+    }
+  })
+}
+
 test "one sheet's trouble doesn't stop the next" with scenarios {
   with_sample(() => {
     outcome = run_command("{options} G0 G1")
