@@ -34,8 +34,9 @@
   sheet lacks. A file that's removed from a sheet once retiring has begun just stays in the panels.
 - While a half-retired sheet still has such a file, only its own layout can finish it, and the new
   folders' tables have to be as they were written.
-- If a sheet's folders can be read but not changed, its panels still appear, and the run then fails
-  partway through retiring it. Another run finishes once the folders are writable.
+- A sheet is refused whole if the user can't change `--from`, or any of its folders that isn't empty.
+  If a file can't be removed for another reason, as in someone else's sticky folder, the panels still
+  appear and retiring fails partway. Another run finishes once that's put right.
 - Runs with the same `--into` take turns, a sheet at a time. On a network disk that may only hold
   for runs on one machine.
 - One sheet's trouble doesn't stop the sheets after it. But a run doesn't start if any sheet's folder

@@ -1,5 +1,6 @@
 // The steps of cutting one sheet, in order.
 import io
+import unix { FileControl }
 import ./layouts { Layout }
 import ./plans { Plan }
 import ./publishing
@@ -49,6 +50,7 @@ pub fn cut(layout: Layout, from: io.Folder, into: io.Folder, name: Str) -> Outco
     files.read,
     io.Folder.lock,
     io.Folder.sync,
+    FileControl.check_write_access_in,
     publishing.publish,
     retiring.retire,
   ]
@@ -75,6 +77,7 @@ pub fn cut(layout: Layout, from: io.Folder, into: io.Folder, name: Str) -> Outco
 
   sheet = Sheet.read(source, name)
   plan = plan_for(sheet, layout, source)
+  retiring.check_allowed(source, sheet.entries, from)
   if is_published {
     publishing.check_published(plan, source, into.subfolder(name))
   } else {

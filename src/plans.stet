@@ -6,7 +6,7 @@ import ./inspections { Defect, Inspection, is_picture_of }
 import ./layouts { Panel }
 import ./sheets {
   Descriptions, Sheet, StationFile, defects_file, glass_file, history_folder, is_picture,
-  station_file,
+  parents_of, station_file,
 }
 
 // A hard link, from a path in the sheet's folder to one in a new folder.
@@ -65,16 +65,6 @@ pub fn Plan.new(sheet: Sheet, panels: [Panel]) -> Plan {
     .map(entry => entry.name)
 
   Plan { empty_folders, shared, folders: new_folders(sheet.name, sheet.descriptions, panels) }
-}
-
-// Returns the subfolders that directly hold these paths.
-fn parents_of(paths: [Text]) -> Set<Text> {
-  var parents = Set<Text>()
-  for path in paths {
-    if path.cut_last('/') is (parent, some(_)) { parents.add(parent) }
-  }
-
-  parents
 }
 
 // Returns the subfolders to make in a new folder, along with any above them. It doesn't get all of

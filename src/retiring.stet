@@ -3,8 +3,9 @@
 // It goes by what's on the disk and not by a plan, so a mistake in a plan can't lose a file.
 import file_details
 import io
+import unix { FileControl }
 import ./plans { history_of }
-import ./sheets { being_written, changed, glass_file, list_tree, refusal }
+import ./sheets { being_written, changed, glass_file, list_tree, parents_of, refusal }
 
 // A file's device and inode, which all of its hard links share.
 type Identity = (Int, Int)
@@ -14,6 +15,23 @@ data Home { identity: Identity, original: Text }
 
 // A file has this name in the sheet's folder for the moment before it's removed.
 pub const aside = ".cutsheet-removing"
+
+// Fails if the system says that this user can't change a folder that retiring would have to.
+// `entries` are those of `source`, which is in `from`.
+pub fn check_allowed(source: io.Folder, entries: [io.Entry], from: io.Folder) {
+  check_writable(from)
+  check_writable(source)
+  for path in parents_of(entries.map(entry => entry.name)) {
+    check_writable(source.subfolder(path))
+  }
+}
+
+// An older kernel may not say, and then retiring finds out for itself.
+fn check_writable(folder: io.Folder) {
+  if FileControl.check_write_access_in(folder.handle, "", false) is :failed(reason) {
+    fail folder.error("", reason)
+  }
+}
 
 // Removes `source`, which is `name` in `from`, if all of its files are below `name` in `into`.
 // `cut_by` has the text that each description had when the panels were planned, by its path.

@@ -59,6 +59,16 @@ pub spec fn is_picture(path: Str, descriptions: Descriptions) -> Bool {
 // Lists everything below a folder, sorted by path.
 pub fn list_tree(folder: io.Folder) -> List<io.Entry> { folder.walk(enter: _ => true) }
 
+// Returns the subfolders that directly hold these paths.
+pub fn parents_of(paths: [Text]) -> Set<Text> {
+  var parents = Set<Text>()
+  for path in paths {
+    if path.cut_last('/') is (parent, some(_)) { parents.add(parent) }
+  }
+
+  parents
+}
+
 // Returns a failure that's about one path in a folder.
 pub fn refusal(folder: io.Folder, path: Str, reason: LogLine) -> error.Error {
   error.other("{folder.name_of(path)}: {reason}")
