@@ -52,6 +52,11 @@ pub fn retire(
     }
   }
 
+  // Only a file that an earlier run set aside is judged without its own path.
+  claim before remove_aside(_, original) {
+    if original == aside { io.Folder.rename_new never called }
+  }
+
   // **A sheet stays whole** unless every one of its files can go.
   claim before remove_file {
     any list_tree(folder) returned entries {
