@@ -9,6 +9,17 @@
   square unit of the panel.
 - Does retiring a sheet's folder mean archiving it? For now it's removed, since all of its files
   live on in the new folders.
+- Should a picture that no row names stop the cut? For now it's a shared record. So a table that's
+  cut short, or an inspection whose files are `DEFECTS.CSV` and `STATION.JSON`, gives panels that
+  list too few defects, with no warning. Refusing would need a rule for what a picture is.
+- Should a subfolder with its own `glass.json` stop the cut? For now that file is a record, as a
+  station's copy would be. So if one sheet is moved into another, its defects go to the other's panels.
+- Should new folders and tables be as private as the sheet's? For now they follow the umask, so a
+  table of mode 600 in a folder of mode 700 can become readable by everyone.
+- Can panels be moved or cut again before their sheet is retired? For now an interrupted cut may
+  then have to be finished by hand. No file is lost.
+- Can a layout be kept in its sheet's folder? For now it moves to the panels as a record, so a
+  second run has to be given its new path.
 
 ## Rules that must always hold
 1. No file is ever lost. A sheet's folder goes only after every file has a new home, even if the

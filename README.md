@@ -49,11 +49,15 @@ coordinates. The sheet's original `glass.json`, `station.json` and `defects.csv`
 Or, if it's inspected in between, cut it later with another layout, using `--from panels/G1` and the
 piece's name, such as `G1-A`.
 
-**If a run is interrupted,** run the same command again. If a station has changed the sheet since
-its panels appeared, that's refused. While the sheet still has its `glass.json` it's whole, so move
-`panels/SHEET` out of the way and cut it again. Otherwise move the late file to where it belongs.
-If it edited a `defects.csv` or a `station.json`, correct the panels by hand, and then remove all of
-those files from the sheet, along with any `.cutsheet-removing`.
+**If a run is interrupted,** run the same command again, before you move its panels or cut them.
+
+**If a station has changed the sheet** since its panels appeared, the run is refused.
+- If the sheet's `glass.json` is still the same file (`test -ef`) as the one in the panels'
+  `cut-from/SHEET/`, the sheet is whole. Move `panels/SHEET` out of the way and cut it again.
+- Otherwise some of its files are only in the panels, so keep those, and move each late file to
+  where it belongs. A `.cutsheet-removing` may be the only copy of one. If a `defects.csv` or a
+  `station.json` was edited, correct the panels by hand, and then move all of those files out of the
+  sheet.
 
 ## What's proved, and what's tested
 
@@ -88,8 +92,9 @@ Each of these is proved for all inputs, as far as the line below it says.
 The proofs are about which calls the program makes, and in what order. They don't say what the disk
 or another program does in between.
 
-Checked on every run: the layout is for glass of the sheet's size, every listed picture exists, and
-the sheet hasn't changed since it was read.
+Checked on every run: the layout is for glass of the sheet's size, every listed picture exists, the
+sheet is apart from its panels and their draft, its folders can be changed, and it hasn't changed
+since it was read.
 
 Only tested:
 - Whole cuts are compared with a model that turns a grid of cells, on random sheets and layouts with
@@ -98,7 +103,9 @@ Only tested:
 - Another run, or a late station, is simulated at each file operation. The station adds or replaces
   a log, adds a picture or an inspection, appends a row, or rewrites a table or its pose at the same
   size and time.
-- Scripts on a real disk try a large sheet with kills, and missing permissions. Files that belong to
-  another user and network disks haven't been tried.
+- An interrupted cut is run again after the sheet's files are removed, renamed or linked.
+- A sheet that's gone is only "already cut" if something that was cut from it is in `--into`.
+- Scripts on a real disk try a large sheet with kills, and missing permissions. Network disks
+  haven't been tried.
 
-By hand, a sheet with a million pictures and 300 panels took 59 seconds and 500 MB.
+By hand, a sheet with a million pictures and 300 panels took one to two minutes and 550 MB.
