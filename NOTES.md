@@ -1,14 +1,6 @@
 # Notes
 
 ## Open questions
-- SPEC.md names no file formats, so the ones in README.md are this program's own. Do the stations
-  write something else?
-- Does a defect that lies partly on a panel and partly on scrap belong in the offcuts too? For now
-  it doesn't: the offcuts get just the defects that touch no panel.
-- Does a defect that ends exactly at a panel's edge touch it? For now it has to cover at least one
-  square unit of the panel.
-- Does retiring a sheet's folder mean archiving it? For now it's removed, since all of its files
-  live on in the new folders.
 - Should a picture that no row names stop the cut? For now it's a shared record. So a table that's
   cut short, or an inspection whose files are `DEFECTS.CSV` and `STATION.JSON`, gives panels that
   list too few defects, with no warning. Refusing would need a rule for what a picture is.
@@ -16,10 +8,6 @@
   station's copy would be. So if one sheet is moved into another, its defects go to the other's panels.
 - Should new folders and tables be as private as the sheet's? For now they follow the umask, so a
   table of mode 600 in a folder of mode 700 can become readable by everyone.
-- Can panels be moved or cut again before their sheet is retired? For now an interrupted cut may
-  then have to be finished by hand. No file is lost.
-- Can a layout be kept in its sheet's folder? For now it moves to the panels as a record, so a
-  second run has to be given its new path.
 
 ## Rules that must always hold
 1. No file is ever lost. A sheet's folder goes only after every file has a new home, even if the
@@ -32,6 +20,14 @@
 6. Nobody sees half of a sheet's panels, and nothing that's already there is overwritten.
 
 ## Other rules
+- The file formats are the ones in README.md. Retiring a sheet removes its folder, and keeps no
+  archive.
+- A defect touches a panel if it covers at least one square unit of it, so meeting its edge isn't
+  enough. One that's partly on a panel and partly on scrap goes only to its panels.
+- An interrupted cut has to be finished before its panels are moved or cut. Otherwise it may have to
+  be finished by hand, though no file is lost.
+- A layout that's kept in its sheet's folder is a record. It moves to the panels, so a second run has
+  to be given its new path.
 - A defect isn't clipped at a cut, so its `x` or `y` on a panel may be negative. Pictures aren't
   cropped or turned.
 - A sheet is refused, and left as it is, if a defect misses the glass altogether, if an inspection
