@@ -94,6 +94,13 @@ test "a layout for glass of another size is refused" with scenarios {
   })
 }
 
+test "a table that's cut short doesn't give clean panels" with scenarios {
+  with_sample(() => {
+    write_file("sheets/G1/aoi/defects.csv", samples.defects.lines()[..2].join("\n"))
+    expect_refusal(each("", "--dry-run ") + cut_sample, `"sheets/G1/aoi/chip.png": no row names`)
+  })
+}
+
 test "where links can't be made, no draft is left" with scenarios {
   with_sample(() => {
     main_host().edit_disk(disk => disk.supports_links = false)
