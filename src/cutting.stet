@@ -5,13 +5,24 @@ import ./layouts { Layout }
 import ./plans { Plan }
 import ./publishing
 import ./retiring
-import ./sheets { Descriptions, Sheet, glass_file, list_tree, refusal }
+import ./sheets { Descriptions, Ending, Sheet, glass_file, list_tree, refusal }
 
 pub type Outcome = cut(Plan) | already_cut
 
 // Cuts the sheet whose folder is `name` in `from`. The new folders go under that name in `into`.
 // It picks up wherever an earlier run stopped, which it can tell from those two folders alone.
-pub fn cut(layout: Layout, from: io.Folder, into: io.Folder, name: Str) -> Outcome {
+pub fn cut(
+  layout: Layout,
+  from: io.Folder,
+  into: io.Folder,
+  name: Str,
+  share: [Ending],
+) -> Outcome {
+  // **No picture goes astray.** A folder gets one for its own defects, or because it was asked for.
+  claim before publishing.publish(plan) {
+    every link in plan.shared { sheets.may_be_shared(link.to, share) }
+  }
+
   // **Retiring comes last.** It starts only once the plan has been published, or found on the disk,
   // and the sheet has then been found unchanged. Otherwise the sheet has already lost its
   // glass.json.
@@ -75,7 +86,7 @@ pub fn cut(layout: Layout, from: io.Folder, into: io.Folder, name: Str) -> Outco
     return :already_cut
   }
 
-  sheet = Sheet.read(source, name)
+  sheet = Sheet.read(source, name, share)
   plan = plan_for(sheet, layout, source)
   retiring.check_allowed(source, sheet.entries, from)
   if is_published {
@@ -119,9 +130,9 @@ fn recover_descriptions(
 }
 
 // Returns what cutting the sheet would make.
-pub fn preview(layout: Layout, from: io.Folder, name: Str) -> Plan {
+pub fn preview(layout: Layout, from: io.Folder, name: Str, share: [Ending]) -> Plan {
   source = from.subfolder(name)
-  plan_for(Sheet.read(source, name), layout, source)
+  plan_for(Sheet.read(source, name, share), layout, source)
 }
 
 fn plan_for(sheet: Sheet, layout: Layout, source: io.Folder) -> Plan {

@@ -98,7 +98,7 @@ test "a cut matches the model" (poses: Poses, spots: [Spot; 6]) {
     piece_json("B", half_area, poses.half, piece_json("1", inner_area, poses.inner)),
   ]
   layout = Layout.parse(`{"width":12,"height":9,"panels":[` + pieces.join(",") + "]}")
-  _ = cut(layout, io.Folder.open_to_edit("sheets"), io.Folder.open_or_create("panels"), "G")
+  _ = cut(layout, io.Folder.open_to_edit("sheets"), io.Folder.open_or_create("panels"), "G", [])
 
   defects = spoiled_cells(table, view)
   for (name, grid) in [("G-A", panel), ("G-B-1", inner)] {
@@ -267,7 +267,7 @@ fn cut_and_compare(edit rng: Rng, glass: Glass, from: io.Folder, name: Str) -> M
   pieces = any_pieces(edit rng, glass.grid, name, 3, edit grids)
   layout = Layout.parse("\{{extent_json(glass.grid)},\"panels\":[{pieces}]}")
   into = io.Folder.open_or_create("panels")
-  _ = cut(layout, from, into, name)
+  _ = cut(layout, from, into, name, ["overview.png"])
   expect not from.exists(name) and into.list_names(name) == grids.keys() + ["offcuts"]
 
   var panels = Map<Text, Glass>(), used = List<Int>()

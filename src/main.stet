@@ -1,4 +1,4 @@
-// cutsheet [--dry-run] --layout FILE --from FOLDER --into FOLDER SHEET...
+// cutsheet [--dry-run] [--share ENDING]... --layout FILE --from FOLDER --into FOLDER SHEET...
 import cli
 import error
 import io
@@ -6,13 +6,15 @@ import ./cutting { Outcome }
 import ./layouts { Layout }
 import ./plans { Plan }
 import ./publishing { draft_of }
+import ./sheets { Ending }
 
 // Divides each glass sheet's inspection folder into folders for the panels that are cut from it.
 data Options {
-  layout: cli.File,  // where the panels lie on each sheet
-  from: cli.File,    // the folder that holds the sheets' folders
-  into: cli.File,    // the folder to put the panels in, on the same file system
-  dry_run: Bool,     // say what each panel would get, and change nothing
+  layout: cli.File,     // where the panels lie on each sheet
+  from: cli.File,       // the folder that holds the sheets' folders
+  into: cli.File,       // the folder to put the panels in, on the same file system
+  dry_run: Bool,        // say what each panel would get, and change nothing
+  share: List<Ending>,  // share a picture that no row names, if its path ends with this
   sheets: SheetNames,
 }
 
@@ -21,6 +23,7 @@ Options is cli.Cli {
   from as "--from FOLDER"
   into as "--into FOLDER"
   dry_run as "-n --dry-run"
+  share as "--share ENDING"
   sheets as "SHEET"
 }
 
@@ -53,11 +56,12 @@ fn run(options: Options) -> u8 {
   if not options.dry_run { return cut_all(layout, options) }
 
   from = io.Folder.open_to_read(options.from.path())
-  for_each_sheet(options.sheets, name => :cut(cutting.preview(layout, from, name)))
+  for_each_sheet(options.sheets, name => :cut(cutting.preview(layout, from, name, options.share)))
 }
 
 fn cut_all(layout: Layout, options: Options) -> u8 {
   claim before cutting.cut(name: sheet) { check_apart(name: sheet) returned _ }
+  claim before cutting.cut(share: endings) { endings == options.share }
 
   from = io.Folder.open_to_edit(options.from.path())
 
@@ -66,7 +70,7 @@ fn cut_all(layout: Layout, options: Options) -> u8 {
   into = io.Folder.open_to_edit(options.into.path())
   for_each_sheet(options.sheets, name => {
     check_apart(options, name)
-    cutting.cut(layout, from, into, name)
+    cutting.cut(layout, from, into, name, options.share)
   })
 }
 

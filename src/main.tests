@@ -29,10 +29,14 @@ fn text_of(path: Str) -> Text {
   on_machine(() => io.Folder.open_to_read(".").read_text(path))
 }
 
+fn entries_in(folder: Path) -> List<io.Entry> {
+  on_machine(() => sheets.list_tree(io.Folder.open_to_read(folder)))
+}
+
 // Returns the inode of each file below the folder, by its path.
 fn inodes(folder: Path) -> Map<Text, Int> {
-  entries = on_machine(() => sheets.list_tree(io.Folder.open_to_read(folder)))
-  Map.of(entries.filter(entry => entry.stat.kind is :file), entry => (entry.name, entry.stat.inode))
+  files = entries_in(folder).filter(entry => entry.stat.kind is :file)
+  Map.of(files, entry => (entry.name, entry.stat.inode))
 }
 
 // Expects the command to fail with this message, and to leave every file where it was.
@@ -98,6 +102,75 @@ test "a table that's cut short doesn't give clean panels" with scenarios {
   with_sample(() => {
     write_file("sheets/G1/aoi/defects.csv", samples.defects.lines()[..2].join("\n"))
     expect_refusal(each("", "--dry-run ") + cut_sample, `"sheets/G1/aoi/chip.png": no row names`)
+  })
+}
+
+// Cuts the sample, and expects a dry run to say the same. If any of its files are `offending`, it
+// has to name one of them and change nothing. Otherwise it has to succeed.
+fn expect_cut_unless(offending: [Text], flags: Str = "") {
+  before = entries_in(".")
+  preview = run_command("--dry-run {flags} {cut_sample}")
+  outcome = run_command("{flags} {cut_sample}")
+  expect outcome == preview
+  if offending.is_empty() {
+    expect outcome.exit_code == 0
+  } else {
+    expect outcome.exit_code == 1 and outcome.stdout == ""
+    expect offending.any(path => outcome.stderr.contains("\"sheets/G1/{path}\""))
+    expect entries_in(".") == before
+  }
+}
+
+test "whichever rows are lost, a picture only goes with its defect, unless it's shared"
+    with scenarios {
+  with_sample(() => {
+    ending = each(".jpg", "chip.png", "aoi/dust.png", "G1/aoi/dust.png", ".PNG", "dust", "g")
+    var table = "picture,x,y,width,height", unnamed = List<Text>()
+    for row in samples.defects.lines()[1..] {
+      if each(true, false) { table.add("\n{row}") } else { unnamed.push("aoi/{row.cut(',').0}") }
+    }
+
+    write_file("sheets/G1/aoi/defects.csv", table)
+    offending = unnamed.filter(path => not path.ends_with(ending))
+    expect_cut_unless(offending, "--share {ending}")
+    if offending.is_empty() {
+      on_b = inodes("panels/G1/G1-B").keys().filter(path => path.ends_with(".png"))
+      expect Set.of(on_b) == Set.of(unnamed + ["aoi/scratch.png"])
+    }
+  })
+}
+
+// Returns the text with a capital for each bit that's set.
+fn with_capitals(text: Str, bits: u16) -> Text {
+  List
+    .filled_by(text.size, at => {
+      letter = text[at..at + 1]
+      if ((bits >> at) & 1) == 1 { letter.upper_ascii() } else { copy letter }
+    })
+    .join("")
+}
+
+// The places that a stray file is tried in. Only the sheet's own cut-from is ignored.
+table Place  | prefix: Str     | is_ignored: Bool {
+  top        | ""              | false
+  inspection | "aoi/"          | false
+  deep       | "tft/.pass 2/"  | false
+  history    | "cut-from/G0/"  | true
+  inner      | "aoi/cut-from/" | false
+  lookalike  | "cut-from-old/" | false
+}
+
+test "a picture that no row names is refused, in any format, letter case and place" (
+  capitals: u16,
+  place: Place,
+  has_stem: Bool,
+) with scenarios {
+  with_sample(() => {
+    pictures = [".png", ".jpg", ".jpeg", ".bmp", ".gif", ".tif", ".tiff", ".pbm", ".pgm", ".ppm"]
+    suffix = sim.one_of(pictures[..] + ["png", ".png.txt", ".pngs", ".svg", ".png/log"])
+    path = place.prefix + (if has_stem { "v1.2" } else { "" }) + with_capitals(suffix, capitals)
+    write_file("sheets/G1/{path}", "stray")
+    expect_cut_unless(if pictures.has(suffix) and not place.is_ignored { [path] } else { [] })
   })
 }
 
@@ -173,6 +246,8 @@ test "a wrong command line or layout exits with 2" with scenarios {
     for name in ["..", ".G1.draft", "sheets/G1"] {
       expect_refusal("{cut_sample} {name}", "not a path", exit_code: 2)
     }
+
+    expect_refusal(`--share "" ` + cut_sample, "can't be empty", exit_code: 2)
 
     write_file("layout.json", samples.layout.replace("51", "48"))
     expect_refusal(cut_sample, "panels A and B overlap", exit_code: 2)
@@ -290,7 +365,7 @@ test "another sheet of the same name is refused" with scenarios {
 fn publish_without_retiring() {
   on_machine(() => {
     source = io.Folder.open_to_edit("sheets/G1")
-    plan = Plan(sheets.Sheet.read(source, "G1"), Layout.parse(samples.layout).panels)
+    plan = Plan(sheets.Sheet.read(source, "G1", []), Layout.parse(samples.layout).panels)
     publishing.publish(plan, source, io.Folder.open_to_edit("panels"), "G1", () => {})
   })
 }

@@ -5,7 +5,7 @@ import ./samples
 with Fs, Disk, FileInfo, FileControl = samples.disk()
 
 fn sample_plan() -> Plan {
-  sheet = Sheet.read(io.Folder.open_to_read("sheets/G1"), "G1")
+  sheet = Sheet.read(io.Folder.open_to_read("sheets/G1"), "G1", [])
   Plan(sheet, Layout.parse(samples.layout).panels)
 }
 

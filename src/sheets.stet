@@ -13,6 +13,13 @@ pub const defects_file = "defects.csv"
 // coordinates, so a later cut treats them as plain records.
 pub const history_folder = "cut-from"
 
+const picture_suffixes: List<Text> = [
+  ".png", ".jpg", ".jpeg", ".bmp", ".gif", ".tif", ".tiff", ".pbm", ".pgm", ".ppm",
+]
+
+// The end of a path, by which the user asks to share a picture that no row names.
+pub type Ending = Text where not it.is_empty(), "can't be empty"
+
 pub const being_written: LogLine = "another program has it open for writing"
 pub const changed: LogLine = "it changed while it was being cut"
 
@@ -56,6 +63,18 @@ pub spec fn is_picture(path: Str, descriptions: Descriptions) -> Bool {
   }
 }
 
+// Whether a file with this path may go to every panel, given the endings that the user shares.
+pub spec fn may_be_shared(path: Str, share: [Ending]) -> Bool {
+  is_history(path) or not has_picture_name(path) or any ending in share { path.ends_with(ending) }
+}
+
+fn has_picture_name(path: Str) -> Bool {
+  lower = path.lower_ascii()
+  picture_suffixes.any(suffix => lower.ends_with(suffix))
+}
+
+fn is_history(path: Str) -> Bool { path.starts_with("{history_folder}/") }
+
 // Lists everything below a folder, sorted by path.
 pub fn list_tree(folder: io.Folder) -> List<io.Entry> { folder.walk(enter: _ => true) }
 
@@ -74,7 +93,7 @@ pub fn refusal(folder: io.Folder, path: Str, reason: LogLine) -> error.Error {
   error.other("{folder.name_of(path)}: {reason}")
 }
 
-pub fn Sheet.read(folder: io.Folder, name: Str) -> Sheet {
+pub fn Sheet.read(folder: io.Folder, name: Str, _share: [Ending]) -> Sheet {
   claim if succeeds {
     any list_tree(listed) returned entries {
       listed.name == folder.name and entries == result.entries
@@ -188,7 +207,7 @@ pub fn describes_inspection(entry: io.Entry) -> Bool {
 
 // If this file makes its folder an inspection, returns the path up to the file's name.
 fn inspection_prefix(path: Str) -> Str? {
-  if path.starts_with("{history_folder}/") { return none }
+  if is_history(path) { return none }
   prefix = try (path.strip_suffix(station_file) else path.strip_suffix(defects_file))
   if prefix.is_empty() or prefix.ends_with("/") { prefix } else { none }
 }

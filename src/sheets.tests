@@ -3,18 +3,20 @@ import ./samples
 
 with Fs, Disk, FileInfo, FileControl = samples.disk()
 
-fn read_sample() -> Sheet { Sheet.read(io.Folder.open_to_read("sheets/G1"), "G1") }
+fn read_sample(share: [Ending] = []) -> Sheet {
+  Sheet.read(io.Folder.open_to_read("sheets/G1"), "G1", share)
+}
 
 fn complaint() -> Text {
   _ = read_sample() catch e { return "{e}" }
   ""
 }
 
-test "whatever no table names is a shared record" {
+test "whatever no table names is a shared record, if it's no picture or was asked for" {
   Fs.write_file("sheets/G1/aoi/overview.png", "")
   Fs.write_file("sheets/G1/aoi/old-defects.csv", "")
   Fs.write_file("sheets/G1/cut-from/G0/aoi/defects.csv", "")
-  sheet = read_sample()
+  sheet = read_sample(["overview.png"])
   expect sheet.descriptions.texts.keys() == ["glass.json", "aoi/defects.csv", "aoi/station.json"]
   expect sheet.records
     == ["aoi/old-defects.csv", "aoi/overview.png", "cut-from/G0/aoi/defects.csv", "route.log"]

@@ -39,7 +39,7 @@ inodes sheets > before
 
 # Starts a cut, and kills it as soon as this test passes.
 kill_when() {
-  "$PROGRAM" --layout layout.json --from sheets --into panels G1 > out &
+  "$PROGRAM" --share overview.png --layout layout.json --from sheets --into panels G1 > out &
   timeout 120 sh -c "until [ $1 ]; do sleep 0.01; done" || fail "it never came to $1"
   kill -9 $! 2> /dev/null || true  # On a fast disk it may have finished.
   wait $! 2> /dev/null || true
@@ -47,7 +47,7 @@ kill_when() {
 
 kill_when '-e panels/.G1.draft/G1-5 -o -e panels/G1'
 kill_when '! -e sheets/G1/glass.json'
-"$PROGRAM" --layout layout.json --from sheets --into panels G1 > out
+"$PROGRAM" --share overview.png --layout layout.json --from sheets --into panels G1 > out
 
 inodes panels > after
 [ -z "$(comm -23 before after)" ] || fail "a file was lost"
