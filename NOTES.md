@@ -1,9 +1,9 @@
 # Notes
 
 ## Open questions
-- Should a picture that no row names stop the cut? For now it's a shared record. So a table that's
-  cut short, or an inspection whose files are `DEFECTS.CSV` and `STATION.JSON`, gives panels that
-  list too few defects, with no warning. Refusing would need a rule for what a picture is.
+- Should an unnamed picture in the sheet's own `cut-from` stop the cut? For now that folder is
+  ignored, as the owner asked, so one that's put there reaches every panel without `--share`. It's the
+  only exception to rule 7. The program itself puts no picture there.
 - Should a subfolder with its own `glass.json` stop the cut? For now that file is a record, as a
   station's copy would be. So if one sheet is moved into another, its defects go to the other's panels.
 - Should new folders and tables be as private as the sheet's? For now they follow the umask, so a
@@ -18,6 +18,8 @@
    the sheet and however many cuts there are.
 5. Every panel has every shared record, as a hard link to the same file.
 6. Nobody sees half of a sheet's panels, and nothing that's already there is overwritten.
+7. A picture that no row names never reaches a panel, unless the user asked to share it.
+8. A sheet that's refused for such a picture is left exactly as it was.
 
 ## Other rules
 - The file formats are the ones in README.md. Retiring a sheet removes its folder, and keeps no
@@ -32,7 +34,9 @@
   cropped or turned.
 - A sheet is refused, and left as it is, if a defect misses the glass altogether, if an inspection
   has only one of `station.json` and `defects.csv`, or if it holds a symbolic link or a special file.
-- It's also refused while another program has an flock on its folder, or has one of its files open
+- A sheet with an unnamed picture is refused even if an interrupted run has made its panels, unless
+  it's half retired, which means that its `glass.json` is gone. An empty `--share` exits with 2.
+- A sheet is refused while another program has an flock on its folder, or has one of its files open
   for writing. Linux only reveals the latter to the file's owner or root, and on a local disk.
 - If a file arrives or is renamed after the panels appear, or a `defects.csv` or a `station.json` is
   edited, the run fails and leaves it in the sheet, and so do later runs. A station can rule that

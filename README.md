@@ -4,7 +4,7 @@ Divides a glass sheet's inspection folder into folders for the panels that are c
 defect's picture goes to every panel that it touches, or else to the offcuts. The records that all
 share are hard linked, and then the sheet's folder is removed. It runs on Linux.
 
-    cutsheet [--dry-run] --layout FILE --from FOLDER --into FOLDER SHEET...
+    cutsheet [--dry-run] [--share ENDING]... --layout FILE --from FOLDER --into FOLDER SHEET...
 
 Each SHEET is the name of a folder in `--from`. It and `--into` have to be on one mounted file
 system, and the user has to be allowed to link and remove the sheet's files. The exit code is 0 if
@@ -35,7 +35,17 @@ measured rightward and downward from the top left corner. Glass that isn't uprig
 | `glass.json` | The sheet's `width` and `height` when it's upright. |
 | `station.json`, in each inspection's folder | The `rotation` and `flipped` with which that station held it. |
 | `defects.csv`, beside that | A row for each defect as the station saw it, in UTF-8: `picture,x,y,width,height` and any other columns. `picture` is a path below that folder, or is empty. |
-| Any file that no row names | A shared record. |
+| Any other file that no row names | A shared record, unless it's a picture. |
+
+**A picture that no row names** may mean that a table was cut short, so its sheet is refused. Here a
+picture is a file whose name ends in `.png`, `.jpg`, `.jpeg`, `.bmp`, `.gif`, `.tif`, `.tiff`, `.pbm`,
+`.pgm` or `.ppm`, in any letter case, though a row may name a file of any kind. A lost row that leaves
+no unnamed picture can't be noticed.
+
+If a station saves an overview, pass `--share ENDING`, such as `--share _map.bmp`, once for each
+ending. An unnamed picture whose path within the sheet ends with exactly that text is then a shared
+record. One that a row names still goes with its defect. Keep the ending narrow, since `--share .png`
+also lets a lost row's picture through. A later cut of a panel needs the option again.
 
 A layout, such as [example/layout.json](example/layout.json), has the sheet's `width` and `height`
 and its `panels`. Each has a `name`, and the `x`, `y`, `width` and `height` of its place on the

@@ -138,7 +138,7 @@ pub fn preview(layout: Layout, from: io.Folder, name: Str, share: [Ending]) -> P
 fn plan_for(sheet: Sheet, layout: Layout, source: io.Folder) -> Plan {
   // The plan is for the layout's own panels, and only a sheet of another size is refused.
   claim succeeds == (sheet.descriptions.extent == layout.extent)
-  claim if succeeds { result == Plan(sheet, layout.panels) }
+  claim if succeeds { identical(result, Plan(sheet, layout.panels)) }
 
   extent = sheet.descriptions.extent
   if extent != layout.extent {

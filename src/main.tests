@@ -140,6 +140,99 @@ test "whichever rows are lost, a picture only goes with its defect, unless it's 
   })
 }
 
+const two_halves = """
+    \{"width": 100, "height": 50, "panels": [
+      \{"name": "A", "x": 0, "y": 0, "width": 50, "height": 50},
+      \{"name": "B", "x": 50, "y": 0, "width": 45, "height": 50}
+    ]}
+    """
+
+// Writes a sheet for `two_halves`, with a defect on each.
+fn write_plain_sheet(folder: Str) {
+  write_file("{folder}/glass.json", `{"width": 100, "height": 50}`)
+  write_file("{folder}/aoi/station.json", `{"rotation": 0, "flipped": false}`)
+  write_file(
+    "{folder}/aoi/defects.csv",
+    "picture,x,y,width,height\na.png,10,10,2,2\nb.png,60,10,2,2\n",
+  )
+  for name in ["a", "b"] { write_file("{folder}/aoi/{name}.png", name) }
+}
+
+fn with_plain_sheet(scene: fn()) {
+  scenarios.run(main, autostart: false, () => {
+    write_file("layout.json", two_halves)
+    write_plain_sheet("sheets/G1")
+    scene()
+  })
+}
+
+test "the sheet after one with a lost row is still cut" with scenarios {
+  with_plain_sheet(() => {
+    write_file("sheets/G1/aoi/defects.csv", "picture,x,y,width,height\na.png,10,10,2,2\n")
+    write_plain_sheet("sheets/G2")
+    before = entries_in("sheets/G1")
+    outcome = run_command("{options} G1 G2")
+    expect outcome.exit_code == 1 and outcome.stderr.contains("aoi/b.png")
+    expect outcome.stdout.lines() == [
+      "G2/G2-A: 1 defect, 1 picture, 3 shared records",
+      "G2/G2-B: 1 defect, 1 picture, 3 shared records",
+      "G2/offcuts: 0 defects, 0 pictures, 3 shared records",
+    ]
+    expect entries_in("sheets/G1") == before and names_in("panels") == ["G2"]
+  })
+}
+
+test "an ending is matched in its own letter case" with scenarios {
+  with_plain_sheet(() => {
+    write_file("sheets/G1/macro/0001.JPG", "m")
+    expect_refusal("--dry-run --share .jpg {cut_sample}", "macro/0001.JPG")
+  })
+}
+
+test "shared pictures are records, and a later cut has to share them again" with scenarios {
+  with_plain_sheet(() => {
+    for path in ["aoi/G1_map.bmp", "label.png", "aoi/png.txt"] {
+      write_file("sheets/G1/{path}", path)
+    }
+
+    first = run_command("--share _map.bmp --share .png {cut_sample}")
+    expect first.exit_code == 0
+      and first.stdout.lines() == [
+        "G1/G1-A: 1 defect, 1 picture, 6 shared records",
+        "G1/G1-B: 1 defect, 1 picture, 6 shared records",
+        "G1/offcuts: 0 defects, 0 pictures, 6 shared records",
+      ]
+
+    write_file(
+      "half.json",
+      """
+          \{"width": 50, "height": 50, "panels": [
+            \{"name": "1", "x": 0, "y": 0, "width": 25, "height": 50},
+            \{"name": "2", "x": 25, "y": 0, "width": 25, "height": 50}
+          ]}
+          """,
+    )
+    cut_half = "--layout half.json --from panels/G1 --into panels G1-A"
+    expect_refusal("--share .png {cut_half}", "G1_map.bmp")
+    second = run_command("--share aoi/G1_map.bmp --share label.png {cut_half}")
+    expect second.exit_code == 0
+      and second.stdout.lines() == [
+        "G1-A/G1-A-1: 1 defect, 1 picture, 9 shared records",
+        "G1-A/G1-A-2: 0 defects, 0 pictures, 9 shared records",
+        "G1-A/offcuts: 0 defects, 0 pictures, 9 shared records",
+      ]
+  })
+}
+
+test "a row may name a file of any kind" with scenarios {
+  with_sample(() => {
+    write_file("sheets/G1/aoi/pit.raw", "pit")
+    write_file("sheets/G1/aoi/defects.csv", samples.defects + "\npit.raw,38,10,1,1")
+    expect_cut_unless([])
+    expect inodes("panels/G1").keys().filter(path => path.ends_with(".raw")) == ["G1-A/aoi/pit.raw"]
+  })
+}
+
 // Returns the text with a capital for each bit that's set.
 fn with_capitals(text: Str, bits: u16) -> Text {
   List
@@ -389,6 +482,26 @@ test "an interrupted cut isn't finished if its panels lack one of the sheet's fo
     publish_without_retiring()
     on_machine(() => io.make_folders("sheets/G1/late"))
     expect_refusal(cut_sample, `"panels/G1/G1-A/late": it doesn't match this sheet and layout`)
+  })
+}
+
+test "a sheet that would now be refused is only finished if it's half retired" with scenarios {
+  with_sample(() => {
+    publish_without_retiring()
+
+    // An earlier version shared this file as a record.
+    name = "overview.png"
+    write_file("sheets/G1/aoi/{name}", "record")
+    on_machine(
+      () => for folder in io.list_names("panels/G1") {
+        file_details.make_hard_link("sheets/G1/aoi/{name}", "panels/G1/{folder}/aoi/{name}")
+      }
+    )
+
+    expect_refusal(cut_sample, "sheets/G1/aoi/{name}")
+    on_machine(() => io.remove("sheets/G1/glass.json"))
+    expect run_command(cut_sample) == CommandResult { stdout: "G1: already cut\n" }
+    expect names_in("sheets").is_empty()
   })
 }
 

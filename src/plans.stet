@@ -5,8 +5,8 @@ import ./geometry { Length, Placement }
 import ./inspections { Defect, Inspection, is_picture_of }
 import ./layouts { Panel }
 import ./sheets {
-  Descriptions, Sheet, StationFile, defects_file, glass_file, history_folder, is_picture,
-  parents_of, station_file,
+  Descriptions, Sheet, StationFile, defects_file, glass_file, history_folder, is_history,
+  is_picture, parents_of, station_file,
 }
 
 // A hard link, from a path in the sheet's folder to one in a new folder.
@@ -50,7 +50,8 @@ pub fn Plan.new(sheet: Sheet, panels: [Panel]) -> Plan {
 
   // No picture is among what's shared, so a folder has only those that are its own.
   claim every link in result.shared {
-    sheet.records.has(link.from) or sheet.descriptions.texts.has(link.from)
+    (sheet.records.has(link.from) and link.to == link.from)
+      or (sheet.descriptions.texts.has(link.from) and is_history(link.to))
   }
 
   claim result.folders == new_folders(sheet.name, sheet.descriptions, panels)

@@ -73,7 +73,7 @@ fn has_picture_name(path: Str) -> Bool {
   picture_suffixes.any(suffix => lower.ends_with(suffix))
 }
 
-fn is_history(path: Str) -> Bool { path.starts_with("{history_folder}/") }
+pub fn is_history(path: Str) -> Bool { path.starts_with("{history_folder}/") }
 
 // Lists everything below a folder, sorted by path.
 pub fn list_tree(folder: io.Folder) -> List<io.Entry> { folder.walk(enter: _ => true) }
@@ -93,7 +93,11 @@ pub fn refusal(folder: io.Folder, path: Str, reason: LogLine) -> error.Error {
   error.other("{folder.name_of(path)}: {reason}")
 }
 
-pub fn Sheet.read(folder: io.Folder, name: Str, _share: [Ending]) -> Sheet {
+pub fn Sheet.read(folder: io.Folder, name: Str, share: [Ending]) -> Sheet {
+  claim if succeeds {
+    every path in result.records { may_be_shared(path, share) }
+  }
+
   claim if succeeds {
     any list_tree(listed) returned entries {
       listed.name == folder.name and entries == result.entries
@@ -112,7 +116,18 @@ pub fn Sheet.read(folder: io.Folder, name: Str, _share: [Ending]) -> Sheet {
   }
 
   records = files.keys().filter(path => not descriptions.texts.has(path) and not pictures.has(path))
+  if records.first_where(path => is_stray_picture(path, share)) is some(path) {
+    fail refusal(folder, path, "no row names this picture, and no --share matches it")
+  }
+
   Sheet { name, entries, descriptions, records }
+}
+
+// Whether a file that no row names may be the picture of a defect whose row was lost.
+fn is_stray_picture(path: Str, share: [Ending]) -> Bool {
+  has_picture_name(path)
+    and not is_history(path)
+    and not share.any(ending => path.ends_with(ending))
 }
 
 fn Descriptions.pictures(self) -> Set<Text> {
