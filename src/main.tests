@@ -267,6 +267,14 @@ test "a picture that no row names is refused, in any format, letter case and pla
   })
 }
 
+test "an inspection in capitals isn't skipped, whatever is shared" with scenarios {
+  with_plain_sheet(() => {
+    write_file("sheets/G1/macro/STATION.JSON", `{"rotation": 0, "flipped": false}`)
+    write_file("sheets/G1/macro/DEFECTS.CSV", "picture,x,y,width,height\n,20,20,3,3\n")
+    expect_cut_unless(["macro/DEFECTS.CSV", "macro/STATION.JSON"], "--share .CSV --share .JSON")
+  })
+}
+
 test "where links can't be made, no draft is left" with scenarios {
   with_sample(() => {
     main_host().edit_disk(disk => disk.supports_links = false)
