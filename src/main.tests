@@ -275,6 +275,25 @@ test "an inspection in capitals isn't skipped, whatever is shared" with scenario
   })
 }
 
+test "an inspection is read or refused, in any letter case and place" (
+  station_capitals: u16,
+  table_capitals: u16,
+  place: Place,
+) with scenarios {
+  with_sample(() => {
+    station = place.prefix + with_capitals("station.json", station_capitals)
+    table = place.prefix + with_capitals("defects.csv", table_capitals)
+    write_file("sheets/G1/{station}", `{"rotation": 0, "flipped": false}`)
+    write_file("sheets/G1/{table}", "picture,x,y,width,height\n,60,40,1,20")
+
+    misnamed = [station, table].filter(path => path != path.lower_ascii())
+    expect_cut_unless(if place.is_ignored { [] } else { misnamed }, "--share .png")
+    if misnamed.is_empty() and not place.is_ignored {
+      expect text_of("panels/G1/G1-B/{table}").ends_with("\n,9,40,1,20\n")
+    }
+  })
+}
+
 test "where links can't be made, no draft is left" with scenarios {
   with_sample(() => {
     main_host().edit_disk(disk => disk.supports_links = false)

@@ -55,6 +55,8 @@ pub type Sheet {
   claim every path in @records {
     not @descriptions.texts.has(path) and not is_picture(path, @descriptions)
   }
+  // **No inspection passes for records,** however its files' names are capitalized.
+  claim every path in @records { is_history(path) or not has_inspection_name(path) }
 
 // Whether any row of any inspection names this file.
 pub spec fn is_picture(path: Str, descriptions: Descriptions) -> Bool {
@@ -72,6 +74,14 @@ fn has_picture_name(path: Str) -> Bool {
   lower = path.lower_ascii()
   picture_suffixes.any(suffix => lower.ends_with(suffix))
 }
+
+// Whether the file has the name of one of an inspection's, in any letter case.
+fn has_inspection_name(path: Str) -> Bool {
+  name = file_name(path)
+  name.equals_no_case_ascii(station_file) or name.equals_no_case_ascii(defects_file)
+}
+
+fn file_name(path: Str) -> Str { path.cut_last('/').1 else path }
 
 pub fn is_history(path: Str) -> Bool { path.starts_with("{history_folder}/") }
 
