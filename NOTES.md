@@ -19,7 +19,7 @@
 5. Every panel has every shared record, as a hard link to the same file.
 6. Nobody sees half of a sheet's panels, and nothing that's already there is overwritten.
 7. A picture that no row names never reaches a panel, unless the user asked to share it.
-8. A sheet that's refused for such a picture is left exactly as it was.
+8. A sheet that's refused for such a picture, or for a name's letter case, is left exactly as it was.
 
 ## Other rules
 - The file formats are the ones in README.md. Retiring a sheet removes its folder, and keeps no
@@ -34,8 +34,9 @@
   cropped or turned.
 - A sheet is refused, and left as it is, if a defect misses the glass altogether, if an inspection
   has only one of `station.json` and `defects.csv`, or if it holds a symbolic link or a special file.
-- A sheet with an unnamed picture is refused even if an interrupted run has made its panels, unless
-  it's half retired, which means that its `glass.json` is gone. An empty `--share` exits with 2.
+- The refusals of rule 8 apply even if an interrupted run has made the sheet's panels, unless it's
+  half retired, which means that its `glass.json` is gone. They go by the names of files, not folders.
+- An empty `--share` exits with 2.
 - A sheet is refused while another program has an flock on its folder, or has one of its files open
   for writing. Linux only reveals the latter to the file's owner or root, and on a local disk.
 - If a file arrives or is renamed after the panels appear, or a `defects.csv` or a `station.json` is

@@ -162,6 +162,7 @@ fn with_plain_sheet(scene: fn()) {
   scenarios.run(main, autostart: false, () => {
     write_file("layout.json", two_halves)
     write_plain_sheet("sheets/G1")
+    on_machine(() => io.make_folders("panels"))
     scene()
   })
 }
@@ -517,7 +518,7 @@ test "a sheet that would now be refused is only finished if it's half retired" w
     publish_without_retiring()
 
     // An earlier version shared this file as a record.
-    name = "overview.png"
+    name = each("overview.png", "DEFECTS.CSV")
     write_file("sheets/G1/aoi/{name}", "record")
     on_machine(
       () => for folder in io.list_names("panels/G1") {

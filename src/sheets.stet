@@ -116,6 +116,12 @@ pub fn Sheet.read(folder: io.Folder, name: Str, share: [Ending]) -> Sheet {
 
   entries = list_tree(folder)
   files = regular_files(folder, entries)
+
+  // This comes first, since a misnamed file would otherwise be reported as a missing one.
+  for path in files {
+    if name_problem(path) is some(reason) { fail refusal(folder, path, reason) }
+  }
+
   descriptions = Descriptions.read(folder, entries)
 
   pictures = descriptions.pictures()
@@ -131,6 +137,16 @@ pub fn Sheet.read(folder: io.Folder, name: Str, share: [Ending]) -> Sheet {
   }
 
   Sheet { name, entries, descriptions, records }
+}
+
+// Returns why a sheet can't have a file with this path, or none if it can.
+fn name_problem(path: Str) -> LogLine? {
+  if is_history(path) { return none }
+  if has_inspection_name(path) and inspection_prefix(path) is none {
+    return "its name has to be in lowercase"
+  }
+
+  none
 }
 
 // Whether a file that no row names may be the picture of a defect whose row was lost.
@@ -154,7 +170,7 @@ pub fn Descriptions.read(folder: io.Folder, entries: [io.Entry]) -> Descriptions
   claim if succeeds {
     every entry in entries {
       if entry.stat.kind is :file and inspection_prefix(entry.name) is some(prefix) {
-        result.inspections.has(prefix)
+        result.inspections.has(prefix) and result.texts.has(entry.name)
       }
     }
   }
@@ -212,6 +228,12 @@ pub fn Sheet.check_settled(self, folder: io.Folder) {
 fn regular_files(folder: io.Folder, entries: [io.Entry]) -> Set<Text> {
   claim if succeeds {
     every entry in entries { entry.stat.kind is :folder or result.has(entry.name) }
+  }
+
+  claim if succeeds {
+    every path in result {
+      any entry in entries { entry.stat.kind is :file and entry.name == path }
+    }
   }
 
   var files = Set<Text>()
