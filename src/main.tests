@@ -295,6 +295,13 @@ test "an inspection is read or refused, in any letter case and place" (
   })
 }
 
+test "a sheet inside another doesn't spoil its panels" with scenarios {
+  with_plain_sheet(() => {
+    write_plain_sheet("sheets/G1/G2")
+    expect_cut_unless(["G2/glass.json"])
+  })
+}
+
 test "where links can't be made, no draft is left" with scenarios {
   with_sample(() => {
     main_host().edit_disk(disk => disk.supports_links = false)
