@@ -302,6 +302,31 @@ test "a sheet inside another doesn't spoil its panels" with scenarios {
   })
 }
 
+test "other glass is refused wherever it lies, whatever its size and whatever names it"
+    with scenarios {
+  with_sample(() => {
+    place = each(Place.all)
+    other = "{place.prefix}G2"
+    match each(0..4) {
+      0 => write_file("sheets/G1/{other}/glass.json", "")
+      1 => write_plain_sheet("sheets/G1/{other}")
+      2 => {
+        write_plain_sheet("sheets/G1/{other}")
+        write_file("sheets/G1/{other}/glass.json", `{"width": 900, "height": 900}`)
+        write_file("sheets/G1/{other}/aoi/defects.csv", "picture,x,y,width,height\n,800,800,1,1")
+      }
+      else => {
+        write_file("sheets/G1/{other}/glass.json", `{"width": 100, "height": 60}`)
+        write_file("sheets/G1/station.json", `{"rotation": 0, "flipped": false}`)
+        write_file("sheets/G1/defects.csv", "picture,x,y,width,height\n{other}/glass.json,1,1,1,1")
+      }
+    }
+
+    offending: List<Text> = if place.is_ignored { [] } else { ["{other}/glass.json"] }
+    expect_cut_unless(offending, "--share glass.json")
+  })
+}
+
 test "where links can't be made, no draft is left" with scenarios {
   with_sample(() => {
     main_host().edit_disk(disk => disk.supports_links = false)

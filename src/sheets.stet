@@ -57,6 +57,10 @@ pub type Sheet {
   }
   // **No inspection passes for records,** however its files' names are capitalized.
   claim every path in @records { is_history(path) or not has_inspection_name(path) }
+  // **It's one piece of glass,** so each of its inspections is of that glass.
+  claim every entry in @entries {
+    entry.stat.kind is :folder or is_history(entry.name) or not describes_other_glass(entry.name)
+  }
 
 // Whether any row of any inspection names this file.
 pub spec fn is_picture(path: Str, descriptions: Descriptions) -> Bool {
@@ -80,6 +84,8 @@ fn has_inspection_name(path: Str) -> Bool {
   name = file_name(path)
   name.equals_no_case_ascii(station_file) or name.equals_no_case_ascii(defects_file)
 }
+
+fn describes_other_glass(path: Str) -> Bool { path.ends_with("/{glass_file}") }
 
 fn file_name(path: Str) -> Str { path.cut_last('/').1 else path }
 
