@@ -4,8 +4,8 @@
 - Should an unnamed picture in the sheet's own `cut-from` stop the cut? For now that folder is
   ignored, as the owner asked, so one that's put there reaches every panel without `--share`. It's the
   only exception to rule 7. The program itself puts no picture there.
-- Should a subfolder with its own `glass.json` stop the cut? For now that file is a record, as a
-  station's copy would be. So if one sheet is moved into another, its defects go to the other's panels.
+- Should a `GLASS.JSON` in a subfolder stop the cut too? For now only the exact name does. So if that
+  folder is another sheet, and its inspections are named rightly, its defects go to this one's panels.
 - Should new folders and tables be as private as the sheet's? For now they follow the umask, so a
   table of mode 600 in a folder of mode 700 can become readable by everyone.
 
@@ -19,7 +19,8 @@
 5. Every panel has every shared record, as a hard link to the same file.
 6. Nobody sees half of a sheet's panels, and nothing that's already there is overwritten.
 7. A picture that no row names never reaches a panel, unless the user asked to share it.
-8. A sheet that's refused for such a picture, or for a name's letter case, is left exactly as it was.
+8. A sheet that's refused for such a picture, for a name's letter case or for another sheet inside
+   it is left exactly as it was.
 
 ## Other rules
 - The file formats are the ones in README.md. Retiring a sheet removes its folder, and keeps no

@@ -47,8 +47,9 @@ ending. An unnamed picture whose path within the sheet ends with exactly that te
 record. One that a row names still goes with its defect. Keep the ending narrow, since `--share .png`
 also lets a lost row's picture through. A later cut of a panel needs the option again.
 
-A sheet is also refused if it has a `station.json` or a `defects.csv` in any other letter case.
-`--share` doesn't lift that. These refusals ignore the sheet's own `cut-from` folder.
+A sheet is also refused if it has a `station.json` or a `defects.csv` in any other letter case, or
+a `glass.json` in a subfolder. `--share` lifts neither. All three refusals ignore the sheet's own
+`cut-from` folder.
 
 A layout, such as [example/layout.json](example/layout.json), has the sheet's `width` and `height`
 and its `panels`. Each has a `name`, and the `x`, `y`, `width` and `height` of its place on the

@@ -550,7 +550,7 @@ test "a sheet that would now be refused is only finished if it's half retired" w
     publish_without_retiring()
 
     // An earlier version shared this file as a record.
-    name = each("overview.png", "DEFECTS.CSV")
+    name = each("overview.png", "DEFECTS.CSV", "glass.json")
     write_file("sheets/G1/aoi/{name}", "record")
     on_machine(
       () => for folder in io.list_names("panels/G1") {

@@ -123,7 +123,7 @@ pub fn Sheet.read(folder: io.Folder, name: Str, share: [Ending]) -> Sheet {
   entries = list_tree(folder)
   files = regular_files(folder, entries)
 
-  // This comes first, since a misnamed file would otherwise be reported as a missing one.
+  // This comes first, since a misnamed inspection or another sheet's may not even be readable.
   for path in files {
     if name_problem(path) is some(reason) { fail refusal(folder, path, reason) }
   }
@@ -148,6 +148,7 @@ pub fn Sheet.read(folder: io.Folder, name: Str, share: [Ending]) -> Sheet {
 // Returns why a sheet can't have a file with this path, or none if it can.
 fn name_problem(path: Str) -> LogLine? {
   if is_history(path) { return none }
+  if describes_other_glass(path) { return "another sheet can't be inside this one" }
   if has_inspection_name(path) and inspection_prefix(path) is none {
     return "its name has to be in lowercase"
   }
