@@ -924,3 +924,30 @@ test "no file is retired under a name that it doesn't have in the new folders" w
     expect_refusal(cut_sample, "\"sheets/G1/{to}\": ")
   })
 }
+
+fn set_mode(path: Str, mode: Int) {
+  on_machine(() => file_details.set_metadata(io.Folder.open_to_edit("."), path, mode: mode))
+}
+
+fn mode_of(path: Str) -> Int? {
+  on_machine(() => file_details.metadata_in(io.Folder.open_to_read("."), path)?.mode)
+}
+
+test "a private sheet's panels are private" with scenarios {
+  with_sample(() => {
+    (mode, expected) = each((0o700, 0o700), (0o750, 0o750), (0o777, 0o755))
+    for path in ["sheets/G1", "sheets/G1/aoi"] { set_mode(path, mode) }
+    set_mode("sheets/G1/aoi/defects.csv", 0o600)
+    expect run_command(cut_sample).exit_code == 0
+
+    expect mode_of("panels") == 0o755 and mode_of("panels/G1") == expected
+    for folder in ["panels/G1/G1-A", "panels/G1/G1-B", "panels/G1/offcuts"] {
+      for path in ["", "/aoi", "/cut-from", "/cut-from/G1", "/cut-from/G1/aoi"] {
+        expect mode_of(folder + path) == expected
+      }
+
+      expect mode_of("{folder}/aoi/defects.csv") == 0o600
+      expect mode_of("{folder}/aoi/station.json") == 0o644
+    }
+  })
+}
