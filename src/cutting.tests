@@ -1,6 +1,7 @@
 // Compares whole cuts with a model that has no coordinate formulas. It numbers every cell of the
 // glass, and flips, turns and cuts the grid of numbers itself.
 import csv
+import file_details
 import json
 import random { Rng }
 import system { FakeDisk }
@@ -258,6 +259,39 @@ fn expect_glass(folder: io.Folder, glass: Glass, is_panel: Bool, originals: Map<
   expect folders.filter(path => folder.list_names(path).is_empty()) == glass.empty_folders.sorted()
 }
 
+// Gives the folder and all that's in it any mode that lets it be cut. Returns those by their paths.
+fn set_any_modes(edit rng: Rng, folder: io.Folder) -> Map<Text, Int> {
+  var modes: Map<Text, Int> = Map.of_pairs([("", 0o700 | rng.below(0o10000))])
+  for entry in list_tree(folder) {
+    needed = if entry.stat.kind is :folder { 0o700 } else { 0o400 }
+    modes[entry.name] = needed | rng.below(0o10000)
+  }
+
+  for path, mode in modes { file_details.set_metadata(folder, path, mode: mode) }
+  modes
+}
+
+// Expects just the right mode on all that was cut from the sheet `name`, which had these `modes`.
+fn expect_modes(published: io.Folder, name: Str, modes: Map<Text, Int>, umask: Int) {
+  expect file_details.metadata_of(published).mode == 0o777 & ~umask & (0o700 | modes[""])
+  for entry in list_tree(published) {
+    path = entry.name.cut('/').1 else ""
+    is_for_sheet = path == "cut-from/{name}" or (path == "cut-from" and not modes.has(path))
+    original = modes[if is_for_sheet { "" } else { path.trim_prefix("cut-from/{name}/") }]
+    found = file_details.metadata_in(published, entry.name) else panic("it was just listed")
+    is_written =
+      not path.starts_with("cut-from/") and (path.ends_with(".json") or path.ends_with(".csv"))
+    expect found.mode
+      == if entry.stat.kind is :folder {
+        0o777 & ~umask & (0o700 | original)
+      } else if is_written {
+        0o666 & ~umask & (0o700 | original)
+      } else {
+        original
+      }
+  }
+}
+
 // Cuts the glass by a new layout, compares each new folder with the model, and returns the panels.
 fn cut_and_compare(edit rng: Rng, glass: Glass, from: io.Folder, name: Str) -> Map<Text, Glass> {
   var originals = inodes_in(from.subfolder(name))
@@ -267,7 +301,11 @@ fn cut_and_compare(edit rng: Rng, glass: Glass, from: io.Folder, name: Str) -> M
   pieces = any_pieces(edit rng, glass.grid, name, 3, edit grids)
   layout = Layout.parse("\{{extent_json(glass.grid)},\"panels\":[{pieces}]}")
   into = io.Folder.open_or_create("panels")
+  modes = set_any_modes(edit rng, from.subfolder(name))
+  umask = [0, 0o022, rng.below(0o100)][rng.below(3)]
+  Fs.default_umask = umask
   _ = cut(layout, from, into, name, ["overview.png"])
+  expect_modes(into.subfolder(name), name, modes, umask)
   expect not from.exists(name) and into.list_names(name) == grids.keys() + ["offcuts"]
 
   var panels = Map<Text, Glass>(), used = List<Int>()

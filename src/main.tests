@@ -951,3 +951,22 @@ test "a private sheet's panels are private" with scenarios {
     }
   })
 }
+
+test "a private sheet's draft is private at every moment" with scenarios {
+  set_time_limit(120s)
+  with_sample(() => {
+    set_mode("sheets/G1", 0o700)
+    for entry in entries_in("sheets/G1") {
+      set_mode("sheets/G1/{entry.name}", if entry.stat.kind is :folder { 0o700 } else { 0o600 })
+    }
+
+    outcome = cut_with_pause(
+      () => for entry in entries_in("panels") {
+        expect mode_of("panels/{entry.name}")
+          == if entry.stat.kind is :folder { 0o700 } else { 0o600 }
+      }
+    )
+
+    expect outcome.exit_code == 0
+  })
+}
