@@ -6,8 +6,6 @@
   only exception to rule 7. The program itself puts no picture there.
 - Should a `GLASS.JSON` in a subfolder stop the cut too? For now only the exact name does. So if that
   folder is another sheet, and its inspections are named rightly, its defects go to this one's panels.
-- Should new folders and tables be as private as the sheet's? For now they follow the umask, so a
-  table of mode 600 in a folder of mode 700 can become readable by everyone.
 
 ## Rules that must always hold
 1. No file is ever lost. A sheet's folder goes only after every file has a new home, even if the
@@ -21,6 +19,8 @@
 7. A picture that no row names never reaches a panel, unless the user asked to share it.
 8. A sheet that's refused for such a picture, for a name's letter case or for another sheet inside
    it is left exactly as it was.
+9. Nothing that a cut makes gives group or others a permission that its original lacks, even for a
+   moment.
 
 ## Other rules
 - The file formats are the ones in README.md. Retiring a sheet removes its folder, and keeps no
@@ -64,7 +64,11 @@
   made once retiring has begun, and is still empty, is just removed.
 - A panel's `glass.json` also says which sheet it was cut from, and where it lay.
 - Linked files keep their owner, mode and modification time, and editing one in place changes it for
-  every panel. New folders and tables follow the umask.
+  every panel. `--into` itself, and the owner's permissions on what's new, just follow the umask.
+- An original's mode is read as each new folder or file is made. A later `chmod` of the sheet doesn't
+  reach those, and finishing an interrupted cut leaves the modes of panels that have appeared alone.
+- If a sheet already has a `cut-from/SHEET` of its own name, a folder there has two originals, and is
+  as private as both.
 - A layout can't have unknown members. `glass.json` and `station.json` can.
 - A sheet's name can't start with a dot. `.SHEET.draft` in `--into`, and `cut-from` and
   `.cutsheet-removing` in a sheet, are the program's own names.

@@ -59,6 +59,16 @@ A panel's folder has the same form as a sheet's, with its defects in the panel's
 coordinates. The sheet's original `glass.json`, `station.json` and `defects.csv` files are under
 `cut-from/SHEET/`.
 
+**Permissions.** A new folder or file gets what the umask allows, less each group or other permission
+that its original lacks. So under umask 022, 750 gives 750, 777 gives 755 and 600 gives 600. Groups
+and access lists aren't copied, so the group that gets those permissions may be a different one.
+
+| What's new | Its original |
+|-|-|
+| `--into`/SHEET, its draft, each panel's folder, the offcuts, `cut-from` and `cut-from/SHEET` | The sheet's folder |
+| A subfolder, also under `cut-from/SHEET`, or a `cut-from` that the sheet already had | The same subfolder of the sheet |
+| A `glass.json`, `station.json` or `defects.csv` | The one that it replaces |
+
 **Second cuts.** Give a piece `panels` of its own, in its own coordinates, to make both cuts at once.
 Or, if it's inspected in between, cut it later with another layout, using `--from panels/G1` and the
 piece's name, such as `G1-A`.
@@ -94,6 +104,10 @@ Each of these is proved for all inputs, as far as the line below it says.
 - **Publishing.** The panels get their name by one rename, after every planned link and file has
   been made and then synced. It only uses calls that overwrite nothing, and only removes its draft.
   - That each link and file lands at the planned path, in the planned folder, is only tested.
+- **Privacy.** Each new folder and file is created with no group or other permission that was found
+  missing from its original, and its mode is never changed afterward.
+  - Which original goes with each folder is only tested. So is that a folder is made before those
+    inside it, and that no permission is taken away needlessly.
 - **Retiring.** It starts only after this sheet's plan has been published or checked on the disk,
   unless it's resuming for a sheet whose `glass.json` is gone. A file is removed only after the new
   folders were synced, and only if the latest look found it to be a file that was listed there under

@@ -267,7 +267,9 @@ fn set_any_modes(edit rng: Rng, folder: io.Folder) -> Map<Text, Int> {
     modes[entry.name] = needed | rng.below(0o10000)
   }
 
-  for path, mode in modes { file_details.set_metadata(folder, path, mode: mode) }
+  // The runtime won't change a linked file's mode while everyone can write to its folder.
+  for path, _ in modes { file_details.set_metadata(folder, path, mode: 0o700) }
+  for path in modes.keys().reversed() { file_details.set_metadata(folder, path, mode: modes[path]) }
   modes
 }
 

@@ -970,3 +970,16 @@ test "a private sheet's draft is private at every moment" with scenarios {
     expect outcome.exit_code == 0
   })
 }
+
+test "a folder that's merged with an inherited one is as private as both" with scenarios {
+  with_sample(() => {
+    write_file("sheets/G1/cut-from/G1/aoi/notes.txt", "")
+    set_mode("sheets/G1", 0o750)
+    set_mode("sheets/G1/aoi", 0o705)
+    for path in ["cut-from/G1", "cut-from/G1/aoi"] { set_mode("sheets/G1/{path}", 0o711) }
+    expect run_command(cut_sample).exit_code == 0
+    expect mode_of("panels/G1/G1-A/cut-from") == 0o755
+    expect mode_of("panels/G1/G1-A/cut-from/G1") == 0o710
+    expect mode_of("panels/G1/G1-A/cut-from/G1/aoi") == 0o701
+  })
+}

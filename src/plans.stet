@@ -20,7 +20,18 @@ pub data NewFolder {
 }
 
 // Each of the `folders` gets the sheet's `empty_folders` and all of the `shared` links.
-pub data Plan { empty_folders: List<Text>, shared: List<Link>, folders: List<NewFolder> }
+pub data Plan {
+  empty_folders: List<Text>,
+  shared: List<Link>,
+  folders: List<NewFolder>,
+  history_originals: Map<Text, Originals>,
+}
+
+// The paths in the sheet that something new stands for, and takes its permissions from.
+pub type Originals = List<Text> where not it.is_empty()
+
+// The path of the sheet's own folder.
+pub const whole_sheet = ""
 
 // A panel's glass.json is like a sheet's, so that the panel can be cut again.
 data PanelGlassFile { width: Length, height: Length, cut_from: Text, placement: Placement }
@@ -65,13 +76,52 @@ pub fn Plan.new(sheet: Sheet, panels: [Panel]) -> Plan {
     .filter(entry => entry.stat.kind is :folder and not parents.has(entry.name))
     .map(entry => entry.name)
 
-  Plan { empty_folders, shared, folders: new_folders(sheet.name, sheet.descriptions, panels) }
+  folders = new_folders(sheet.name, sheet.descriptions, panels)
+  Plan { empty_folders, shared, folders, history_originals: history_originals(sheet) }
 }
 
-// Returns the subfolders to make in a new folder, along with any above them. It doesn't get all of
-// the sheet's, since a station may make one for each defect.
+// Returns the originals of the subfolders that hold the sheet's history, by their new paths.
+fn history_originals(sheet: Sheet) -> Map<Text, Originals> {
+  history = history_of(sheet.name)
+  var originals = Map<Text, Originals>()
+  for path in [history_folder, history] { originals[path] = [whole_sheet] }
+  for path in with_ancestors(parents_of(sheet.descriptions.texts.keys()).keys()) {
+    originals["{history}/{path}"] = [path]
+  }
+
+  // A panel brings a history of its own. If that has a folder with the same path, they're merged.
+  for entry in sheet.entries {
+    if edit originals.get(entry.name) is some(paths) {
+      paths = if entry.name == history_folder { [entry.name] } else { paths + [entry.name] }
+    }
+  }
+
+  originals
+}
+
+// Returns the originals of one of a new folder's subfolders.
+pub fn Plan.originals_of(self, subfolder: Str) -> Originals {
+  @history_originals.get(subfolder) else [subfolder]
+}
+
+// Returns every subfolder to make in a new folder, with each after the one that holds it. It
+// doesn't get all of the sheet's, since a station may make one for each defect.
 pub fn Plan.subfolders(self, folder: NewFolder) -> List<Text> {
-  @empty_folders + parents_of(@files(folder)).keys()
+  with_ancestors(@empty_folders + parents_of(@files(folder)).keys())
+}
+
+// Returns these folders and all that are above them, with each after the one that holds it.
+fn with_ancestors(folders: [Text]) -> List<Text> {
+  var all = Set<Text>()
+  for path in folders {
+    for at, byte in path.bytes {
+      if byte == '/' { all.add(path[..at]) }
+    }
+
+    all.add(path)
+  }
+
+  all.keys()
 }
 
 // Returns the path of every file in a new folder.

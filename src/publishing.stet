@@ -1,8 +1,9 @@
 // Carries out a plan on the disk. Nothing here changes the sheet's folder.
+import file_details
 import io
 import system
 import unix { FileControl }
-import ./plans { Link, NewFolder, Plan }
+import ./plans { Link, NewFolder, Originals, Plan, whole_sheet }
 import ./sheets { list_tree, refusal }
 
 const mismatch: LogLine = "it doesn't match this sheet and layout"
@@ -35,6 +36,13 @@ pub fn publish<E>(
 
   claim before build { io.Folder.rename_new never called }
 
+  // **Nothing is ever more open than its original.** It's created with its mode, which none of the
+  // calls that are listed below can change.
+  claim never uses io.Folder.make_folders except [make_folder]
+  claim never uses io.Folder.create_new except [write_new]
+  claim before make_folder(source: sheet) { sheet.name == source.name }
+  claim before write_new(source: sheet) { sheet.name == source.name }
+
   // **Nothing is overwritten.** Each of these calls needs a free name, and only the draft is
   // removed.
   claim before io.Folder.remove_tree(parent, path) {
@@ -55,7 +63,7 @@ pub fn publish<E>(
   // A crash may have left one. It has nothing that can't be made again from the sheet.
   into.remove_tree(draft)
   {
-    into.make_folders(draft, durable: false)
+    make_folder(into, draft, source, [whole_sheet])
     for folder in plan.folders { build(plan, folder, source, into.subfolder(draft)) }
     into.sync_tree(draft)
     last_check()
@@ -91,24 +99,56 @@ fn build(plan: Plan, folder: NewFolder, source: io.Folder, draft: io.Folder) {
     io.File.close,
   ]
 
-  draft.make_folders(folder.name, durable: false)
+  make_folder(draft, folder.name, source, [whole_sheet])
   target = draft.subfolder(folder.name)
-  for path in plan.subfolders(folder) { target.make_folders(path, durable: false) }
+  for path in plan.subfolders(folder) { make_folder(target, path, source, plan.originals_of(path)) }
   for link in plan.links(folder) { make_link(link, source, target) }
-  for path, text in folder.descriptions { write_new(target, path, text) }
+  for path, text in folder.descriptions { write_new(target, path, text, source) }
+}
+
+// The folder that holds it has to be there already, or it would get this one's mode.
+fn make_folder(target: io.Folder, path: Str, source: io.Folder, originals: Originals) {
+  claim before io.Folder.make_folders(mode: asked) {
+    asked is some(mode) and every original in originals { is_as_private(mode, source, original) }
+  }
+
+  target.make_folders(path, mode: allowed_mode(source, originals), durable: false)
 }
 
 // This has to be a new file, since writing through a link would change the sheet's own.
-fn write_new(target: io.Folder, path: Str, text: Str) {
+fn write_new(target: io.Folder, path: Str, text: Str, source: io.Folder) {
+  claim before io.Folder.create_new(_, _, replacing, asked) {
+    replacing is none and asked is some(mode) and is_as_private(mode, source, path)
+  }
+
   claim if succeeds {
     io.Folder.create_new(path: path) returned _
       and io.File.add(_, text.bytes) returned _
       and io.File.close returned _
   }
 
-  file = target.create_new(path, replacing: none)
+  file = target.create_new(path, replacing: none, mode: 0o666 & allowed_mode(source, [path]))
   file.add(text)
   file.close()
+}
+
+// Whether `mode` gives group and others nothing that `path` in the sheet was found to lack.
+spec fn is_as_private(mode: Int, source: io.Folder, path: Str) -> Bool {
+  any file_details.metadata_in(folder, asked) returned some(original) {
+    folder.name == source.name and asked == path and (mode & 0o077 & ~original.mode) == 0
+  }
+}
+
+// Returns every permission but those for group and others that an original lacks. The system takes
+// the umask from that.
+fn allowed_mode(source: io.Folder, originals: Originals) -> Int {
+  var mode = 0o777
+  for path in originals {
+    original = file_details.metadata_in(source, path) else fail source.error(path, :missing)
+    mode &= 0o700 | original.mode
+  }
+
+  mode
 }
 
 // This works on open folders, so that no symbolic link is followed on the way to either name.

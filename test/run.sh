@@ -44,3 +44,29 @@ done
 
 [ ! -e sheets/G1 ] || fail "the sheet wasn't retired"
 [ "$(stat -c %h "panels/G1/offcuts/$log")" = 3 ] || fail "the record should have three names"
+
+# Each new folder and table is as private as its original, and the umask still applies.
+rm -rf panels
+mkdir -p sheets/G1/tft/aoi
+echo '{"width": 100, "height": 60}' > sheets/G1/glass.json
+echo '{"rotation": 0, "flipped": false}' > sheets/G1/tft/aoi/station.json
+echo 'picture,x,y,width,height' > sheets/G1/tft/aoi/defects.csv
+chmod 750 sheets/G1
+chmod 700 sheets/G1/tft
+chmod 777 sheets/G1/tft/aoi sheets/G1/tft/aoi/station.json
+chmod 400 sheets/G1/tft/aoi/defects.csv
+(umask 022; cutsheet G1 > out)
+
+expect_mode() {
+  mode=$1
+  shift
+  for path; do
+    [ "$(stat -c %a "$path")" = "$mode" ] || fail "$path is $(stat -c %a "$path") and not $mode"
+  done
+}
+
+expect_mode 750 panels/G1 panels/G1/* panels/G1/*/cut-from panels/G1/*/cut-from/G1
+expect_mode 700 panels/G1/*/tft panels/G1/*/cut-from/G1/tft
+expect_mode 755 panels panels/G1/*/tft/aoi panels/G1/*/cut-from/G1/tft/aoi
+expect_mode 644 panels/G1/*/tft/aoi/station.json
+expect_mode 600 panels/G1/*/tft/aoi/defects.csv
