@@ -45,7 +45,8 @@ no unnamed picture can't be noticed.
 If a station saves an overview, pass `--share ENDING`, such as `--share _map.bmp`, once for each
 ending. An unnamed picture whose path within the sheet ends with exactly that text is then a shared
 record. One that a row names still goes with its defect. Keep the ending narrow, since `--share .png`
-also lets a lost row's picture through. A later cut of a panel needs the option again.
+also lets a lost row's picture through. A later cut of a panel needs the option again. Join an ending
+that starts with a dash to the option, as in `--share=-map.bmp`.
 
 A sheet is also refused if it has a `station.json` or a `defects.csv` in any other letter case, or
 a `glass.json` in a subfolder. `--share` lifts neither. All three refusals ignore the sheet's own
@@ -101,13 +102,18 @@ Each of these is proved for all inputs, as far as the line below it says.
   Every folder is to get every shared record and the sheet's original descriptions, and just the
   pictures of its own defects.
   - Listing the sheet is only tested, and so are the new folders' names and subfolders.
+- **Stray files.** Outside `cut-from`, a published plan shares a picture only if a `--share` matches
+  it. A sheet is only planned if it has no second `glass.json`, and if none of its records has the name
+  of an inspection's file in any letter case.
+  - Telling those files by their names, and what counts as `cut-from`, are only tested. So are that a
+    good sheet isn't refused, and that a refused one is left as it was.
 - **Publishing.** The panels get their name by one rename, after every planned link and file has
   been made and then synced. It only uses calls that overwrite nothing, and only removes its draft.
   - That each link and file lands at the planned path, in the planned folder, is only tested.
-- **Privacy.** Each new folder and file is created with no group or other permission that was found
-  missing from its original, and its mode is never changed afterward.
-  - Which original goes with each folder is only tested. So is that a folder is made before those
-    inside it, and that no permission is taken away needlessly.
+- **Privacy.** Publishing asks for each folder and file to be created with no group or other
+  permission that it found its original to lack, and never changes a mode afterward.
+  - Which original goes with each folder is only tested. So are that a folder is made before those
+    inside it, that the umask applies, and that no permission is taken away needlessly.
 - **Retiring.** It starts only after this sheet's plan has been published or checked on the disk,
   unless it's resuming for a sheet whose `glass.json` is gone. A file is removed only after the new
   folders were synced, and only if the latest look found it to be a file that was listed there under
@@ -126,7 +132,9 @@ since it was read.
 
 Only tested:
 - Whole cuts are compared with a model that turns a grid of cells, on random sheets and layouts with
-  up to three levels of cuts, and then on a later cut of one panel.
+  up to three levels of cuts, and then on a later cut of one panel. Their modes and the umask are
+  random too.
+- A private sheet's draft is looked at before each file operation.
 - Kills, power failures and disk errors are simulated during a first cut and a later one.
 - Another run, or a late station, is simulated at each file operation. The station adds or replaces
   a log, adds a picture or an inspection, appends a row, or rewrites a table or its pose at the same

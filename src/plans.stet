@@ -24,7 +24,7 @@ pub data Plan {
   empty_folders: List<Text>,
   shared: List<Link>,
   folders: List<NewFolder>,
-  history_originals: Map<Text, Originals>,
+  history_originals: Map<Text, Originals>,  // any other subfolder's original has the same path
 }
 
 // The paths in the sheet that something new stands for, and takes its permissions from.
