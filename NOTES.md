@@ -1,11 +1,11 @@
 # Notes
 
 ## Open questions
-- Should an unnamed picture in the sheet's own `cut-from` stop the cut? For now that folder is
-  ignored, as the owner asked, so one that's put there reaches every panel without `--share`. It's the
-  only exception to rule 7. The program itself puts no picture there.
-- Should a `GLASS.JSON` in a subfolder stop the cut too? For now only the exact name does. So if that
-  folder is another sheet, and its inspections are named rightly, its defects go to this one's panels.
+- Do a scale's limits on digits go by its value or by its spelling? For now by its value, since JSON
+  writers choose their own spelling. So `1e3`, `1e-06` and `1.0000000` are accepted, and `1e-7` isn't.
+- Should a misspelled `table_format`, such as `tableFormat`, stop the cut? For now it's an unknown
+  member of `station.json`, and those are still ignored. So the table is read as a plain one, which is
+  only refused if its headings or numbers don't fit that.
 
 ## Rules that must always hold
 1. No file is ever lost. A sheet's folder goes only after every file has a new home, even if the
@@ -13,14 +13,20 @@
 2. A defect appears under every panel that it touches, and under no other.
 3. A defect that touches no panel is kept with the offcuts.
 4. A defect's new coordinates name exactly the same glass as its old ones, however the station held
-   the sheet and however many cuts there are.
+   the sheet and however many cuts there are. With a `table_format`, the defect is its box of whole
+   units, here and in every other rule.
 5. Every panel has every shared record, as a hard link to the same file.
 6. Nobody sees half of a sheet's panels, and nothing that's already there is overwritten.
-7. A picture that no row names never reaches a panel, unless the user asked to share it.
+7. A picture that no row names never reaches a panel, unless the user asked to share it, or it's in
+   the sheet's own `cut-from`.
 8. A sheet that's refused for such a picture, for a name's letter case or for another sheet inside
    it is left exactly as it was.
 9. Nothing that a cut makes gives group or others a permission that its original lacks, even for a
    moment.
+10. A defect's box holds all the glass that its row names, and is never widened more than README.md's
+    rule for whole units says.
+11. The same defect gives the same rows on the same panels, whichever format describes it.
+12. No table is converted twice, however often the glass is cut.
 
 ## Other rules
 - The file formats are the ones in README.md. Retiring a sheet removes its folder, and keeps no
@@ -37,6 +43,13 @@
   has only one of `station.json` and `defects.csv`, or if it holds a symbolic link or a special file.
 - The refusals of rule 8 apply even if an interrupted run has made the sheet's panels, unless it's
   half retired, which means that its `glass.json` is gone. They go by the names of files, not folders.
+- A `glass.json` in a subfolder marks another sheet, in any letter case. A `GLASS.JSON` beside the
+  sheet's own is just a record.
+- In a `table_format`, `null`, a repeated member and a scale in quotes are bad values, and so is a
+  `table_format` that's `null` itself.
+- `columns` may name an empty heading, if the table has just one. A decimal can't have spaces around
+  it, and a size of `-0` is 0.
+- A box only has to touch the glass after it's widened, so a point on the glass's edge is accepted.
 - An empty `--share` exits with 2.
 - A sheet is refused while another program has an flock on its folder, or has one of its files open
   for writing. Linux only reveals the latter to the file's owner or root, and on a local disk.
