@@ -37,10 +37,10 @@ measured rightward and downward from the top left corner. Glass that isn't uprig
 | `defects.csv`, beside that | A row for each defect as the station saw it, in UTF-8: `picture,x,y,width,height` and any other columns. `picture` is a path below that folder, or is empty. |
 | Any other file that no row names | A shared record, unless it's a picture. |
 
-**A picture that no row names** may mean that a table was cut short, so its sheet is refused. Here a
-picture is a file whose name ends in `.png`, `.jpg`, `.jpeg`, `.bmp`, `.gif`, `.tif`, `.tiff`, `.pbm`,
-`.pgm` or `.ppm`, in any letter case, though a row may name a file of any kind. A lost row that leaves
-no unnamed picture can't be noticed.
+**A picture that no row names** may mean that a table was cut short, so its sheet is refused, unless
+the picture is in the sheet's own `cut-from`. Here a picture is a file whose name ends in `.png`,
+`.jpg`, `.jpeg`, `.bmp`, `.gif`, `.tif`, `.tiff`, `.pbm`, `.pgm` or `.ppm`, in any letter case, though
+a row may name a file of any kind. A lost row that leaves no unnamed picture can't be noticed.
 
 If a station saves an overview, pass `--share ENDING`, such as `--share _map.bmp`, once for each
 ending. An unnamed picture whose path within the sheet ends with exactly that text is then a shared
@@ -49,8 +49,8 @@ also lets a lost row's picture through. A later cut of a panel needs the option 
 that starts with a dash to the option, as in `--share=-map.bmp`.
 
 A sheet is also refused if it has a `station.json` or a `defects.csv` in any other letter case, or
-a `glass.json` in a subfolder. `--share` lifts neither. All three refusals ignore the sheet's own
-`cut-from` folder.
+a `glass.json` in a subfolder, in any letter case. `--share` lifts neither. All three refusals ignore
+the sheet's own `cut-from` folder.
 
 A layout, such as [example/layout.json](example/layout.json), has the sheet's `width` and `height`
 and its `panels`. Each has a `name`, and the `x`, `y`, `width` and `height` of its place on the

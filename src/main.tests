@@ -327,6 +327,27 @@ test "other glass is refused wherever it lies, whatever its size and whatever na
   })
 }
 
+test "a sheet inside another is refused even if its GLASS.JSON is in capitals" with scenarios {
+  with_plain_sheet(() => {
+    write_plain_sheet("sheets/G1/G2")
+    on_machine(() => io.rename("sheets/G1/G2/glass.json", "sheets/G1/G2/GLASS.JSON"))
+    expect_cut_unless(["G2/GLASS.JSON"])
+  })
+}
+
+test "a glass.json in a subfolder is refused in any letter case" (
+  capitals: u16,
+  place: Place,
+  has_stem: Bool,
+) with scenarios {
+  with_sample(() => {
+    path =
+      place.prefix + (if has_stem { "old-" } else { "" }) + with_capitals("glass.json", capitals)
+    write_file("sheets/G1/{path}", `{"width": 100, "height": 60}`)
+    expect_cut_unless(if has_stem or place is :top or place.is_ignored { [] } else { [path] })
+  })
+}
+
 test "where links can't be made, no draft is left" with scenarios {
   with_sample(() => {
     main_host().edit_disk(disk => disk.supports_links = false)

@@ -85,7 +85,10 @@ fn has_inspection_name(path: Str) -> Bool {
   name.equals_no_case_ascii(station_file) or name.equals_no_case_ascii(defects_file)
 }
 
-fn describes_other_glass(path: Str) -> Bool { path.ends_with("/{glass_file}") }
+// Whether the file is a glass.json in a subfolder, in any letter case.
+fn describes_other_glass(path: Str) -> Bool {
+  path.has('/') and file_name(path).equals_no_case_ascii(glass_file)
+}
 
 fn file_name(path: Str) -> Str { path.cut_last('/').1 else path }
 
