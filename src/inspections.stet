@@ -1,6 +1,8 @@
 // The table of defects that one inspection found.
 import csv
-import ./geometry { Cell, Coordinate, Length, Placement, Rect, covers, placed }
+import ./geometry { Cell, Coordinate, Extent, Length, Placement, Rect, covers, placed }
+import ./measurements { Measurement, Position, Span, parse_decimal }
+import ./table_formats { Columns, TableFormat }
 
 // `picture` is a path below the inspection's folder. `details` are the row's other cells.
 pub data Defect { picture: Text?, area: Rect, details: List<Text> = [] }
@@ -8,17 +10,31 @@ pub data Defect { picture: Text?, area: Rect, details: List<Text> = [] }
 // The defects are in the glass's own coordinates, however the station held it.
 pub data Inspection { detail_names: List<Text>, defects: List<Defect> }
 
-pub type TableError = missing_column(Text) | off_glass(line: Size)
+pub type TableError =
+  | missing_column(Text)
+  | repeated_column(Text)
+  | unused_column(Text)
+  | bad_decimal(line: Size, column: Text)
+  | negative_size(line: Size, column: Text)
+  | too_large(line: Size)
+  | off_glass(line: Size)
 
 pub TableError is Shown {
   fn text(self) -> LogLine {
     match self {
       :missing_column(name) => "the column {name} is missing"
+      :repeated_column(name) => "more than one column has the heading {name}"
+      :unused_column(name) =>
+        "the column {name} has a standard heading, but table_format doesn't use it"
+      :bad_decimal(line, column) => "line {line}: {column} must be a decimal, with 1 to 12 digits before any point and 1 to 6 after it"
+      :negative_size(line, column) => "line {line}: {column} can't be negative"
+      :too_large(line) => "line {line}: the defect's box needs more than 18 digits"
       :off_glass(line) => "line {line}: the defect isn't on the glass"
     }
   }
 }
 
+// A defect in whole units, from the top left corner of the station's view.
 pub data Row { picture: Text?, x: Coordinate, y: Coordinate, width: Length, height: Length }
 
 Row is csv.Csv
@@ -37,18 +53,18 @@ pub spec fn is_read_from(defect: Defect, row: Row, held: Placement) -> Bool {
 }
 
 // Reads a station's table. `held` says how the glass lay in that station's view.
-pub fn Inspection.parse(text: Str, held: Placement) -> Inspection {
+pub fn Inspection.parse(text: Str, held: Placement, format: TableFormat?) -> Inspection {
   // **Every row is read exactly.** Each becomes one defect, with the same picture and the same
   // glass.
   claim if succeeds {
-    every csv.Reader.decode<Row>(_) returned row {
+    every read_row returned row {
       any defect in result.defects { is_read_from(defect, row, held) }
     }
   }
 
   claim if succeeds {
     every defect in result.defects {
-      any csv.Reader.decode<Row>(_) returned row { is_read_from(defect, row, held) }
+      any read_row returned row { is_read_from(defect, row, held) }
     }
   }
 
@@ -56,29 +72,21 @@ pub fn Inspection.parse(text: Str, held: Placement) -> Inspection {
   claim if succeeds { last csv.Reader.next returned false }
   claim if succeeds {
     result.defects.size + 2 == csv.Reader.next.calls.size
-      and result.defects.size == csv.Reader.decode<Row>.calls.size
+      and result.defects.size == read_row.calls.size
   }
 
   var reader = csv.named_reader(text, ',')
-  var detail_columns = List<Int>()
-  for column, name in reader.names {
-    if not row_names.has(name) { detail_columns.push(column) }
-  }
-
-  // An empty file is more likely to be unfinished than to mean that nothing was found.
-  for name in row_names {
-    if not reader.names.has(name) { fail TableError.missing_column(name) }
-  }
+  detail_columns = find_details(reader.names, format?.columns else Columns {})
 
   var defects = List<Defect>()
   while reader.next() {
     invariant defects.size + 1 == csv.Reader.next.calls.size
-    invariant defects.size == csv.Reader.decode<Row>.calls.size
-    invariant every csv.Reader.decode<Row>(_) returned row {
+    invariant defects.size == read_row.calls.size
+    invariant every read_row returned row {
       any defect in defects { is_read_from(defect, row, held) }
     }
 
-    Row { picture, x, y, width, height } = reader.decode<Row>()
+    Row { picture, x, y, width, height } = read_row(reader, format, held.area.extent())
     seen = Rect { x, y, width, height }
 
     // This isn't an offcut. It means that the station's pose or units are wrong.
@@ -88,6 +96,63 @@ pub fn Inspection.parse(text: Str, held: Placement) -> Inspection {
   }
 
   Inspection { detail_names: detail_columns.map(column => reader.names[column]), defects }
+}
+
+// Returns the positions of the columns that aren't among `columns`, and fails if the table's
+// `headings` don't fit those.
+fn find_details(headings: [Text], columns: Columns) -> List<Int> {
+  used = columns.headings()
+
+  // An empty file is more likely to be unfinished than to mean that nothing was found.
+  for name in used {
+    if not headings.has(name) { fail TableError.missing_column(name) }
+
+    // The CSV reader lets an empty heading be repeated.
+    if headings.count(heading => heading == name) > 1 { fail TableError.repeated_column(name) }
+  }
+
+  var detail_columns = List<Int>()
+  for column, name in headings {
+    if used.has(name) { continue }
+
+    // The new tables would have this heading twice.
+    if row_names.has(name) { fail TableError.unused_column(name) }
+    detail_columns.push(column)
+  }
+
+  detail_columns
+}
+
+// Returns the reader's current row. `view` is the size of the glass as the station held it.
+fn read_row(reader: csv.Reader, format: TableFormat?, view: Extent) -> Row {
+  if format is some(own) { convert_row(reader, own, view) } else { reader.decode<Row>() }
+}
+
+fn convert_row(reader: csv.Reader, format: TableFormat, view: Extent) -> Row {
+  columns = format.columns
+  measured = Measurement {
+    x: decimal_in(reader, columns.x),
+    y: decimal_in(reader, columns.y),
+    width: size_in(reader, columns.width),
+    height: size_in(reader, columns.height),
+  }
+
+  Rect { x, y, width, height } =
+    measured.to_box(format, view) else fail TableError.too_large(reader.line)
+  picture = cell_in(reader, columns.picture)
+  Row { picture: if picture.is_empty() { none } else { picture }, x, y, width, height }
+}
+
+fn cell_in(reader: csv.Reader, column: Str) -> Str {
+  reader.get(column) else panic("the headings were checked, and a row has a cell under each")
+}
+
+fn decimal_in(reader: csv.Reader, column: Str) -> Position {
+  parse_decimal(cell_in(reader, column)) else fail TableError.bad_decimal(reader.line, column)
+}
+
+fn size_in(reader: csv.Reader, column: Str) -> Span {
+  Span.of(decimal_in(reader, column)) else fail TableError.negative_size(reader.line, column)
 }
 
 // Whether these cells give the defect's picture, coordinates and details, in the columns' order.

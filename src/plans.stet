@@ -207,7 +207,8 @@ fn new_folder(name: Str, sheet: Descriptions, select: fn([Defect]) -> List<Defec
     result.descriptions.get(prefix + defects_file) == table_of(whole, select(whole.defects))
   }
 
-  upright_station = json.encode(StationFile { rotation: 0, flipped: false }) + "\n"
+  upright_station =
+    json.encode(StationFile { rotation: 0, flipped: false, table_format: none }) + "\n"
   var folder = NewFolder { name }
   for prefix, whole in sheet.inspections {
     invariant every path: Text {

@@ -4,6 +4,7 @@ import io
 import json { Json }
 import ./geometry { Extent, Length, Placement, Pose, Rotation }
 import ./inspections { Inspection, is_picture_of }
+import ./table_formats { TableFormat }
 
 pub const glass_file = "glass.json"
 pub const station_file = "station.json"
@@ -26,9 +27,12 @@ pub const changed: LogLine = "it changed while it was being cut"
 pub data GlassFile { width: Length, height: Length }
 pub GlassFile is Json
 
-// Neither field has a default, since a wrong guess would send pictures to the wrong panels.
-pub data StationFile { rotation: Rotation, flipped: Bool }
+// The pose has no default, since a wrong guess would send pictures to the wrong panels. The format
+// is read by itself, since it can't have unknown members and the rest of the file can.
+pub data StationFile { rotation: Rotation, flipped: Bool, table_format: json.RawJson? }
 pub StationFile is Json
+
+fn StationFile.format(self) -> TableFormat? { TableFormat.parse((try @table_format).text()) }
 
 // The files that give a sheet's coordinates their meaning, and what they said when they were read.
 pub type Descriptions {
@@ -176,7 +180,7 @@ fn Descriptions.pictures(self) -> Set<Text> {
 
 // Reads the descriptions that are among these entries of the folder's.
 pub fn Descriptions.read(folder: io.Folder, entries: [io.Entry]) -> Descriptions {
-  // **No inspection is left out,** and each is read with its own station's pose.
+  // **No inspection is left out,** and each is read with its own station's pose and format.
   claim if succeeds {
     every entry in entries {
       if entry.stat.kind is :file and inspection_prefix(entry.name) is some(prefix) {
@@ -278,10 +282,12 @@ spec fn is_parsed_from(
   texts.get(prefix + station_file) is some(station_text)
     and texts.get(prefix + defects_file) is some(table)
     and json.decode<StationFile>(station_text) returns station
-    and Inspection.parse(table, Placement.at_origin(extent, Pose {
-      rotation: station.rotation,
-      flipped: station.flipped,
-    })) returns parsed
+    and station.format() returns format
+    and Inspection.parse(
+      table,
+      Placement.at_origin(extent, Pose { rotation: station.rotation, flipped: station.flipped }),
+      format,
+    ) returns parsed
     and parsed == inspection
 }
 
@@ -294,8 +300,9 @@ fn parse_inspection(
   claim if succeeds { is_parsed_from(result, texts, prefix, extent) }
 
   station = parse_as(folder, texts, prefix + station_file, text => json.decode<StationFile>(text))
+  format = station.format() catch e { fail refusal(folder, prefix + station_file, "{e}") }
   held = Placement.at_origin(extent, Pose { rotation: station.rotation, flipped: station.flipped })
-  parse_as(folder, texts, prefix + defects_file, text => Inspection.parse(text, held))
+  parse_as(folder, texts, prefix + defects_file, text => Inspection.parse(text, held, format))
 }
 
 // Parses one of the texts that were read from the folder, and names its file in any failure.

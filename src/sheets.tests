@@ -43,6 +43,16 @@ test "a station has to say whether the sheet was flipped" {
   expect complaint() == `"sheets/G1/aoi/station.json": "flipped": is needed`
 }
 
+test "a station's file may have unknown members, but its table_format can't" {
+  station = `{"rotation": 90, "flipped": false, "maker": "K", "table_format": FORMAT}`
+  Fs.write_file("sheets/G1/aoi/station.json", station.replace("FORMAT", `{}`))
+  expect complaint() == ""
+  Fs.write_file("sheets/G1/aoi/station.json", station.replace("FORMAT", `{"maker": "K"}`))
+  expect complaint() == `"sheets/G1/aoi/station.json": "table_format.maker": isn't allowed here`
+  Fs.write_file("sheets/G1/aoi/station.json", station.replace("FORMAT", "null"))
+  expect complaint() == `"sheets/G1/aoi/station.json": "table_format": is null`
+}
+
 test "a listed picture has to be a file of the inspection's" {
   picture = each("gone.png", "../route.log", "/etc/passwd", "station.json", ".")
   Fs.write_file("sheets/G1/aoi/defects.csv", "picture,x,y,width,height\n{picture},0,0,1,1")
