@@ -1004,3 +1004,261 @@ test "a folder that's merged with an inherited one is as private as both" with s
     expect mode_of("panels/G1/G1-A/cut-from/G1/aoi") == 0o701
   })
 }
+
+// The rest of this file is about tables that have a station's own format.
+
+fn station_with(format: Str, pose: Str = `"rotation": 0, "flipped": false`) -> Text {
+  "\{{pose}, \"table_format\": {format}}"
+}
+
+// Writes a layout of upright panels, each as its name, x, y, width and height.
+fn write_layout(path: Str, width: Int, height: Int, panels: [(Str, Int, Int, Int, Int)]) {
+  pieces = panels.map(((name, x, y, across, down)) => {
+    "\{\"name\": \"{name}\", \"x\": {x}, \"y\": {y}, \"width\": {across}, \"height\": {down}}"
+  })
+
+  write_file(path, "\{\"width\": {width}, \"height\": {height}, \"panels\": [{pieces.join(",")}]}")
+}
+
+// Writes a sheet with one inspection, which has this station.json and table, and these pictures.
+fn write_sheet(name: Str, width: Int, height: Int, station: Str, table: Str, pictures: [Str] = []) {
+  write_file("sheets/{name}/glass.json", "\{\"width\": {width}, \"height\": {height}}")
+  write_file("sheets/{name}/aoi/station.json", station)
+  write_file("sheets/{name}/aoi/defects.csv", table)
+  for picture in pictures { write_file("sheets/{name}/aoi/{picture}", picture) }
+}
+
+// Returns the text of each file in the new folders, other than the originals in their cut-from.
+fn texts_outside_history(folder: Path) -> Map<Text, Text> {
+  var found = texts(folder)
+  found.retain((path, _) => not path.contains("/cut-from/"))
+  found
+}
+
+const header = "picture,x,y,width,height\n"
+
+test "the example's table in millimeters gives just the tables that the example does"
+    with scenarios {
+  scenarios.run(main, autostart: false, () => {
+    write_file(
+      "layout.json",
+      """
+          \{"width": 1850000, "height": 1500000, "panels": [
+            \{"name": "A", "x": 0, "y": 0, "width": 920000, "height": 1450000},
+            \{"name": "B", "x": 925000, "y": 0, "width": 925000, "height": 1500000, "rotation": 90,
+              "panels": [
+                \{"name": "1", "x": 0, "y": 0, "width": 745000, "height": 925000},
+                \{"name": "2", "x": 755000, "y": 0, "width": 745000, "height": 925000}]}
+          ]}
+          """,
+    )
+
+    own_station = """
+        \{"rotation": 0, "flipped": true, "table_format": \{
+          "columns": \{"picture": "Image", "x": "PosX", "y": "PosY", "width": "SizeX",
+            "height": "SizeY"},
+          "scale": 1000, "size_scale": 1, "origin": "center", "y_axis": "up", "anchor": "center"}}
+        """
+    own_table = """
+        PosX,PosY,SizeX,SizeY,kind,Image
+        775.015,549.990,30,20,이물,dust.pbm
+        2.5,449.98,15000,40,긁힘,scratch.pbm
+        575.4,-740.3,800,600,깨짐,chip.pbm
+        """
+    plain_table = """
+        picture,x,y,width,height,kind
+        dust.pbm,1700000,200000,30,20,이물
+        scratch.pbm,920000,300000,15000,40,긁힘
+        chip.pbm,1500000,1490000,800,600,깨짐
+        """
+
+    for (into, station, table) in [
+      ("own", own_station, own_table),
+      ("plain", `{"rotation": 0, "flipped": true}`, plain_table),
+    ] {
+      write_sheet("G1", 1850000, 1500000, station, table, ["dust.pbm", "scratch.pbm", "chip.pbm"])
+      write_file("sheets/G1/route.log", "r")
+      outcome = run_command(cut_sample.replace("panels", into))
+      expect outcome.exit_code == 0
+        and outcome.stdout.lines() == [
+          "G1/G1-A: 2 defects, 2 pictures, 4 shared records",
+          "G1/G1-B-1: 1 defect, 1 picture, 4 shared records",
+          "G1/G1-B-2: 0 defects, 0 pictures, 4 shared records",
+          "G1/offcuts: 1 defect, 1 picture, 4 shared records",
+        ]
+    }
+
+    expect texts_outside_history("own") == texts_outside_history("plain")
+    expect text_of("own/G1/G1-A/cut-from/G1/aoi/defects.csv") == own_table
+    expect text_of("own/G1/G1-A/cut-from/G1/aoi/station.json") == own_station
+  })
+}
+
+test "an edge on a cut stays on its side, and a point on a cut goes to both" with scenarios {
+  scenarios.run(main, autostart: false, () => {
+    panels = [("A", 0, 0, 1005, 2000), ("B", 1005, 0, 1002, 2000), ("C", 2007, 0, 1893, 2000)]
+    write_layout("layout.json", 4000, 2000, panels)
+    rows = """
+        exact.png,1.005,0.1,1.002,0.1
+        ,1.0049,0.3,0.0002,0.1
+        oncut.png,2.007,0.5,0,0
+        ,2.0065,0.7,0,0
+        ,3.9,0.9,0.05,0.1
+        barely.png,3.899999,1.1,0.05,0.1
+        ,4,2,0,0
+        """
+    pictures = ["exact.png", "oncut.png", "barely.png"]
+    write_sheet("G1", 4000, 2000, station_with(`{"scale": 1000}`), header + rows, pictures)
+
+    outcome = run_command(cut_sample)
+    expect outcome.exit_code == 0
+      and outcome.stdout.lines() == [
+        "G1/G1-A: 1 defect, 0 pictures, 3 shared records",
+        "G1/G1-B: 4 defects, 2 pictures, 3 shared records",
+        "G1/G1-C: 2 defects, 2 pictures, 3 shared records",
+        "G1/offcuts: 2 defects, 0 pictures, 3 shared records",
+      ]
+    expect text_of("panels/G1/G1-B/aoi/defects.csv")
+      == header + "exact.png,0,100,1002,100\n,-1,300,2,100\noncut.png,1001,499,2,2\n,1001,699,1,2\n"
+  })
+}
+
+test "each inspection has its own format, and a later cut converts none of them again"
+    with scenarios {
+  scenarios.run(main, autostart: false, () => {
+    write_layout("layout.json", 100, 50, [("A", 0, 0, 51, 50), ("B", 51, 0, 44, 50)])
+    format = `{"columns": {"width": "지름", "height": "지름"}, "scale": 2.5,`
+      + ` "origin": "bottom-right", "x_axis": "left", "y_axis": "up"}`
+    station = station_with(format, `"rotation": 90, "flipped": false`)
+    table = "picture,x,y,지름\na.png,4,32,2\nb.png,12,19,1\nc.png,2,0,2\n"
+    write_sheet("G1", 100, 50, station, table, ["a.png", "b.png", "c.png"])
+    write_file("sheets/G1/macro/station.json", `{"rotation": 0, "flipped": false}`)
+    write_file("sheets/G1/macro/defects.csv", header + ",60,10,2,2\n")
+
+    first = run_command(cut_sample)
+    expect first.exit_code == 0
+      and first.stdout.lines() == [
+        "G1/G1-A: 2 defects, 2 pictures, 5 shared records",
+        "G1/G1-B: 2 defects, 1 picture, 5 shared records",
+        "G1/offcuts: 1 defect, 1 picture, 5 shared records",
+      ]
+
+    write_layout("strips.json", 51, 50, [
+      ("1", 0, 0, 15, 50),
+      ("2", 15, 10, 5, 5),
+      ("3", 20, 0, 5, 50),
+      ("4", 25, 0, 1, 50),
+      ("5", 26, 0, 25, 50),
+    ])
+    write_file(
+      "panels/G1/G1-A/later/station.json",
+      station_with(`{"origin": "center", "anchor": "center"}`),
+    )
+    write_file("panels/G1/G1-A/later/defects.csv", header + ",0,0,1,1\n,0.5,0,0,0\n")
+
+    second = run_command("--layout strips.json --from panels/G1 --into panels G1-A")
+    expect second.exit_code == 0
+      and second.stdout.lines() == [
+        "G1-A/G1-A-1: 0 defects, 0 pictures, 12 shared records",
+        "G1-A/G1-A-2: 1 defect, 1 picture, 12 shared records",
+        "G1-A/G1-A-3: 0 defects, 0 pictures, 12 shared records",
+        "G1-A/G1-A-4: 2 defects, 0 pictures, 12 shared records",
+        "G1-A/G1-A-5: 2 defects, 1 picture, 12 shared records",
+        "G1-A/offcuts: 0 defects, 0 pictures, 12 shared records",
+      ]
+    expect text_of("panels/G1-A/G1-A-2/aoi/defects.csv") == header + "a.png,0,0,5,5\n"
+  })
+}
+
+test "a bad format or table refuses just its own sheet, and a dry run says the same"
+    with scenarios {
+  with_plain_sheet(() => {
+    row = header + ",10,10,2,2\n"
+    (format, table, complaint) = each(
+      (`{"orign": "center"}`, row, `station.json": "table_format.orign": isn't allowed`),
+      (`{"scale": 0}`, row, `station.json": "table_format.scale": must be more than 0`),
+      (`{"origin": "middle"}`, row, `station.json": "table_format.origin": must be`),
+      (
+        `{"columns": {"y": "x"}}`,
+        "picture,x,width,height\n,10,2,2\n",
+        `station.json": "table_format.columns": only`,
+      ),
+      (`{"columns": {"depth": "x"}}`, row, `station.json": "table_format.columns.depth": isn't`),
+      (`{"columns": {"x": "PosX"}}`, row, `defects.csv": the column PosX is missing`),
+      (
+        `{"columns": {"x": "PosX"}}`,
+        "picture,PosX,y,width,height,x\n,10,10,2,2,7\n",
+        `defects.csv": the column x has a standard heading`,
+      ),
+      (`{}`, header + ",10.1234567,10,2,2\n", `defects.csv": line 2: x must be a decimal`),
+      (`{}`, header + ",1e1,10,2,2\n", `defects.csv": line 2: x must be a decimal`),
+      (`{}`, header + ",10,10,-0.5,2\n", `defects.csv": line 2: width can't be negative`),
+      (`{"y_axis": "up"}`, row, `defects.csv": line 2: the defect isn't on the glass`),
+    )
+    on_machine(() => io.remove_tree("sheets/G1"))
+    write_sheet("G1", 100, 50, station_with(format), table)
+    write_sheet("G6", 100, 50, station_with(`{}`), header + ",49.5,10,0.500001,2\n")
+
+    before = entries_in("sheets/G1")
+    preview = run_command("--dry-run {options} G1 G6")
+    outcome = run_command("{options} G1 G6")
+    expect outcome == preview and outcome.stderr.contains("\"sheets/G1/aoi/{complaint}")
+    expect outcome.exit_code == 1
+      and outcome.stdout.lines() == [
+        "G6/G6-A: 1 defect, 0 pictures, 3 shared records",
+        "G6/G6-B: 1 defect, 0 pictures, 3 shared records",
+        "G6/offcuts: 0 defects, 0 pictures, 3 shared records",
+      ]
+    expect entries_in("sheets/G1") == before and names_in("panels") == ["G6"]
+  })
+}
+
+test "a decimal needs a format, and a format may swap x and y" with scenarios {
+  with_plain_sheet(() => {
+    write_sheet("G2", 100, 50, `{"rotation": 0, "flipped": false}`, header + ",10.5,10,2,2\n")
+    swapped = station_with(`{"columns": {"x": "y", "y": "x"}}`)
+    write_sheet("G7", 100, 50, swapped, header + ",10,60,2,2\n")
+    outcome = run_command("--dry-run {options} G2 G7")
+    expect outcome.stderr.contains("G2/aoi/defects.csv")
+    expect outcome.exit_code == 1
+      and outcome.stdout.lines() == [
+        "G7/G7-A: 0 defects, 0 pictures, 3 shared records",
+        "G7/G7-B: 1 defect, 0 pictures, 3 shared records",
+        "G7/offcuts: 0 defects, 0 pictures, 3 shared records",
+      ]
+  })
+}
+
+test "a box is exact up to 18 digits, and is refused past them" with scenarios {
+  scenarios.run(main, autostart: false, () => {
+    width = 999_999_999_999_999_999
+    panels = [("A", 0, 0, width - 2, 10), ("B", width - 2, 0, 1, 10), ("C", width - 1, 0, 1, 10)]
+    write_layout("layout.json", width, 10, panels)
+    write_sheet(
+      "G1",
+      width,
+      10,
+      station_with(`{"size_scale": 999999999999}`),
+      header + ",0,0,999999999999,1\n",
+    )
+    write_sheet(
+      "G2",
+      width,
+      10,
+      station_with(`{"scale": 1000000, "size_scale": 1}`),
+      header + ",999999999999.999997,0,1,1\n",
+    )
+
+    outcome = run_command("{options} G1 G2")
+    expect outcome.stderr.contains(
+      `G1/aoi/defects.csv": line 2: the defect's box needs more than 18`
+    )
+    expect outcome.exit_code == 1
+      and outcome.stdout.lines() == [
+        "G2/G2-A: 0 defects, 0 pictures, 3 shared records",
+        "G2/G2-B: 1 defect, 0 pictures, 3 shared records",
+        "G2/G2-C: 0 defects, 0 pictures, 3 shared records",
+        "G2/offcuts: 0 defects, 0 pictures, 3 shared records",
+      ]
+  })
+}
