@@ -205,9 +205,94 @@ fn inspect(edit rng: Rng, edit glass: Glass, folder: Str, prefix: Str) {
     if picture != "" { Fs.write_file("{folder}/{prefix}{picture}", "picture") }
   }
 
-  Fs.write_file("{folder}/{prefix}defects.csv", table)
-  Fs.write_file("{folder}/{prefix}station.json", "\{{pose_json(pose)}}")
   glass.flaws[prefix] = flaws_in(table, view)
+
+  // Whichever format describes the defects, the same is expected of the cut.
+  var members = pose_json(pose)
+  if rng.below(2) == 0 {
+    (format, rewritten) = in_any_format(edit rng, table, view)
+    members.add(",\"table_format\":{format}")
+    table = rewritten
+  }
+
+  Fs.write_file("{folder}/{prefix}defects.csv", table)
+  Fs.write_file("{folder}/{prefix}station.json", "\{{members}}")
+}
+
+// A table's unit, by its scale and by how many millionths of it make an eighth of a cell.
+table Unit | scale: Str | eighth: Int {
+  cell     | "1"        | 125_000
+  large    | "1000"     | 125
+  odd      | "2.5"      | 50_000
+  tiny     | "1e-06"    | 125_000_000_000
+}
+
+type Millionths = Decimal(6)
+
+fn Unit.write(self, eighths: Int) -> Text {
+  Millionths.units(eighths * @eighth).text().without_trailing_zeros()
+}
+
+// Returns any two edges, in eighths of a cell, that have to be widened to just these cells.
+fn any_edges(edit rng: Rng, first: Int, count: Int) -> (Int, Int) {
+  (start, end) = (8 * first, 8 * (first + count))
+  if count <= 2 and rng.below(3) == 0 {
+    point = if count == 2 { start + 8 } else { start + 1 + rng.below(7) }
+    return (point, point)
+  }
+
+  loop {
+    (low, high) = (start + 2 * rng.below(4), end - 2 * rng.below(4))
+    if low < high { return (low, high) }
+  }
+}
+
+// One of a table's axes, whose origin is in eighths of a cell.
+data Ruler { origin: Int, is_backward: Bool, is_centered: Bool }
+
+// Returns the position and the size that a station reads off for a defect with these edges.
+fn Ruler.measure(self, edges: (Int, Int)) -> (Int, Int) {
+  marks = [edges.0, edges.1].map(edge => if @is_backward { @origin - edge } else { edge - @origin })
+  (if @is_centered { marks.sum() / 2 } else { min(marks[0], marks[1]) }, edges.1 - edges.0)
+}
+
+// Returns a table_format, and the defects of a plain table as a station with that one writes them.
+fn in_any_format(edit rng: Rng, plain: Str, view: Grid) -> (Text, Text) {
+  (right, bottom) = (8 * view[0].size, 8 * view.size)
+  (origin, origin_x, origin_y) = [
+    ("top-left", 0, 0),
+    ("top-right", right, 0),
+    ("bottom-left", 0, bottom),
+    ("bottom-right", right, bottom),
+    ("center", right / 2, bottom / 2),
+  ][rng.below(5)]
+  is_centered = rng.below(2) == 0
+  across = Ruler { origin: origin_x, is_backward: rng.below(2) == 0, is_centered }
+  down = Ruler { origin: origin_y, is_backward: rng.below(2) == 0, is_centered }
+  (unit, size_unit) = (Unit.all[rng.below(4)], Unit.all[rng.below(4)])
+
+  // The standard headings may be given to the wrong columns.
+  names = ["picture", "x", "y", "width", "height"]
+  var headings: List<Str> = names[..] + ["Image", "X", "크기"]
+  rng.shuffle(edit headings)
+  columns = List.filled_by(5, at => "\"{names[at]}\":\"{headings[at]}\"")
+
+  var members: List<Text> = ["\"columns\":\{{columns.join(",")}}", "\"origin\":\"{origin}\""]
+  if unit is not :cell { members.push("\"scale\":{unit.scale}") }
+  if size_unit != unit { members.push("\"size_scale\":{size_unit.scale}") }
+  if across.is_backward { members.push(`"x_axis":"left"`) }
+  if down.is_backward { members.push(`"y_axis":"up"`) }
+  if is_centered { members.push(`"anchor":"center"`) }
+
+  var table = "{headings[..5].join(",")},id\n"
+  for row in csv.decode<NumberedRow>(plain, ',') {
+    (x, width) = across.measure(any_edges(edit rng, row.x, row.width))
+    (y, height) = down.measure(any_edges(edit rng, row.y, row.height))
+    numbers = [unit.write(x), unit.write(y), size_unit.write(width), size_unit.write(height)]
+    table.add("{row.picture},{numbers.join(",")},{row.id}\n")
+  }
+
+  ("\{{members.join(",")}}", table)
 }
 
 fn Glass.inspection_files(self) -> List<Text> {
