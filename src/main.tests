@@ -1262,3 +1262,65 @@ test "a box is exact up to 18 digits, and is refused past them" with scenarios {
       ]
   })
 }
+
+// These describe the sample's own defects, in tens of units from the center of the station's view.
+const sample_station = """
+    \{"rotation": 90, "flipped": false, "table_format": \{
+      "columns": \{"picture": "Image"}, "scale": 10, "origin": "center", "y_axis": "up"}}
+    """
+
+const sample_table = """
+    Image,x,y,width,height
+    dust.png,0.8,3.7,0.2,0.3
+    scratch.png,2.45,-0.5,0,1
+    chip.png,-2.59,-2.09,0.08,0.08
+    """
+
+// Gives the sample a format. The scene is passed the files that the plain sample's cut makes.
+fn with_formatted_sample(scene: fn(Map<Text, Text>)) {
+  with_sample(() => {
+    expect run_command(cut_sample.replace("panels", "plain")).exit_code == 0
+    for (path, text) in samples.files { write_file(path, text) }
+    write_file("sheets/G1/aoi/station.json", sample_station)
+    write_file("sheets/G1/aoi/defects.csv", sample_table)
+    scene(texts_outside_history("plain"))
+  })
+}
+
+test "whatever fails, another run finishes the cut of a sheet that has a format" with scenarios {
+  set_time_limit(120s)
+  with_formatted_sample(plain => {
+    _ = simulate(() => run_command(cut_sample))
+    if each(true, false) { power_loss() }
+
+    expect run_command(cut_sample).exit_code == 0
+    expect names_in("sheets").is_empty() and texts_outside_history("panels") == plain
+    expect text_of("panels/G1/offcuts/cut-from/G1/aoi/defects.csv") == sample_table
+  })
+}
+
+test "an interrupted cut of a sheet that has a format is finished, unless that has been edited"
+    with scenarios {
+  with_formatted_sample(plain => {
+    publish_without_retiring()
+    is_edited = each(false, true)
+    if is_edited {
+      edited = sample_station.replace("10", "11")
+      on_machine(
+        () => samples.overwrite(io.Folder.open_to_edit("sheets/G1"), "aoi/station.json", edited)
+      )
+    }
+
+    for path in each("", "glass.json", "glass.json aoi/defects.csv", "glass.json aoi/station.json")
+        .words() {
+      on_machine(() => io.Folder.open_to_edit("sheets/G1").remove(path))
+    }
+
+    if is_edited {
+      expect_refusal(cut_sample, "it doesn't match this sheet and layout")
+    } else {
+      expect run_command(cut_sample).exit_code == 0
+      expect names_in("sheets").is_empty() and texts_outside_history("panels") == plain
+    }
+  })
+}

@@ -1,5 +1,6 @@
 #!/bin/sh
 # Cuts a 2.5 x 2.2 m sheet with 20 inspections into 300 panels, and kills the first two tries.
+# Every third station writes its table in millimeters, from the center of the glass.
 set -eu
 
 per_inspection=${PICTURES_PER_INSPECTION:-1500}
@@ -22,14 +23,21 @@ for n in $(seq 20); do
   mkdir "sheets/G1/aoi-$n"
   (
     cd "sheets/G1/aoi-$n"
-    echo "{\"rotation\": $((n % 4 * 90)), \"flipped\": true}" > station.json
+    format=
+    [ $((n % 3)) != 0 ] || format=', "table_format": {"scale": 1000, "origin": "center"}'
+    echo "{\"rotation\": $((n % 4 * 90)), \"flipped\": true$format}" > station.json
     touch recipe.txt overview.png station.log
     seq -f '%.0f.png' "$per_inspection" | xargs touch
-    awk -v seed="$n" -v count="$per_inspection" 'BEGIN {
+    awk -v seed="$n" -v count="$per_inspection" -v format="$format" 'BEGIN {
       srand(seed)
       print "picture,x,y,width,height"
       for (i = 1; i <= count; i++) {
-        printf "%d.png,%d,%d,%d,%d\n", i, rand() * 2200000, rand() * 2200000, 1 + rand() * 9000, 50
+        x = rand() * 2200000; y = rand() * 2200000; width = 1 + rand() * 9000
+        if (format) {
+          printf "%d.png,%.6f,%.6f,%.6f,0.05\n", i, x / 1000 - 1100, y / 1000 - 1100, width / 1000
+        } else {
+          printf "%d.png,%d,%d,%d,%d\n", i, x, y, width, 50
+        }
       }
     }' > defects.csv
   )
