@@ -1,7 +1,7 @@
 // The table of defects that one inspection found.
 import csv
 import ./geometry { Cell, Coordinate, Extent, Length, Placement, Rect, covers, placed }
-import ./measurements { Measurement, Position, Span, parse_decimal }
+import ./measurements { Measurement, Position, Span, is_box_of, parse_decimal }
 import ./table_formats { Columns, TableFormat }
 
 // `picture` is a path below the inspection's folder. `details` are the row's other cells.
@@ -68,6 +68,8 @@ pub fn Inspection.parse(text: Str, held: Placement, format: TableFormat?) -> Ins
     }
   }
 
+  claim before read_row(_, used, view) { used == format and view == held.area.extent() }
+
   // None is skipped. The two extra steps are for the header and the end.
   claim if succeeds { last csv.Reader.next returned false }
   claim if succeeds {
@@ -123,8 +125,33 @@ fn find_details(headings: [Text], columns: Columns) -> List<Int> {
   detail_columns
 }
 
+// Whether the row has the picture, and the box of the numbers, that are under the format's
+// headings.
+spec fn is_converted_from(row: Row, reader: csv.Reader, format: TableFormat, view: Extent) -> Bool {
+  columns = format.columns
+  box = Rect { x: row.x, y: row.y, width: row.width, height: row.height }
+  reader.get(columns.picture) == (row.picture else "")
+    and decimal_under(reader, columns.x) is some(x)
+    and decimal_under(reader, columns.y) is some(y)
+    and decimal_under(reader, columns.width) is some(width)
+    and decimal_under(reader, columns.height) is some(height)
+    and width >= 0
+    and height >= 0
+    and is_box_of(box, Measurement { x, y, width, height }, format, view)
+}
+
+spec fn decimal_under(reader: csv.Reader, column: Str) -> Position? {
+  parse_decimal(try reader.get(column))
+}
+
 // Returns the reader's current row. `view` is the size of the glass as the station held it.
 fn read_row(reader: csv.Reader, format: TableFormat?, view: Extent) -> Row {
+  claim if succeeds and format is some(own) { is_converted_from(result, reader, own, view) }
+  claim if succeeds and format is none {
+    csv.Reader.decode<Row>.calls.size == 1
+      and any csv.Reader.decode<Row>(_) returned row { row == result }
+  }
+
   if format is some(own) { convert_row(reader, own, view) } else { reader.decode<Row>() }
 }
 

@@ -38,6 +38,10 @@ data PanelGlassFile { width: Length, height: Length, cut_from: Text, placement: 
 
 PanelGlassFile is Json
 
+// A new table is already upright and in whole units, however its station wrote it.
+const upright_station: Text =
+  json.encode(StationFile { rotation: 0, flipped: false, table_format: none }) + "\n"
+
 pub const offcuts = "offcuts"
 
 // Returns the folder, in each new one, that keeps the descriptions of the sheet with this name.
@@ -180,9 +184,18 @@ pub fn new_folders(sheet_name: Str, sheet: Descriptions, panels: [Panel]) -> Lis
       == table_of(whole, dividing.defects_in_offcuts(panels, whole.defects))
   }
 
+  // **No table is converted twice.** The station.json beside it gives no turn, flip or format.
+  claim every folder in result {
+    every prefix, _ in sheet.inspections { has_plain_station(folder, prefix) }
+  }
+
   var folders = panels.map(panel => panel_folder(sheet_name, sheet, panel))
   folders.push(new_folder(offcuts, sheet, all => dividing.defects_in_offcuts(panels, all)))
   folders
+}
+
+spec fn has_plain_station(folder: NewFolder, prefix: Str) -> Bool {
+  folder.descriptions.get(prefix + station_file) == "\{\"rotation\":0,\"flipped\":false}\n"
 }
 
 fn panel_folder(sheet_name: Str, sheet: Descriptions, panel: Panel) -> NewFolder {
@@ -207,8 +220,8 @@ fn new_folder(name: Str, sheet: Descriptions, select: fn([Defect]) -> List<Defec
     result.descriptions.get(prefix + defects_file) == table_of(whole, select(whole.defects))
   }
 
-  upright_station =
-    json.encode(StationFile { rotation: 0, flipped: false, table_format: none }) + "\n"
+  claim every prefix, _ in sheet.inspections { has_plain_station(result, prefix) }
+
   var folder = NewFolder { name }
   for prefix, whole in sheet.inspections {
     invariant every path: Text {
@@ -222,6 +235,10 @@ fn new_folder(name: Str, sheet: Descriptions, select: fn([Defect]) -> List<Defec
       _rest.has(done)
         or folder.descriptions.get(done + defects_file)
           == table_of(inspection, select(inspection.defects))
+    }
+
+    invariant every done, _ in sheet.inspections {
+      _rest.has(done) or has_plain_station(folder, done)
     }
 
     part = Inspection { detail_names: whole.detail_names, defects: select(whole.defects) }
