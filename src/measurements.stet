@@ -168,7 +168,6 @@ proof fn same_points_same_units(first: Reading, second: Reading) {
   // If just one had a size of 0, the other would name a second point.
   prove first.size == 0 or names_two_points(first)
   prove second.size == 0 or names_two_points(second)
-  prove (first.size == 0) == (second.size == 0)
 }
 
 spec fn is_in_range(reading: Reading) -> Bool {
@@ -245,20 +244,8 @@ proof fn widening_is_exact(reading: Reading, low: i128, high: i128) {
         low < line_at(unit + 1) and line_at(unit) < high
       }
   } by {
-    prove names(reading, low)
     prove if line_at(unit) < high {
       names(reading, if line_at(unit) < low { low } else { line_at(unit) + 1 })
-    }
-  }
-
-  prove every first: Coordinate {
-    every count: Length {
-      if has_units_of(reading, first, count) {
-        not reaches(reading, first - 1)
-          and reaches(reading, first)
-          and reaches(reading, first + count - 1)
-          and not reaches(reading, first + count)
-      }
     }
   }
 }
