@@ -26,7 +26,8 @@ pub TableError is Shown {
       :repeated_column(name) => "more than one column has the heading {name}"
       :unused_column(name) =>
         "the column {name} has a standard heading, but table_format doesn't use it"
-      :bad_decimal(line, column) => "line {line}: {column} must be a decimal, with 1 to 12 digits before any point and 1 to 6 after it"
+      :bad_decimal(line, column) =>
+        "line {line}: {column} must be a decimal: 1 to 12 digits, and 1 to 6 after any point"
       :negative_size(line, column) => "line {line}: {column} can't be negative"
       :too_large(line) => "line {line}: the defect's box needs more than 18 digits"
       :off_glass(line) => "line {line}: the defect isn't on the glass"

@@ -44,6 +44,73 @@ fn Axis.new(length: Length, halves: u8, is_reversed: Bool) -> Axis {
   Axis { origin: i128(length) * halves * (ticks_per_unit / 2), is_reversed }
 }
 
+// Returns the smallest box of whole units that holds the defect, in the station's view of the
+// glass. It's none if that needs more than 18 digits.
+pub fn Measurement.to_box(self, format: TableFormat, view: Extent) -> Rect? {
+  // **A box is widened just as the rules say,** and is only refused if no Rect can give it.
+  claim if result is some(box) { is_box_of(box, self, format, view) }
+  claim if result is none {
+    every box: Rect { not is_box_of(box, self, format, view) }
+  }
+
+  // **No bad glass is left out.** The box holds every point that the row names.
+  claim if result is some(box) {
+    every point: i128 {
+      (if names(reading_across(self, format, view), point) {
+        line_at(box.x) <= point <= line_at(box.x + box.width)
+      })
+        and if names(reading_down(self, format, view), point) {
+          line_at(box.y) <= point <= line_at(box.y + box.height)
+        }
+    }
+  }
+
+  across = Axis(view.width, format.origin.halves_right, format.x_axis is :left)
+  down = Axis(view.height, format.origin.halves_down, format.y_axis is :up)
+  size_scale = format.size_scale else format.scale
+  sides = across.edges(format.anchor, to_ticks(@x, format.scale), to_ticks(@width, size_scale))
+  ends = down.edges(format.anchor, to_ticks(@y, format.scale), to_ticks(@height, size_scale))
+  proof widening_is_exact(reading_across(self, format, view), sides.low, sides.high)
+  proof widening_is_exact(reading_down(self, format, view), ends.low, ends.high)
+
+  (x, width) = try widen(sides)
+  (y, height) = try widen(ends)
+  Rect { x, y, width, height }
+}
+
+// Exactly where a defect starts and ends, in ticks from the left or the top of the station's view.
+data Edges { low: Edge, high: Edge }
+type Edge = i128 where -4 * max_ticks <= it <= 4 * max_ticks
+
+fn Axis.edges(self, anchor: Anchor, position: Ticks, size: Ticks) -> Edges {
+  start = match anchor {
+    :corner => position
+    :center => position - size / 2
+  }
+
+  low = if @is_reversed { @origin - start - size } else { @origin + start }
+  Edges { low, high: low + size }
+}
+
+// Returns the first whole unit that the defect covers, and how many it covers.
+fn widen(edges: Edges) -> (Coordinate, Length)? {
+  require edges.low <= edges.high
+  claim if result is some((first, count)) { is_widened(edges.low, edges.high, first, count) }
+  claim if result is none {
+    every first: Coordinate {
+      every count: Length { not is_widened(edges.low, edges.high, first, count) }
+    }
+  }
+
+  // With a tick more on each side, a size of 0 on the line between two units reaches both.
+  margin = if edges.low == edges.high { 1 } else { 0 }
+  first = (edges.low - margin).floor_div(ticks_per_unit)
+  last = (edges.high + margin - 1).floor_div(ticks_per_unit)
+  (try Coordinate.of(first), try Length.of(last - first + 1))
+}
+
+// The rest of this file is for the claims. It says what a row means, without the code above.
+
 // What a row says about one direction of the station's view. Its numbers are in ticks.
 spec data Reading { origin: Int, is_reversed: Bool, anchor: Anchor, position: Int, size: Int }
 
@@ -110,38 +177,37 @@ spec fn has_units_of(reading: Reading, first: Int, count: Int) -> Bool {
   every unit: Int { reaches(reading, unit) == (first <= unit < first + count) }
 }
 
-// Returns the smallest box of whole units that holds the defect, in the station's view of the
-// glass. It's none if that needs more than 18 digits.
-pub fn Measurement.to_box(self, format: TableFormat, view: Extent) -> Rect? {
-  // **A box is widened just as the rules say,** and is only refused if no Rect can give it.
-  claim if result is some(box) { is_box_of(box, self, format, view) }
-  claim if result is none {
-    every box: Rect { not is_box_of(box, self, format, view) }
+// Whether the edges lie in the first and the last of these units.
+spec fn is_widened(low: Int, high: Int, first: Int, count: Int) -> Bool {
+  end = first + count
+  if low == high {
+    line_at(first) < low <= line_at(first + 1) and line_at(end - 1) <= high < line_at(end)
+  } else {
+    line_at(first) <= low < line_at(first + 1) and line_at(end - 1) < high <= line_at(end)
   }
+}
 
-  // **No bad glass is left out.** The box holds every point that the row names.
-  claim if result is some(box) {
-    every point: i128 {
-      (if names(reading_across(self, format, view), point) {
-        line_at(box.x) <= point <= line_at(box.x + box.width)
-      })
-        and if names(reading_down(self, format, view), point) {
-          line_at(box.y) <= point <= line_at(box.y + box.height)
-        }
+proof fn widening_is_exact(reading: Reading, low: i128, high: i128) {
+  require reading.size == high - low, reading.size == 0 or reading.size >= 2
+  require every point: i128 { names(reading, point) == (low <= point <= high) }
+  claim every first: Coordinate {
+    every count: Length {
+      has_units_of(reading, first, count) == is_widened(low, high, first, count)
     }
   }
 
-  across = Axis(view.width, format.origin.halves_right, format.x_axis is :left)
-  down = Axis(view.height, format.origin.halves_down, format.y_axis is :up)
-  size_scale = format.size_scale else format.scale
-  sides = across.edges(format.anchor, to_ticks(@x, format.scale), to_ticks(@width, size_scale))
-  ends = down.edges(format.anchor, to_ticks(@y, format.scale), to_ticks(@height, size_scale))
-  proof widening_is_exact(reading_across(self, format, view), sides.low, sides.high)
-  proof widening_is_exact(reading_down(self, format, view), ends.low, ends.high)
-
-  (x, width) = try widen(sides)
-  (y, height) = try widen(ends)
-  Rect { x, y, width, height }
+  prove every unit: Int {
+    reaches(reading, unit)
+      == if reading.size == 0 {
+        line_at(unit) <= low <= line_at(unit + 1)
+      } else {
+        low < line_at(unit + 1) and line_at(unit) < high
+      }
+  } by {
+    prove if line_at(unit) < high {
+      names(reading, if line_at(unit) < low { low } else { line_at(unit) + 1 })
+    }
+  }
 }
 
 // **The format makes no difference.** Two rows that name the same points get the same box.
@@ -184,68 +250,4 @@ spec fn names_two_points(reading: Reading) -> Bool {
 
 spec fn names_same_points(first: Reading, second: Reading) -> Bool {
   every point: i128 { names(first, point) == names(second, point) }
-}
-
-// Exactly where a defect starts and ends, in ticks from the left or the top of the station's view.
-data Edges { low: Edge, high: Edge }
-type Edge = i128 where -4 * max_ticks <= it <= 4 * max_ticks
-
-fn Axis.edges(self, anchor: Anchor, position: Ticks, size: Ticks) -> Edges {
-  start = match anchor {
-    :corner => position
-    :center => position - size / 2
-  }
-
-  low = if @is_reversed { @origin - start - size } else { @origin + start }
-  Edges { low, high: low + size }
-}
-
-// Returns the first whole unit that the defect covers, and how many it covers.
-fn widen(edges: Edges) -> (Coordinate, Length)? {
-  require edges.low <= edges.high
-  claim if result is some((first, count)) { is_widened(edges.low, edges.high, first, count) }
-  claim if result is none {
-    every first: Coordinate {
-      every count: Length { not is_widened(edges.low, edges.high, first, count) }
-    }
-  }
-
-  // With a tick more on each side, a size of 0 on the line between two units reaches both.
-  margin = if edges.low == edges.high { 1 } else { 0 }
-  first = (edges.low - margin).floor_div(ticks_per_unit)
-  last = (edges.high + margin - 1).floor_div(ticks_per_unit)
-  (try Coordinate.of(first), try Length.of(last - first + 1))
-}
-
-// Whether the edges lie in the first and the last of these units.
-spec fn is_widened(low: Int, high: Int, first: Int, count: Int) -> Bool {
-  end = first + count
-  if low == high {
-    line_at(first) < low <= line_at(first + 1) and line_at(end - 1) <= high < line_at(end)
-  } else {
-    line_at(first) <= low < line_at(first + 1) and line_at(end - 1) < high <= line_at(end)
-  }
-}
-
-proof fn widening_is_exact(reading: Reading, low: i128, high: i128) {
-  require reading.size == high - low, reading.size == 0 or reading.size >= 2
-  require every point: i128 { names(reading, point) == (low <= point <= high) }
-  claim every first: Coordinate {
-    every count: Length {
-      has_units_of(reading, first, count) == is_widened(low, high, first, count)
-    }
-  }
-
-  prove every unit: Int {
-    reaches(reading, unit)
-      == if reading.size == 0 {
-        line_at(unit) <= low <= line_at(unit + 1)
-      } else {
-        low < line_at(unit + 1) and line_at(unit) < high
-      }
-  } by {
-    prove if line_at(unit) < high {
-      names(reading, if line_at(unit) < low { low } else { line_at(unit) + 1 })
-    }
-  }
 }
