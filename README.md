@@ -33,7 +33,7 @@ measured rightward and downward from the top left corner. Glass that isn't uprig
 | In a sheet's folder | What it holds |
 |-|-|
 | `glass.json` | The sheet's `width` and `height` when it's upright. |
-| `station.json`, in each inspection's folder | The `rotation` and `flipped` with which that station held it. |
+| `station.json`, in each inspection's folder | The `rotation` and `flipped` with which that station held it, and any `table_format`. |
 | `defects.csv`, beside that | A row for each defect as the station saw it, in UTF-8: `picture,x,y,width,height` and any other columns. `picture` is a path below that folder, or is empty. |
 | Any other file that no row names | A shared record, unless it's a picture. |
 
@@ -84,6 +84,62 @@ piece's name, such as `G1-A`.
   `station.json` was edited, correct the panels by hand, and then move all of those files out of the
   sheet.
 
+## A station's own table
+
+Give `station.json` a `table_format`, and the `defects.csv` beside it is read as the station wrote it.
+
+| Member | What it says | Default |
+|-|-|-|
+| `columns` | The table's exact heading for any of `picture`, `x`, `y`, `width` and `height`. Only width and height may share a column. | Their own names |
+| `scale` | How many of the sheet's units make one of the table's. It's a JSON number above 0, with at most 12 digits before the point and 6 after it. | 1 |
+| `size_scale` | The same, for widths and heights. | `scale` |
+| `origin` | `top-left`, `top-right`, `bottom-left`, `bottom-right` or `center`. | `top-left` |
+| `x_axis` | Whether x grows to the `right` or the `left`, whatever the origin. | `right` |
+| `y_axis` | Whether y grows `down` or `up`, whatever the origin. | `down` |
+| `anchor` | `corner` if the defect runs from x and y along those axes, or `center` if they give its middle. | `corner` |
+
+The origin and the axes refer to the glass as the station holds it. With a `table_format`, even an
+empty one, a row's four numbers are decimals: an optional sign, 1 to 12 digits, and optionally a point
+and 1 to 6 more. Sizes can't be negative.
+
+**Whole units.** A defect's edges are worked out exactly, and it's then widened to the smallest box of
+whole sheet units that holds it. So 1004.9 to 1005.1 becomes 1004 to 1006, and an edge at exactly 1005
+stays there. A size of 0 covers the unit that it lies in, or both if it's on the line between two, so
+a point on a cut goes to both sides.
+
+The example's sheet is 1850000 x 1500000 micrometers. Its station might give each defect's middle in
+millimeters from the center of the glass, and its size in micrometers:
+
+```json
+{"rotation": 0, "flipped": true, "table_format": {
+  "columns": {"picture": "Image", "x": "PosX", "y": "PosY", "width": "SizeX", "height": "SizeY"},
+  "scale": 1000, "size_scale": 1, "origin": "center", "y_axis": "up", "anchor": "center"}}
+```
+```text
+PosX,PosY,SizeX,SizeY,kind,Image
+775.015,549.990,30,20,이물,dust.pbm
+```
+
+1. As the station sees it, the middle is 925000 + 775015 = 1700015 from the left, and
+   750000 - 549990 = 200010 from the top.
+2. So the defect runs from 1700000 to 1700030 across, and from 200000 to 200020 down. Those are whole
+   units already.
+3. The station held the sheet flipped, so upright it starts at 1850000 - 1700030 = 149970. That's on
+   G1-A, whose table gets:
+
+```text
+picture,x,y,width,height,kind
+dust.pbm,149970,200000,30,20,이물
+```
+
+Every new table has that form, and its `station.json` has no `table_format`. A panel's later
+inspection may have its own, measured on that panel.
+
+A sheet is refused for an unknown member or a bad value in `table_format`, a missing column, an unused
+one that has one of the five standard headings, a bad number, or a box that misses the glass or needs
+more than 18 digits. **A wrong format that leaves every defect on the glass can't be noticed,** so
+check a new station's format against a defect whose place you know.
+
 ## What's proved, and what's tested
 
 Each of these is proved for all inputs, as far as the line below it says.
@@ -91,13 +147,20 @@ Each of these is proved for all inputs, as far as the line below it says.
 - **Layouts.** An accepted layout's panels are just its finished pieces, and each lies where the
   nested pieces say. They're on the sheet, and no two share any glass or a name.
   - Decoding the JSON into pieces is only tested, and so is that every good layout is accepted.
-- **Defects.** Every row of a station's table becomes a defect, using that station's own pose. A
-  panel's table has every defect that covers any of its glass, and no other. Each keeps its picture
-  and covers exactly the same glass as the station's row, for every flip and rotation and however
-  many cuts there are. The offcuts' table has just the defects that are on no panel.
+- **Defects.** Every row of a station's table becomes a defect, using that station's own pose and
+  format. A panel's table has every defect that covers any of its glass, and no other. Each keeps its
+  picture and covers exactly the same glass as the station's row, or as its box if there's a format,
+  for every flip and rotation and however many cuts there are. The offcuts' table has just the defects
+  that are on no panel.
   - The proof runs from the row that the CSV reader decodes to the cells that its writer is given.
-    The CSV text is only tested. So are reading the other columns, telling a table by its name, the
-    size in each `glass.json`, and the new `station.json` files.
+    The CSV text is only tested. So are reading the other columns, telling a table by its name, and
+    the size in each `glass.json`.
+- **Formats.** A row's box comes from the numbers under its format's headings. It holds all the glass
+  that they name, and is widened just as the rule for whole units says. For one pose, the same defect
+  gets the same box in any format. Every planned `station.json` is upright and has no `table_format`,
+  so no table is converted twice.
+  - Reading the format's JSON and each decimal's text is only tested. So are which headings are
+    refused, that a good table is accepted, and that stations with different poses agree.
 - **The plan.** Every file that was listed in the sheet is planned for at least one new folder.
   Every folder is to get every shared record and the sheet's original descriptions, and just the
   pictures of its own defects.
@@ -132,10 +195,11 @@ since it was read.
 
 Only tested:
 - Whole cuts are compared with a model that turns a grid of cells, on random sheets and layouts with
-  up to three levels of cuts, and then on a later cut of one panel. Their modes and the umask are
-  random too.
+  up to three levels of cuts, and then on a later cut of one panel. Their modes, the umask and
+  their stations' formats are random too.
 - A private sheet's draft is looked at before each file operation.
-- Kills, power failures and disk errors are simulated during a first cut and a later one.
+- Kills, power failures and disk errors are simulated during a first cut, a later one, and one of a
+  sheet that has a format.
 - Another run, or a late station, is simulated at each file operation. The station adds or replaces
   a log, adds a picture or an inspection, appends a row, or rewrites a table or its pose at the same
   size and time.
