@@ -1,17 +1,16 @@
 # Notes
 
 ## Open questions
-- Do a scale's limits on digits go by its value or by its spelling? For now by its value, since JSON
-  writers choose their own spelling. So `1e3`, `1e-06` and `1.0000000` are accepted, and `1e-7` isn't.
-- Should a misspelled `table_format`, such as `tableFormat`, stop the cut? For now it's an unknown
-  member of `station.json`, and those are still ignored. So the table is read as a plain one, which is
-  only refused if its headings or numbers don't fit that.
+- Where do the defects go that touch only broken panels? The ticket doesn't say, and rule 1 needs a
+  home for their pictures. For now a broken panel's glass is scrap, just as if the layout had left it
+  out, so they go to the offcuts and are counted in that line.
 
 ## Rules that must always hold
 1. No file is ever lost. A sheet's folder goes only after every file has a new home, even if the
    program is killed, the power fails or a station adds a file meanwhile.
 2. A defect appears under every panel that it touches, and under no other.
-3. A defect that touches no panel is kept with the offcuts.
+3. A defect that touches no panel is kept with the offcuts. A broken panel counts as scrap and not as
+   a panel, here and in rules 2, 5 and 6.
 4. A defect's new coordinates name exactly the same glass as its old ones, however the station held
    the sheet and however many cuts there are. With a `table_format`, the defect is its box of whole
    units, here and in every other rule.
@@ -27,6 +26,8 @@
     rule for whole units says.
 11. The same defect gives the same rows on the same panels, whichever format describes it.
 12. No table is converted twice, however often the glass is cut.
+13. A cut never makes a folder for a panel that it's told is broken.
+14. Every other panel has the same files and the same rows, with or without `--broken`.
 
 ## Other rules
 - The file formats are the ones in README.md. Retiring a sheet removes its folder, and keeps no
@@ -35,6 +36,9 @@
   enough. One that's partly on a panel and partly on scrap goes only to its panels.
 - An interrupted cut has to be finished before its panels are moved or cut. Otherwise it may have to
   be finished by hand, though no file is lost.
+- An interrupted cut whose panels have appeared is refused with other `--broken` panels, as it is
+  with another layout.
+- Nothing on the disk says that a panel broke. It just has no folder.
 - A layout that's kept in its sheet's folder is a record. It moves to the panels, so a second run has
   to be given its new path.
 - A defect isn't clipped at a cut, so its `x` or `y` on a panel may be negative. Pictures aren't
@@ -45,6 +49,10 @@
   half retired, which means that its `glass.json` is gone. They go by the names of files, not folders.
 - A `glass.json` in a subfolder marks another sheet, in any letter case. A `GLASS.JSON` beside the
   sheet's own is just a record.
+- A scale's limits on digits go by its value, so `1e3`, `1e-06` and `1.0000000` are accepted, and
+  `1e-7` isn't.
+- A misspelled `table_format` is refused whatever its value, and even beside a real one. Only
+  `station.json`'s own members count, not those inside them. A half-retired sheet is still finished.
 - In a `table_format`, `null`, a repeated member and a scale in quotes are bad values, and so is a
   `table_format` that's `null` itself.
 - `columns` may name an empty heading, if the table has just one. A decimal can't have spaces around
@@ -82,6 +90,7 @@
   reach those, and finishing an interrupted cut leaves the modes of panels that have appeared alone.
 - If a sheet already has a `cut-from/SHEET` of its own name, a folder there has two originals, and is
   as private as both.
-- A layout can't have unknown members. `glass.json` and `station.json` can.
+- A layout can't have unknown members. `glass.json` can, and so can `station.json`, other than a
+  misspelled `table_format`.
 - A sheet's name can't start with a dot. `.SHEET.draft` in `--into`, and `cut-from` and
   `.cutsheet-removing` in a sheet, are the program's own names.
