@@ -140,6 +140,11 @@ one that has one of the five standard headings, a bad number, or a box that miss
 more than 18 digits. **A wrong format that leaves every defect on the glass can't be noticed,** so
 check a new station's format against a defect whose place you know.
 
+A sheet is also refused if a member of its `station.json` isn't `table_format`, but reads
+`tableformat` once letter case, underscores, hyphens and spaces are ignored, as `tableFormat` does.
+Other unknown members are ignored, so **other misspellings aren't noticed,** and the table is then
+read as a plain one.
+
 ## What's proved, and what's tested
 
 Each of these is proved for all inputs, as far as the line below it says.
@@ -159,8 +164,9 @@ Each of these is proved for all inputs, as far as the line below it says.
   that they name, and is widened just as the rule for whole units says. For one pose, the same defect
   gets the same box in any format. Every planned `station.json` is upright and has no `table_format`,
   so no table is converted twice.
-  - Reading the format's JSON and each decimal's text is only tested. So are which headings are
-    refused, that a good table is accepted, and that stations with different poses agree.
+  - Reading the format's JSON and each decimal's text is only tested. So are which headings and
+    misspellings are refused, that a good table is accepted, and that stations with different poses
+    agree.
 - **The plan.** Every file that was listed in the sheet is planned for at least one new folder.
   Every folder is to get every shared record and the sheet's original descriptions, and just the
   pictures of its own defects.

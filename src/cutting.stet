@@ -124,7 +124,9 @@ fn recover_descriptions(
   }
 
   history = published.subfolder("{plans.offcuts}/{plans.history_of(name)}")
-  descriptions = Descriptions.read(history, list_tree(history))
+
+  // An earlier version ignored a misspelled table_format, and it's too late to refuse its cut.
+  descriptions = Descriptions.read(history, list_tree(history), checks_spelling: false)
   publishing.check_descriptions(plans.new_folders(name, descriptions, layout.panels), published)
   descriptions.texts
 }

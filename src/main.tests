@@ -1213,6 +1213,41 @@ test "a bad format or table refuses just its own sheet, and a dry run says the s
   })
 }
 
+test "a misspelled table_format is refused by its station.json, whatever the table holds"
+    with scenarios {
+  with_plain_sheet(() => {
+    station = `{"rotation": 0, "flipped": false, "tableFormat": {"scale": 10}}`
+    table = each(header + "a.png,15,5,1,1\n", "Image,X,Y,W,H\na.png,1.5,0.5,1,1\n")
+    write_layout("layout.json", 200, 100, [("A", 0, 0, 90, 100), ("B", 100, 0, 90, 100)])
+    on_machine(() => io.remove_tree("sheets/G1"))
+    write_sheet("G1", 200, 100, station, table, ["a.png"])
+    expect_refusal(
+      each("", "--dry-run ") + cut_sample,
+      `"sheets/G1/aoi/station.json": the member tableFormat has to be spelled table_format`,
+    )
+  })
+}
+
+test "a misspelled table_format that an earlier version cut by is only finished if it's half retired"
+    with scenarios {
+  with_sample(() => {
+    publish_without_retiring()
+    station = `{"rotation": 90, "flipped": false, "tableFormat": {}}`
+    on_machine(
+      () => samples.overwrite(io.Folder.open_to_edit("sheets/G1"), "aoi/station.json", station)
+    )
+
+    expect_refusal(cut_sample, "has to be spelled table_format")
+    on_machine(() => io.remove("sheets/G1/glass.json"))
+    expect run_command(cut_sample) == CommandResult { stdout: "G1: already cut\n" }
+    expect names_in("sheets").is_empty()
+
+    // In a panel's cut-from, it's just a record.
+    write_layout("second.json", 49, 50, [("1", 0, 0, 20, 20)])
+    expect run_command(cut_panel).exit_code == 0
+  })
+}
+
 test "a decimal needs a format, and a format may swap x and y" with scenarios {
   with_plain_sheet(() => {
     write_sheet("G2", 100, 50, `{"rotation": 0, "flipped": false}`, header + ",10.5,10,2,2\n")

@@ -4,7 +4,7 @@ import io
 import json { Json }
 import ./geometry { Extent, Length, Placement, Pose, Rotation }
 import ./inspections { Inspection, is_picture_of }
-import ./table_formats { TableFormat }
+import ./table_formats { TableFormat, check_spelling }
 
 pub const glass_file = "glass.json"
 pub const station_file = "station.json"
@@ -179,7 +179,11 @@ fn Descriptions.pictures(self) -> Set<Text> {
 }
 
 // Reads the descriptions that are among these entries of the folder's.
-pub fn Descriptions.read(folder: io.Folder, entries: [io.Entry]) -> Descriptions {
+pub fn Descriptions.read(
+  folder: io.Folder,
+  entries: [io.Entry],
+  checks_spelling: Bool = true,
+) -> Descriptions {
   // **No inspection is left out,** and each is read with its own station's pose and format.
   claim if succeeds {
     every entry in entries {
@@ -215,6 +219,11 @@ pub fn Descriptions.read(folder: io.Folder, entries: [io.Entry]) -> Descriptions
     }
 
     if inspection_prefix(path) is some(prefix) and not inspections.has(prefix) {
+      // This comes first, since such a station's table may not even be readable as a plain one.
+      if checks_spelling {
+        parse_as(folder, texts, prefix + station_file, check_spelling)
+      }
+
       inspections[prefix] = parse_inspection(folder, texts, prefix, extent)
     }
   }

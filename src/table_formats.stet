@@ -76,3 +76,22 @@ pub fn TableFormat.parse(source: Str) -> TableFormat {
     fail FormatError { member: e.path, reason: e.reason }
   }
 }
+
+pub data Misspelled { member: Text }
+
+pub Misspelled is Shown {
+  fn text(self) -> LogLine { "the member {@member} has to be spelled table_format" }
+}
+
+// Fails if the JSON of a whole station.json has a member that's nearly named table_format. Ignoring
+// it would have the table read as a plain one.
+pub fn check_spelling(station: Str) {
+  // Other unknown members may be repeated, or nested to any depth.
+  lenient = json.Options { allow_duplicates: true, keep_deeper_raw: true }
+  for member in json.parse_with(station, lenient).root().entries() {
+    letters = member.name.lower_ascii().replace("_", "").replace("-", "").replace(" ", "")
+    if letters == "tableformat" and member.name != "table_format" {
+      fail Misspelled { member: member.name }
+    }
+  }
+}

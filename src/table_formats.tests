@@ -80,3 +80,34 @@ test "only width and height may share a column" {
       `"table_format.columns": only width and height may share a column`
     }
 }
+
+test "a member that's nearly named table_format is refused, whatever is beside it" {
+  member = each(
+    "tableFormat",
+    "tableformat",
+    "Table_Format",
+    "TABLE-FORMAT",
+    "table format",
+    "table__format",
+    " table_format",
+    "_t-a b_leforma-T ",
+  )
+  rest = each("null", `{"scale": 10}`, `1, "table_format": {}`)
+  expect check_spelling("\{\"a\": 1, \"a\": 2, \"{member}\": {rest}}") fails Misspelled { member }
+}
+
+test "a member's name is judged by what its escapes mean" {
+  expect check_spelling(`{"table\u0046ormat": {}}`) fails Misspelled { member: "tableFormat" }
+  expect check_spelling(`{"table\u005fformat": {}}`) succeeds
+}
+
+test "no other member is taken for a misspelled table_format" {
+  members = each(
+    `"table_format": {}`,
+    `"table": "T7", "format": 1, "": 1`,
+    `"table_formats": {}, "tabel_format": {}, "table.format": {}`,
+    `"note": "tableFormat", "note": {"tableFormat": {}}`,
+    `"deep": ` + "[".repeat(200) + "]".repeat(200),
+  )
+  expect check_spelling("\{{members}}") succeeds
+}
