@@ -4,7 +4,8 @@ Divides a glass sheet's inspection folder into folders for the panels that are c
 defect's picture goes to every panel that it touches, or else to the offcuts. The records that all
 share are hard linked, and then the sheet's folder is removed. It runs on Linux.
 
-    cutsheet [--dry-run] [--share ENDING]... --layout FILE --from FOLDER --into FOLDER SHEET...
+    cutsheet [--dry-run] [--share ENDING]... [--broken PANEL]...
+             --layout FILE --from FOLDER --into FOLDER SHEET...
 
 Each SHEET is the name of a folder in `--from`. It and `--into` have to be on one mounted file
 system, and the user has to be allowed to link and remove the sheet's files. The exit code is 0 if
@@ -83,6 +84,25 @@ piece's name, such as `G1-A`.
   where it belongs. A `.cutsheet-removing` may be the only copy of one. If a `defects.csv` or a
   `station.json` was edited, correct the panels by hand, and then move all of those files out of the
   sheet.
+
+## A panel that broke
+
+Pass `--broken PANEL` once for each panel that was thrown away, written exactly as the output names
+it. It gets no folder, and its line keeps its place. For the example, `--broken G1/G1-A` gives:
+
+```text
+G1/G1-A: broken
+G1/G1-B-1: 1 defect, 1 picture, 4 shared records
+G1/G1-B-2: 0 defects, 0 pictures, 4 shared records
+G1/offcuts: 2 defects, 2 pictures, 4 shared records
+```
+
+The other panels get just what they would have. A broken panel's glass is scrap, so **a defect that
+touches only broken panels goes to the offcuts,** with its picture. Every panel of a sheet may be
+broken. A sheet that's already cut is left alone, even if a panel that's named has a folder.
+
+PANEL has to be a finished panel of one of the run's sheets. For anything else, such as the offcuts
+or a piece that has `panels` of its own, the program exits with 2 before it changes anything.
 
 ## A station's own table
 

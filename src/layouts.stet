@@ -123,6 +123,11 @@ pub fn Layout.parse(source: [u8]) -> Layout {
   Layout { extent, panels }
 }
 
+// Returns a layout of just the panels that pass `keep`, which may be none. The rest is scrap.
+pub fn Layout.with_only(self, keep: fn(Panel) -> Bool) -> Layout {
+  Layout { extent: @extent, panels: @panels.filter(keep) }
+}
+
 // Returns the finished panels that come from glass of this extent, in that glass's coordinates.
 fn cut(extent: Extent, pieces: [Piece], name_prefix: Str) -> List<Panel> {
   claim if succeeds { fit_apart(extent.rect(), result) }

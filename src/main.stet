@@ -1,10 +1,12 @@
-// cutsheet [--dry-run] [--share ENDING]... --layout FILE --from FOLDER --into FOLDER SHEET...
+// cutsheet [--dry-run] [--share ENDING]... [--broken PANEL]...
+//          --layout FILE --from FOLDER --into FOLDER SHEET...
 import cli
 import error
 import io
+import ./breakage { BrokenPanels }
 import ./cutting { Outcome }
 import ./layouts { Layout }
-import ./plans { Plan }
+import ./plans { Plan, folder_name, offcuts }
 import ./publishing { draft_of }
 import ./sheets { Ending }
 
@@ -15,6 +17,7 @@ data Options {
   into: cli.File,       // the folder to put the panels in, on the same file system
   dry_run: Bool,        // say what each panel would get, and change nothing
   share: List<Ending>,  // share a picture that no row names, if its path ends with this
+  broken: List<Text>,   // make no folder for this panel, named as in the output: G1/G1-B-2
   sheets: SheetNames,
 }
 
@@ -24,6 +27,7 @@ Options is cli.Cli {
   into as "--into FOLDER"
   dry_run as "-n --dry-run"
   share as "--share ENDING"
+  broken as "--broken PANEL"
   sheets as "SHEET"
 }
 
@@ -47,19 +51,22 @@ fn run(options: Options) -> u8 {
 
   source = io.read(options.layout.path())
   layout = Layout.parse(source) catch e { fail error.other("{options.layout}: {e}") }
+  broken = BrokenPanels(options.broken, options.sheets, layout)
 
   // A sheet that can't be looked up is refused by itself, when its turn comes.
   for name in options.sheets {
     check_apart(options, name) catch io.Error(_) {}
   }
 
-  if not options.dry_run { return cut_all(layout, options) }
+  if not options.dry_run { return cut_all(layout, broken, options) }
 
   from = io.Folder.open_to_read(options.from.path())
-  for_each_sheet(options.sheets, name => :cut(cutting.preview(layout, from, name, options.share)))
+  for_each_sheet(options.sheets, layout, name => {
+    :cut(cutting.preview(broken.left_out_of(layout, name), from, name, options.share))
+  })
 }
 
-fn cut_all(layout: Layout, options: Options) -> u8 {
+fn cut_all(layout: Layout, broken: BrokenPanels, options: Options) -> u8 {
   claim before cutting.cut(name: sheet) { check_apart(name: sheet) returned _ }
   claim before cutting.cut(share: endings) { endings == options.share }
 
@@ -68,14 +75,18 @@ fn cut_all(layout: Layout, options: Options) -> u8 {
   // Even if the folder exists, this makes its name durable, which every new home depends on.
   io.make_folders(options.into.path())
   into = io.Folder.open_to_edit(options.into.path())
-  for_each_sheet(options.sheets, name => {
+  for_each_sheet(options.sheets, layout, name => {
     check_apart(options, name)
-    cutting.cut(layout, from, into, name, options.share)
+    cutting.cut(broken.left_out_of(layout, name), from, into, name, options.share)
   })
 }
 
 // Reports on each sheet, and returns the exit code. One sheet's trouble doesn't stop the rest.
-fn for_each_sheet<E: Shown>(names: [SheetName], handle: fn(Str) -> Outcome fails E) -> u8 {
+fn for_each_sheet<E: Shown>(
+  names: [SheetName],
+  layout: Layout,
+  handle: fn(Str) -> Outcome fails E,
+) -> u8 {
   var exit_code: u8 = 0
   for name in names {
     outcome = handle(name) catch e {
@@ -84,7 +95,7 @@ fn for_each_sheet<E: Shown>(names: [SheetName], handle: fn(Str) -> Outcome fails
     }
 
     match outcome {
-      :cut(plan) => print_plan(name, plan)
+      :cut(plan) => print_plan(name, layout, plan)
       :already_cut => Console.print("{name}: already cut")
     }
   }
@@ -112,11 +123,17 @@ fn is_link(path: Path) -> Bool {
   io.stat_no_follow(path) is some(found) and found.kind is :link
 }
 
-fn print_plan(name: Str, plan: Plan) {
+// Prints a line for each of the whole layout's panels, and one for the offcuts.
+fn print_plan(name: Str, layout: Layout, plan: Plan) {
   records = plan.shared.size.with_noun("shared record", "shared records")
-  for folder in plan.folders {
+  contents = Map.of(plan.folders, folder => {
     defects = folder.defect_count.with_noun("defect", "defects")
     pictures = folder.pictures.size.with_noun("picture", "pictures")
-    Console.print("{name}/{folder.name}: {defects}, {pictures}, {records}")
+    (folder.name, "{defects}, {pictures}, {records}")
+  })
+
+  for part in layout.panels.map(panel => folder_name(name, panel)) + [offcuts] {
+    // Only a broken panel is left out of the plan.
+    Console.print("{name}/{part}: {contents.get(part) else "broken"}")
   }
 }

@@ -1005,7 +1005,7 @@ test "a folder that's merged with an inherited one is as private as both" with s
   })
 }
 
-// The rest of this file is about tables that have a station's own format.
+// The next tests are about tables that have a station's own format.
 
 fn station_with(format: Str, pose: Str = `"rotation": 0, "flipped": false`) -> Text {
   "\{{pose}, \"table_format\": {format}}"
@@ -1037,22 +1037,20 @@ fn texts_outside_history(folder: Path) -> Map<Text, Text> {
 
 const header = "picture,x,y,width,height\n"
 
+const example_layout = """
+    \{"width": 1850000, "height": 1500000, "panels": [
+      \{"name": "A", "x": 0, "y": 0, "width": 920000, "height": 1450000},
+      \{"name": "B", "x": 925000, "y": 0, "width": 925000, "height": 1500000, "rotation": 90,
+        "panels": [
+          \{"name": "1", "x": 0, "y": 0, "width": 745000, "height": 925000},
+          \{"name": "2", "x": 755000, "y": 0, "width": 745000, "height": 925000}]}
+    ]}
+    """
+
 test "the example's table in millimeters gives just the tables that the example does"
     with scenarios {
   scenarios.run(main, autostart: false, () => {
-    write_file(
-      "layout.json",
-      """
-          \{"width": 1850000, "height": 1500000, "panels": [
-            \{"name": "A", "x": 0, "y": 0, "width": 920000, "height": 1450000},
-            \{"name": "B", "x": 925000, "y": 0, "width": 925000, "height": 1500000, "rotation": 90,
-              "panels": [
-                \{"name": "1", "x": 0, "y": 0, "width": 745000, "height": 925000},
-                \{"name": "2", "x": 755000, "y": 0, "width": 745000, "height": 925000}]}
-          ]}
-          """,
-    )
-
+    write_file("layout.json", example_layout)
     own_station = """
         \{"rotation": 0, "flipped": true, "table_format": \{
           "columns": \{"picture": "Image", "x": "PosX", "y": "PosY", "width": "SizeX",
@@ -1357,5 +1355,125 @@ test "an interrupted cut of a sheet that has a format is finished, unless that h
       expect run_command(cut_sample).exit_code == 0
       expect names_in("sheets").is_empty() and texts_outside_history("panels") == plain
     }
+  })
+}
+
+// The rest of this file is about panels that broke.
+
+fn with_example(scene: fn()) {
+  scenarios.run(main, autostart: false, () => {
+    write_file("layout.json", example_layout)
+    rows = """
+        dust.pbm,1700000,200000,30,20
+        scratch.pbm,920000,300000,15000,40
+        chip.pbm,1500000,1490000,800,600
+        """
+    station = `{"rotation": 0, "flipped": true}`
+    write_sheet("G1", 1850000, 1500000, station, header + rows, [
+      "dust.pbm", "scratch.pbm", "chip.pbm",
+    ])
+    write_file("sheets/G1/route.log", "r")
+    scene()
+  })
+}
+
+test "a broken panel keeps its line, and gets no folder to be cut later" with scenarios {
+  with_example(() => {
+    command = "--broken G1/G1-B-2 {cut_sample}"
+    preview = run_command("--dry-run {command}")
+    outcome = run_command(command)
+    expect outcome == preview and outcome.exit_code == 0
+    expect outcome.stdout.lines() == [
+      "G1/G1-A: 2 defects, 2 pictures, 4 shared records",
+      "G1/G1-B-1: 1 defect, 1 picture, 4 shared records",
+      "G1/G1-B-2: broken",
+      "G1/offcuts: 1 defect, 1 picture, 4 shared records",
+    ]
+    expect names_in("sheets").is_empty() and names_in("panels/G1") == ["G1-A", "G1-B-1", "offcuts"]
+    expect run_command(command) == CommandResult { stdout: "G1: already cut\n" }
+
+    write_layout("halves.json", 745000, 925000, [("L", 0, 0, 370000, 925000)])
+    expect_refusal("--layout halves.json --from panels/G1 --into panels G1-B-2", "G1-B-2")
+  })
+}
+
+test "a defect that's only on broken glass is kept with the offcuts" with scenarios {
+  with_sample(() => {
+    sheet = inodes("sheets/G1")
+    outcome = run_command("--broken G1/G1-A {cut_sample}")
+    expect outcome.exit_code == 0
+      and outcome.stdout.lines() == [
+        "G1/G1-A: broken",
+        "G1/G1-B: 1 defect, 1 picture, 4 shared records",
+        "G1/offcuts: 2 defects, 2 pictures, 4 shared records",
+      ]
+
+    // The scratch is also on B, so it isn't an offcut.
+    expect text_of("panels/G1/offcuts/aoi/defects.csv")
+      == header + "dust.png,10,20,3,2\nchip.png,70,55,1,1\n"
+    expect inodes("panels/G1/offcuts").get("aoi/dust.png") == sheet.get("aoi/dust.png")
+    expect names_in("sheets").is_empty()
+  })
+}
+
+test "naming a panel twice is as naming it once, and other sheets aren't affected" with scenarios {
+  scenarios.run(main, autostart: false, () => {
+    write_layout("layout.json", 200, 100, [("A", 0, 0, 90, 100), ("B", 100, 0, 90, 100)])
+    station = `{"rotation": 0, "flipped": false}`
+    write_sheet("G1", 200, 100, station, header + "a.png,10,10,5,5\n", ["a.png"])
+    write_sheet("G2", 200, 100, station, header + "b.png,110,10,5,5\n,195,10,2,2\n", ["b.png"])
+
+    outcome =
+      run_command(each("", "--dry-run ") + "--broken G2/G2-A --broken G2/G2-A {options} G1 G2")
+    expect outcome.exit_code == 0
+      and outcome.stdout.lines() == [
+        "G1/G1-A: 1 defect, 1 picture, 3 shared records",
+        "G1/G1-B: 0 defects, 0 pictures, 3 shared records",
+        "G1/offcuts: 0 defects, 0 pictures, 3 shared records",
+        "G2/G2-A: broken",
+        "G2/G2-B: 1 defect, 1 picture, 3 shared records",
+        "G2/offcuts: 1 defect, 0 pictures, 3 shared records",
+      ]
+  })
+}
+
+test "every panel of a sheet may be broken" with scenarios {
+  scenarios.run(main, autostart: false, () => {
+    write_layout("layout.json", 200, 100, [("A", 0, 0, 90, 100), ("B", 100, 0, 90, 100)])
+    station = `{"rotation": 0, "flipped": false, "table": "T7", "table_format": {"scale": 1e3}}`
+    write_sheet("G1", 200, 100, station, header)
+
+    command = "--broken G1/G1-B --broken G1/G1-A {cut_sample}"
+    outcome = run_command(command)
+    expect outcome.exit_code == 0
+      and outcome.stdout.lines() == [
+        "G1/G1-A: broken",
+        "G1/G1-B: broken",
+        "G1/offcuts: 0 defects, 0 pictures, 3 shared records",
+      ]
+    expect names_in("sheets").is_empty() and names_in("panels/G1") == ["offcuts"]
+    expect run_command(command) == CommandResult { stdout: "G1: already cut\n" }
+  })
+}
+
+test "a --broken that's no finished panel of the run's exits with 2, and changes nothing"
+    with scenarios {
+  with_example(() => {
+    write_plain_sheet("sheets/G2")
+    name = each("G1/G1-B", "G1/offcuts", "G2/G2-A", "G1-A", "G1/G1-패널")
+    command = each("", "--dry-run ") + "--broken G1/G1-A --broken {name} {cut_sample}"
+    before = entries_in(".")
+    expect_refusal(command, name, exit_code: 2)
+    expect entries_in(".") == before and not names_in(".").has("panels")
+  })
+}
+
+test "a sheet that's already cut keeps a panel that's said to be broken later" with scenarios {
+  with_sample(() => {
+    expect run_command(cut_sample).exit_code == 0
+    before = entries_in(".")
+    expect run_command("--broken G1/G1-A {cut_sample}")
+      == CommandResult { stdout: "G1: already cut\n" }
+    expect entries_in(".") == before
   })
 }

@@ -44,6 +44,8 @@ const upright_station: Text =
 
 pub const offcuts = "offcuts"
 
+pub fn folder_name(sheet_name: Str, panel: Panel) -> Text { "{sheet_name}-{panel.name}" }
+
 // Returns the folder, in each new one, that keeps the descriptions of the sheet with this name.
 pub fn history_of(sheet_name: Str) -> Text { "{history_folder}/{sheet_name}" }
 
@@ -199,8 +201,8 @@ spec fn has_plain_station(folder: NewFolder, prefix: Str) -> Bool {
 }
 
 fn panel_folder(sheet_name: Str, sheet: Descriptions, panel: Panel) -> NewFolder {
-  Panel { name, placement } = panel
-  var folder = new_folder("{sheet_name}-{name}", sheet, all => dividing.defects_on(placement, all))
+  (name, placement) = (folder_name(sheet_name, panel), panel.placement)
+  var folder = new_folder(name, sheet, all => dividing.defects_on(placement, all))
   own = placement.own_extent()
   glass = PanelGlassFile { width: own.width, height: own.height, cut_from: sheet_name, placement }
   folder.descriptions[glass_file] = json.encode(glass) + "\n"
