@@ -36,8 +36,8 @@
   enough. One that's partly on a panel and partly on scrap goes only to its panels.
 - An interrupted cut has to be finished before its panels are moved or cut. Otherwise it may have to
   be finished by hand, though no file is lost.
-- An interrupted cut whose panels have appeared is refused with other `--broken` panels, as it is
-  with another layout.
+- For finishing an interrupted cut whose panels have appeared, other `--broken` panels count as
+  another layout. So it's refused, unless the sheet is half retired and no table would differ.
 - Nothing on the disk says that a panel broke. It just has no folder.
 - A layout that's kept in its sheet's folder is a record. It moves to the panels, so a second run has
   to be given its new path.

@@ -5,6 +5,7 @@ import file_details
 import json
 import random { Rng }
 import system { FakeDisk }
+import ./breakage { BrokenPanels }
 import ./geometry { Pose }
 import ./sheets { GlassFile }
 
@@ -380,6 +381,7 @@ fn expect_modes(published: io.Folder, name: Str, modes: Map<Text, Int>, umask: I
 }
 
 // Cuts the glass by a new layout, compares each new folder with the model, and returns the panels.
+// In half of the cuts, any of them may break and be thrown away.
 fn cut_and_compare(edit rng: Rng, glass: Glass, from: io.Folder, name: Str) -> Map<Text, Glass> {
   var originals = inodes_in(from.subfolder(name))
   for path, inode in copy originals { originals["cut-from/{name}/{path}"] = inode }
@@ -387,11 +389,21 @@ fn cut_and_compare(edit rng: Rng, glass: Glass, from: io.Folder, name: Str) -> M
   var grids = Map<Text, Grid>()
   pieces = any_pieces(edit rng, glass.grid, name, 3, edit grids)
   layout = Layout.parse("\{{extent_json(glass.grid)},\"panels\":[{pieces}]}")
+  may_break = rng.below(2) == 0
+  var broken = List<Text>()
+  for folder in grids.keys() {
+    if may_break and rng.below(3) == 0 {
+      broken.push("{name}/{folder}")
+      grids.retain((other, _) => other != folder)
+    }
+  }
+
   into = io.Folder.open_or_create("panels")
   modes = set_any_modes(edit rng, from.subfolder(name))
   umask = [0, 0o022, rng.below(0o100)][rng.below(3)]
   Fs.default_umask = umask
-  _ = cut(layout, from, into, name, ["overview.png"])
+  unbroken = BrokenPanels(broken, [name], layout).left_out_of(layout, name)
+  _ = cut(unbroken, from, into, name, ["overview.png"])
   expect_modes(into.subfolder(name), name, modes, umask)
   expect not from.exists(name) and into.list_names(name) == grids.keys() + ["offcuts"]
 
@@ -426,6 +438,7 @@ test "any sheet, and then one of its panels, is cut as the model says" (seed: u6
   from = io.Folder.open_to_edit("sheets")
   for path in sheet.empty_folders { from.make_folders("G/{path}") }
   panels = cut_and_compare(edit rng, sheet, from, "G")
+  if panels.is_empty() { return }
 
   name = panels.keys()[rng.below(panels.size)]
   var panel = copy panels[name]

@@ -536,10 +536,12 @@ test "another sheet of the same name is refused" with scenarios {
 }
 
 // Leaves things as a crash does when it comes between publishing and retiring.
-fn publish_without_retiring() {
+fn publish_without_retiring(broken: [Text] = []) {
   on_machine(() => {
     source = io.Folder.open_to_edit("sheets/G1")
-    plan = Plan(sheets.Sheet.read(source, "G1", []), Layout.parse(samples.layout).panels)
+    whole = Layout.parse(samples.layout)
+    layout = BrokenPanels(broken, ["G1"], whole).left_out_of(whole, "G1")
+    plan = Plan(sheets.Sheet.read(source, "G1", []), layout.panels)
     publishing.publish(plan, source, io.Folder.open_to_edit("panels"), "G1", () => {})
   })
 }
@@ -1475,5 +1477,78 @@ test "a sheet that's already cut keeps a panel that's said to be broken later" w
     expect run_command("--broken G1/G1-A {cut_sample}")
       == CommandResult { stdout: "G1: already cut\n" }
     expect entries_in(".") == before
+  })
+}
+
+// Returns the flags that say that these panels of the sample are broken.
+fn broken_flags(panels: [Str]) -> Text { panels.map(panel => "--broken G1/{panel} ").join("") }
+
+const sample_breakages: List<Text> = ["", "G1-A", "G1-B", "G1-A G1-B"]
+
+test "whichever panels break, the others have the same files, and no file is lost" with scenarios {
+  with_sample(() => {
+    expect run_command(cut_sample.replace("panels", "whole")).exit_code == 0
+    for (path, text) in samples.files { write_file(path, text) }
+    originals = inodes("sheets/G1").values()
+
+    broken = each(sample_breakages).words().list()
+    expect run_command(broken_flags(broken) + cut_sample).exit_code == 0
+    others = names_in("whole/G1").filter(part => part != "offcuts" and not broken.has(part))
+    expect names_in("panels/G1") == others + ["offcuts"] and names_in("sheets").is_empty()
+    for panel in others {
+      expect texts("panels/G1/{panel}") == texts("whole/G1/{panel}")
+    }
+
+    expect Set.of(inodes("panels").values()).has_all(Set.of(originals))
+  })
+}
+
+test "whatever fails, a broken panel gets no folder, and the same command finishes the cut"
+    with scenarios {
+  set_time_limit(120s)
+  with_sample(() => {
+    command = broken_flags(each("G1-A", "G1-A G1-B").words().list()) + cut_sample
+    expect run_command(command.replace("panels", "calm")).exit_code == 0
+    for (path, text) in samples.files { write_file(path, text) }
+
+    _ = simulate(() => run_command(command))
+    if each(true, false) { power_loss() }
+    expect not entries_in("panels").any(entry => entry.name.contains("G1-A"))
+    everything = contents("sheets") + contents("panels")
+    for (path, text) in samples.files { expect path == "layout.json" or everything.has(text) }
+
+    expect run_command(command).exit_code == 0
+    power_loss()
+    expect names_in("sheets").is_empty() and texts("panels") == texts("calm")
+  })
+}
+
+test "an interrupted cut is only finished with the same broken panels" with scenarios {
+  with_sample(() => {
+    (first, second) = (each(sample_breakages), each(sample_breakages))
+    publish_without_retiring(first.words().map(panel => "G1/{panel}"))
+    is_half_retired = each(false, true)
+    if is_half_retired { on_machine(() => io.remove("sheets/G1/glass.json")) }
+    published = entries_in("panels")
+
+    // B has no defect of its own, so leaving it out changes no table, and a half-retired sheet is
+    // only checked by those.
+    command = broken_flags(second.words().list()) + cut_sample
+    if first == second or (is_half_retired and first == "" and second == "G1-B") {
+      expect run_command(command).exit_code == 0 and names_in("sheets").is_empty()
+    } else {
+      expect_refusal(command, "panels/G1")
+    }
+
+    expect entries_in("panels") == published
+  })
+}
+
+test "a draft from before a panel broke leaves no folder for it" with scenarios {
+  with_sample(() => {
+    publish_without_retiring()
+    on_machine(() => io.rename("panels/G1", "panels/.G1.draft"))
+    expect run_command("--broken G1/G1-A {cut_sample}").exit_code == 0
+    expect names_in("panels") == ["G1"] and names_in("panels/G1") == ["G1-B", "offcuts"]
   })
 }

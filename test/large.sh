@@ -1,6 +1,7 @@
 #!/bin/sh
 # Cuts a 2.5 x 2.2 m sheet with 20 inspections into 300 panels, and kills the first two tries.
 # Every third station writes its table in millimeters, from the center of the glass.
+# Two of the panels are broken.
 set -eu
 
 per_inspection=${PICTURES_PER_INSPECTION:-1500}
@@ -45,9 +46,12 @@ done
 
 inodes sheets > before
 
+options='--share overview.png --layout layout.json --from sheets --into panels'
+broken='--broken G1/G1-7 --broken G1/G1-150'
+
 # Starts a cut, and kills it as soon as this test passes.
 kill_when() {
-  "$PROGRAM" --share overview.png --layout layout.json --from sheets --into panels G1 > out &
+  "$PROGRAM" $options $broken G1 > out &
   timeout 120 sh -c "until [ $1 ]; do sleep 0.01; done" || fail "it never came to $1"
   kill -9 $! 2> /dev/null || true  # On a fast disk it may have finished.
   wait $! 2> /dev/null || true
@@ -55,10 +59,11 @@ kill_when() {
 
 kill_when '-e panels/.G1.draft/G1-5 -o -e panels/G1'
 kill_when '! -e sheets/G1/glass.json'
-"$PROGRAM" --share overview.png --layout layout.json --from sheets --into panels G1 > out
+"$PROGRAM" $options $broken G1 > out
 
 inodes panels > after
 [ -z "$(comm -23 before after)" ] || fail "a file was lost"
 [ -z "$(ls -A sheets)" ] || fail "the sheet wasn't retired"
 [ "$(ls -A panels)" = G1 ] || fail "a draft was left behind"
-[ "$(stat -c %h panels/G1/G1-299/aoi-20/recipe.txt)" = 301 ] || fail "a record isn't shared by all"
+[ "$(stat -c %h panels/G1/G1-299/aoi-20/recipe.txt)" = 299 ] || fail "a record isn't shared by all"
+[ ! -e panels/G1/G1-7 ] && [ ! -e panels/G1/G1-150 ] || fail "a broken panel has a folder"
