@@ -191,6 +191,12 @@ Each of these is proved for all inputs, as far as the line below it says.
   Every folder is to get every shared record and the sheet's original descriptions, and just the
   pictures of its own defects.
   - Listing the sheet is only tested, and so are the new folders' names and subfolders.
+- **Broken panels.** Nothing changes unless each `--broken` names a finished panel of one of the run's
+  sheets. A sheet is cut by just the layout's other panels, so in the rest of this list a broken one
+  is scrap. Publishing builds only those panels and the offcuts. Each of those panels is planned with
+  the same pictures, tables and shared records as if none had broken.
+  - That every good name is accepted, and is spelled as the output has it, is only tested. So are the
+    output itself, and a dry run's use of the option.
 - **Stray files.** Outside `cut-from`, a published plan shares a picture only if a `--share` matches
   it. A sheet is only planned if it has no second `glass.json`, and if none of its records has the name
   of an inspection's file in any letter case.
@@ -221,15 +227,16 @@ since it was read.
 
 Only tested:
 - Whole cuts are compared with a model that turns a grid of cells, on random sheets and layouts with
-  up to three levels of cuts, and then on a later cut of one panel. Their modes, the umask and
-  their stations' formats are random too.
+  up to three levels of cuts, and then on a later cut of one panel. Their modes, the umask,
+  their stations' formats and which panels break are random too.
 - A private sheet's draft is looked at before each file operation.
-- Kills, power failures and disk errors are simulated during a first cut, a later one, and one of a
-  sheet that has a format.
+- Kills, power failures and disk errors are simulated during a first cut, a later one, one of a
+  sheet that has a format, and one with broken panels.
 - Another run, or a late station, is simulated at each file operation. The station adds or replaces
   a log, adds a picture or an inspection, appends a row, or rewrites a table or its pose at the same
   size and time.
-- An interrupted cut is run again after the sheet's files are removed, renamed or linked.
+- An interrupted cut is run again after the sheet's files are removed, renamed or linked, and with
+  other panels broken.
 - A sheet that's gone is only "already cut" if something that was cut from it is in `--into`.
 - Scripts on a real disk try a large sheet with kills, and missing permissions. Network disks
   haven't been tried.

@@ -1,6 +1,7 @@
 // Panels that broke at the cutter. Their glass is scrap, as if the layout had left them out.
 import ./layouts { Layout, Panel }
-import ./plans { folder_name }
+import ./plans { Link, Plan, folder_name, new_folders }
+import ./sheets { Sheet }
 
 // Each name is written as the output has it, such as G1/G1-B-2.
 pub type BrokenPanels { pub readonly names: Set<Text> }
@@ -14,10 +15,23 @@ pub NoSuchPanel is Shown {
 }
 
 // Fails unless each name is that of a finished panel of one of these sheets.
-pub fn BrokenPanels.new(names: [Text], sheets: [Text], layout: Layout) -> BrokenPanels {
+pub fn BrokenPanels.new(names: [Text], sheet_names: [Text], layout: Layout) -> BrokenPanels {
+  claim if succeeds {
+    every name in names {
+      any sheet in sheet_names {
+        any panel in layout.panels { name == full_name(sheet, panel) }
+      }
+    }
+  }
+
+  claim if succeeds {
+    every name: Text { result.names.has(name) == names.has(name) }
+  }
+
   for name in names {
     sheet = name.cut('/').0
-    if not sheets.has(sheet) or not layout.panels.any(panel => full_name(sheet, panel) == name) {
+    if not sheet_names.has(sheet)
+        or not layout.panels.any(panel => full_name(sheet, panel) == name) {
       fail NoSuchPanel { name }
     }
   }
@@ -27,7 +41,28 @@ pub fn BrokenPanels.new(names: [Text], sheets: [Text], layout: Layout) -> Broken
 
 // Returns the layout to cut this sheet by.
 pub fn BrokenPanels.left_out_of(self, layout: Layout, sheet: Str) -> Layout {
+  claim result.extent == layout.extent
+  claim every panel: Panel {
+    result.panels.has(panel)
+      == (layout.panels.has(panel) and not @names.has(full_name(sheet, panel)))
+  }
+
   layout.with_only(panel => not @names.has(full_name(sheet, panel)))
 }
 
-fn full_name(sheet: Str, panel: Panel) -> Text { "{sheet}/{folder_name(sheet, panel)}" }
+pub fn full_name(sheet: Str, panel: Panel) -> Text { "{sheet}/{folder_name(sheet, panel)}" }
+
+// **Every other panel has the same files and the same rows,** whichever panels broke.
+pub proof fn others_are_unaffected(broken: BrokenPanels, layout: Layout, sheet: Sheet, at: Size) {
+  require at < layout.panels.size and not broken.names.has(full_name(sheet.name, layout.panels[at]))
+
+  spec left = broken.left_out_of(layout, sheet.name).panels
+  spec folder = new_folders(sheet.name, sheet.descriptions, layout.panels)[at]
+  claim new_folders(sheet.name, sheet.descriptions, left).has(folder)
+
+  spec whole = Plan(sheet, layout.panels)
+  spec rest = Plan(sheet, left)
+  claim every link: Link { rest.shared.has(link) == whole.shared.has(link) }
+
+  prove left.has(layout.panels[at])
+}

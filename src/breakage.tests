@@ -8,11 +8,13 @@ const nested = """
     ]}
     """
 
-const sheets: List<Text> = ["G1", "G1-B"]
+const sheet_names: List<Text> = ["G1", "G1-B"]
 
 fn panels_left(names: [Text], sheet: Str) -> List<Text> {
   layout = Layout.parse(nested)
-  BrokenPanels(names, sheets, layout).left_out_of(layout, sheet).panels.map(panel => panel.name)
+  BrokenPanels(names, sheet_names, layout)
+    .left_out_of(layout, sheet).panels
+    .map(panel => panel.name)
 }
 
 test "a panel is only left out of its own sheet, even if another's folder has the same name" {

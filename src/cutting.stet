@@ -23,6 +23,14 @@ pub fn cut(
     every link in plan.shared { sheets.may_be_shared(link.to, share) }
   }
 
+  // **Only the layout's panels get folders,** along with the offcuts.
+  claim before publishing.publish(plan) {
+    every folder in plan.folders {
+      folder.name == plans.offcuts
+        or any panel in layout.panels { folder.name == plans.folder_name(name, panel) }
+    }
+  }
+
   // **Retiring comes last.** It starts only once the plan has been published, or found on the disk,
   // and the sheet has then been found unchanged. Otherwise the sheet has already lost its
   // glass.json.

@@ -3,9 +3,9 @@
 import cli
 import error
 import io
-import ./breakage { BrokenPanels }
+import ./breakage { BrokenPanels, full_name }
 import ./cutting { Outcome }
-import ./layouts { Layout }
+import ./layouts { Layout, Panel }
 import ./plans { Plan, folder_name, offcuts }
 import ./publishing { draft_of }
 import ./sheets { Ending }
@@ -48,6 +48,23 @@ fn run(options: Options) -> u8 {
   // **A dry run changes nothing.**
   claim never uses files except [files.read, cut_all]
   claim if options.dry_run { cut_all never called }
+
+  // **A broken panel is never cut,** and all the others are.
+  claim before cutting.cut(layout: used, name: sheet) {
+    any Layout.parse returned whole {
+      every panel: Panel {
+        used.panels.has(panel)
+          == (whole.panels.has(panel) and not options.broken.has(full_name(sheet, panel)))
+      }
+    }
+  }
+
+  // Nothing changes until each name has been checked.
+  claim before cut_all {
+    any BrokenPanels.new(names, sheets, _) returned _ {
+      names == options.broken and sheets == options.sheets
+    }
+  }
 
   source = io.read(options.layout.path())
   layout = Layout.parse(source) catch e { fail error.other("{options.layout}: {e}") }

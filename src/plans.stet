@@ -68,7 +68,9 @@ pub fn Plan.new(sheet: Sheet, panels: [Panel]) -> Plan {
   // No picture is among what's shared, so a folder has only those that are its own.
   claim every link in result.shared {
     (sheet.records.has(link.from) and link.to == link.from)
-      or (sheet.descriptions.texts.has(link.from) and is_history(link.to))
+      or (sheet.descriptions.texts.has(link.from)
+        and is_history(link.to)
+        and link.to == history_of(sheet.name) + "/" + link.from)
   }
 
   claim result.folders == new_folders(sheet.name, sheet.descriptions, panels)
@@ -147,6 +149,12 @@ pub fn Plan.links(self, folder: NewFolder) -> List<Link> {
 // Plans a folder for each panel, and then one for the offcuts.
 pub fn new_folders(sheet_name: Str, sheet: Descriptions, panels: [Panel]) -> List<NewFolder> {
   claim result.size == panels.size + 1
+  claim every at, panel in panels { result[at].name == folder_name(sheet_name, panel) }
+  claim result[panels.size].name == offcuts
+
+  // A panel's folder doesn't depend on the other panels.
+  claim every at, panel in panels { result[at] == panel_folder(sheet_name, sheet, panel) }
+
   claim every path: Text {
     if is_picture(path, sheet) {
       any folder in result { folder.pictures.has(path) }
@@ -212,6 +220,7 @@ fn panel_folder(sheet_name: Str, sheet: Descriptions, panel: Panel) -> NewFolder
 // Plans a folder that has the defects that `select` returns from each of the sheet's inspections.
 // It has a table even where that's none, to show that the glass was inspected and found clean.
 fn new_folder(name: Str, sheet: Descriptions, select: fn([Defect]) -> List<Defect>) -> NewFolder {
+  claim result.name == name
   claim every path: Text {
     result.pictures.has(path) == any prefix, whole in sheet.inspections {
       any defect in select(whole.defects) { is_picture_of(path, defect, prefix) }

@@ -35,6 +35,7 @@ pub fn publish<E>(
   }
 
   claim before build { io.Folder.rename_new never called }
+  claim before build(_, folder) { plan.folders.has(folder) }
 
   // **Nothing is ever more open than its original.** It's created with its mode, which none of the
   // calls that are listed below can change.
