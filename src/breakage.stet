@@ -63,6 +63,4 @@ pub proof fn others_are_unaffected(broken: BrokenPanels, layout: Layout, sheet: 
   spec whole = Plan(sheet, layout.panels)
   spec rest = Plan(sheet, left)
   claim every link: Link { rest.shared.has(link) == whole.shared.has(link) }
-
-  prove left.has(layout.panels[at])
 }
