@@ -167,63 +167,69 @@ read as a plain one.
 
 ## What's proved, and what's tested
 
-Each of these is proved for all inputs, as far as the line below it says.
+A cut has three steps. It *plans* what each new folder will hold. It *publishes* that plan, by
+building the folders in a hidden draft and then renaming it. Last, it *retires* the sheet's folder.
 
-- **Layouts.** An accepted layout's panels are just its finished pieces, and each lies where the
-  nested pieces say. They're on the sheet, and no two share any glass or a name.
-  - Decoding the JSON into pieces is only tested, and so is that every good layout is accepted.
-- **Defects.** Every row of a station's table becomes a defect, using that station's own pose and
-  format. A panel's table has every defect that covers any of its glass, and no other. Each keeps its
-  picture and covers exactly the same glass as the station's row, or as its box if there's a format,
-  for every flip and rotation and however many cuts there are. The offcuts' table has just the defects
-  that are on no panel.
-  - The proof runs from the row that the CSV reader decodes to the cells that its writer is given.
-    The CSV text is only tested. So are reading the other columns, telling a table by its name, and
-    the size in each `glass.json`.
+Each rule below is proved for all inputs, apart from what the line under it leaves out. Three gaps
+apply to them all:
+- **Accepting good input** is only tested. The proofs say what holds if a layout, a table, a sheet or
+  a `--broken` is accepted, and not that a cut will finish.
+- **Names and text** are only tested. That covers listing a sheet, telling by a file's path whether
+  it's a table, a picture or in `cut-from`, and naming the new folders. It also covers the output,
+  and reading and writing JSON, CSV and decimals.
+- **The disk** isn't covered. The proofs say which calls the program makes, and in what order, but not
+  what the disk or another program does in between.
+
+The rules:
+- **Layouts.** The panels are just the layout's finished pieces, and each lies where the layout says,
+  however deeply it's nested. They're all on the sheet, and no two share any glass or a name.
+- **Defects.** Every row of a station's table becomes a defect, read with that station's own flip,
+  rotation and format. A panel's table has every defect that covers any of its glass, and no other.
+  The offcuts' table has just those that are on no panel. A defect keeps its picture, and covers
+  exactly the same glass as the station's row, or as its box if there's a format.
+  - Reading a row's other columns is only tested, and so is the size in each `glass.json`. A later
+    cut of a panel relies on that size, and on reading the new tables back.
 - **Formats.** A row's box comes from the numbers under its format's headings. It holds all the glass
-  that they name, and is widened just as the rule for whole units says. For one pose, the same defect
-  gets the same box in any format. Every planned `station.json` is upright and has no `table_format`,
-  so no table is converted twice.
-  - Reading the format's JSON and each decimal's text is only tested. So are which headings and
-    misspellings are refused, that a good table is accepted, and that stations with different poses
-    agree.
-- **The plan.** Every file that was listed in the sheet is planned for at least one new folder.
-  Every folder is to get every shared record and the sheet's original descriptions, and just the
-  pictures of its own defects.
-  - Listing the sheet is only tested, and so are the new folders' names and subfolders.
+  that they name, and is widened just as the rule for whole units says. With the glass held the same
+  way, a defect gets the same box in any format. Every new `station.json` is upright and has no
+  `table_format`, so a later cut doesn't convert a new table again.
+  - Which headings and misspellings are refused is only tested. So is that stations agree when they
+    hold the glass differently.
+- **The plan.** Every file that was found in the sheet is planned for at least one new folder. Each
+  folder is to get every shared record, the sheet's original `glass.json`, `station.json` and
+  `defects.csv` files, and just the pictures of its own defects.
+  - Which subfolders it gets is only tested.
 - **Broken panels.** Nothing changes unless each `--broken` names a finished panel of one of the run's
-  sheets. A sheet is cut by just the layout's other panels, so in the rest of this list a broken one
-  is scrap. Publishing builds only those panels and the offcuts. Each of those panels is planned with
-  the same pictures, tables and shared records as if none had broken.
-  - That every good name is accepted, and is spelled as the output has it, is only tested. So are the
-    output itself, and a dry run's use of the option.
-- **Stray files.** Outside `cut-from`, a published plan shares a picture only if a `--share` matches
-  it. A sheet is only planned if it has no second `glass.json`, and if none of its records has the name
-  of an inspection's file in any letter case.
-  - Telling those files by their names, and what counts as `cut-from`, are only tested. So are that a
-    good sheet isn't refused, and that a refused one is left as it was.
-- **Publishing.** The panels get their name by one rename, after every planned link and file has
-  been made and then synced. It only uses calls that overwrite nothing, and only removes its draft.
-  - That each link and file lands at the planned path, in the planned folder, is only tested.
-- **Privacy.** Publishing asks for each folder and file to be created with no group or other
-  permission that it found its original to lack, and never changes a mode afterward.
+  sheets. The plan has no folder for a broken panel, whose glass counts as scrap in all these rules.
+  Every other panel is planned with the same pictures, tables and shared records as if none had broken.
+  - That no folder for it appears on the disk is only tested, such as one from an interrupted run's
+    draft. So is a dry run's use of the option.
+- **Stray files.** A picture that no row names is only shared if a `--share` matches it. A sheet isn't
+  cut if it has a `glass.json` in a subfolder, and no `station.json` or `defects.csv` passes for a
+  shared record, in any letter case. None of this applies inside the sheet's own `cut-from`.
+  - That a refused sheet is left as it was is only tested.
+- **Publishing.** A sheet's panels appear by one rename, after every planned link and file has been
+  made and synced to the disk. Publishing overwrites nothing, and removes only its own draft.
+  - That each link and file lands in the right place is only tested, and so is that the new folders
+    hold nothing else.
+- **Privacy.** Each new folder and file is created with no group or other permission that its original
+  was found to lack, and its mode is never changed afterward.
   - Which original goes with each folder is only tested. So are that a folder is made before those
     inside it, that the umask applies, and that no permission is taken away needlessly.
-- **Retiring.** It starts only after this sheet's plan has been published or checked on the disk,
-  unless it's resuming for a sheet whose `glass.json` is gone. A file is removed only after the new
-  folders were synced, and only if the latest look found it to be a file that was listed there under
-  the same path, and to have more than one name. If a crash left it as `.cutsheet-removing`, any path
-  will do. A description that the plan was made from also has to have the same text still.
-  - How published folders are compared with a plan, how a sheet is found to have changed, and how a
-    resumed run recovers the descriptions' texts are only tested. So is that retiring finishes.
+- **Retiring.** It starts only once the plan has been published, or found already on the disk, unless
+  the sheet has lost its `glass.json`, as it does in an interrupted retiring. The new folders are listed
+  and synced first. A file is then removed only if that list has a hard link to it under the same path,
+  and it still has a second name. A file that a crash left as `.cutsheet-removing` needs such a link,
+  under any path. Otherwise a `glass.json`, `station.json` or `defects.csv` that the panels were planned
+  from is removed only if its text hasn't changed.
+  - Comparing panels that are already on the disk with the plan is only tested. So are noticing that a
+    sheet has changed, and how a resumed run finds the texts that the panels were planned from.
 - **A dry run** changes no file.
 
-The proofs are about which calls the program makes, and in what order. They don't say what the disk
-or another program does in between.
-
-Checked on every run: the layout is for glass of the sheet's size, every listed picture exists, the
-sheet is apart from its panels and their draft, its folders can be changed, and it hasn't changed
-since it was read.
+Checked before each cut: the layout is for glass of the sheet's size, every listed picture exists, and
+the sheet is apart from its panels and their draft. A real cut also checks that the sheet's folders can
+be changed, and that the sheet hasn't changed since it was read. A dry run doesn't, so it may pass a
+sheet that a real cut refuses.
 
 Only tested:
 - Whole cuts are compared with a model that turns a grid of cells, on random sheets and layouts with
