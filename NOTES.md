@@ -1,9 +1,7 @@
 # Notes
 
 ## Open questions
-- Where do the defects go that touch only broken panels? The ticket doesn't say, and rule 1 needs a
-  home for their pictures. For now a broken panel's glass is scrap, just as if the layout had left it
-  out, so they go to the offcuts and are counted in that line.
+None.
 
 ## Rules that must always hold
 1. No file is ever lost. A sheet's folder goes only after every file has a new home, even if the
