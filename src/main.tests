@@ -75,7 +75,7 @@ test "a sheet is cut into panels that share its files" with scenarios {
 test "a folder of one defect's pictures only goes where they do" with scenarios {
   with_sample(() => {
     write_file("sheets/G1/aoi/0004/top.png", "pit")
-    write_file("sheets/G1/aoi/defects.csv", samples.defects + "\n0004/top.png,38,10,1,1")
+    write_file("sheets/G1/aoi/defects.csv", samples.defects + "0004/top.png,38,10,1,1\n")
     expect run_command(cut_sample).exit_code == 0
     expect names_in("panels/G1/G1-A/aoi/0004") == ["top.png"]
     expect names_in("panels/G1/G1-B/aoi") == ["defects.csv", "scratch.png", "station.json"]
@@ -100,7 +100,7 @@ test "a layout for glass of another size is refused" with scenarios {
 
 test "a table that's cut short doesn't give clean panels" with scenarios {
   with_sample(() => {
-    write_file("sheets/G1/aoi/defects.csv", samples.defects.lines()[..2].join("\n"))
+    write_file("sheets/G1/aoi/defects.csv", samples.defects.lines()[..2].join("\n") + "\n")
     expect_refusal(each("", "--dry-run ") + cut_sample, `"sheets/G1/aoi/chip.png": no row names`)
   })
 }
@@ -125,9 +125,9 @@ test "whichever rows are lost, a picture only goes with its defect, unless it's 
     with scenarios {
   with_sample(() => {
     ending = each(".jpg", "chip.png", "aoi/dust.png", "G1/aoi/dust.png", ".PNG", "dust", "g")
-    var table = "picture,x,y,width,height", unnamed = List<Text>()
+    var table = "picture,x,y,width,height\n", unnamed = List<Text>()
     for row in samples.defects.lines()[1..] {
-      if each(true, false) { table.add("\n{row}") } else { unnamed.push("aoi/{row.cut(',').0}") }
+      if each(true, false) { table.add("{row}\n") } else { unnamed.push("aoi/{row.cut(',').0}") }
     }
 
     write_file("sheets/G1/aoi/defects.csv", table)
@@ -228,7 +228,7 @@ test "shared pictures are records, and a later cut has to share them again" with
 test "a row may name a file of any kind" with scenarios {
   with_sample(() => {
     write_file("sheets/G1/aoi/pit.raw", "pit")
-    write_file("sheets/G1/aoi/defects.csv", samples.defects + "\npit.raw,38,10,1,1")
+    write_file("sheets/G1/aoi/defects.csv", samples.defects + "pit.raw,38,10,1,1\n")
     expect_cut_unless([])
     expect inodes("panels/G1").keys().filter(path => path.ends_with(".raw")) == ["G1-A/aoi/pit.raw"]
   })
@@ -285,7 +285,7 @@ test "an inspection is read or refused, in any letter case and place" (
     station = place.prefix + with_capitals("station.json", station_capitals)
     table = place.prefix + with_capitals("defects.csv", table_capitals)
     write_file("sheets/G1/{station}", `{"rotation": 0, "flipped": false}`)
-    write_file("sheets/G1/{table}", "picture,x,y,width,height\n,60,40,1,20")
+    write_file("sheets/G1/{table}", "picture,x,y,width,height\n,60,40,1,20\n")
 
     misnamed = [station, table].filter(path => path != path.lower_ascii())
     expect_cut_unless(if place.is_ignored { [] } else { misnamed }, "--share .png")
@@ -313,12 +313,15 @@ test "other glass is refused wherever it lies, whatever its size and whatever na
       2 => {
         write_plain_sheet("sheets/G1/{other}")
         write_file("sheets/G1/{other}/glass.json", `{"width": 900, "height": 900}`)
-        write_file("sheets/G1/{other}/aoi/defects.csv", "picture,x,y,width,height\n,800,800,1,1")
+        write_file("sheets/G1/{other}/aoi/defects.csv", "picture,x,y,width,height\n,800,800,1,1\n")
       }
       else => {
         write_file("sheets/G1/{other}/glass.json", `{"width": 100, "height": 60}`)
         write_file("sheets/G1/station.json", `{"rotation": 0, "flipped": false}`)
-        write_file("sheets/G1/defects.csv", "picture,x,y,width,height\n{other}/glass.json,1,1,1,1")
+        write_file(
+          "sheets/G1/defects.csv",
+          "picture,x,y,width,height\n{other}/glass.json,1,1,1,1\n",
+        )
       }
     }
 
@@ -466,7 +469,7 @@ const cut_panel = "--layout second.json --from panels/G1 --into panels G1-B"
 fn prepare_second_cut() {
   expect run_command(cut_sample).exit_code == 0
   write_file("panels/G1/G1-B/edge/station.json", `{"rotation": 180, "flipped": false}`)
-  write_file("panels/G1/G1-B/edge/defects.csv", "picture,x,y,width,height\nburr.png,0,0,1,1")
+  write_file("panels/G1/G1-B/edge/defects.csv", "picture,x,y,width,height\nburr.png,0,0,1,1\n")
   write_file("panels/G1/G1-B/edge/burr.png", "burr")
   panel = `{"name": "1", "x": 2, "y": 2, "width": 20, "height": 20}`
   write_file("second.json", `{"width": 49, "height": 50, "panels": [` + panel + "]}")
@@ -771,11 +774,11 @@ fn LateChange.files(self) -> List<(Text, Text)> {
     :replaced_log => [("route.log", "late")]
     :new_picture => [
       ("aoi/late.png", "late"),
-      ("aoi/defects.csv", samples.defects + "\nlate.png,0,60,20,1"),
+      ("aoi/defects.csv", samples.defects + "late.png,0,60,20,1\n"),
     ]
     :new_inspection => [
       ("edge/late.png", "late"),
-      ("edge/defects.csv", "picture,x,y,width,height\nlate.png,60,40,1,20"),
+      ("edge/defects.csv", "picture,x,y,width,height\nlate.png,60,40,1,20\n"),
       ("edge/station.json", `{"rotation": 0, "flipped": false}`),
     ]
   }
@@ -824,7 +827,7 @@ test "a late change reaches the panels, or else stays in the sheet" with scenari
 
 // These keep the file's inode, so its link under cut-from/ changes too, and it still has a home.
 table InPlaceEdit | path: Str          | text: Str {
-  added_row       | "aoi/defects.csv"  | samples.defects + "\n,0,60,20,1"
+  added_row       | "aoi/defects.csv"  | samples.defects + ",0,60,20,1\n"
   moved_defect    | "aoi/defects.csv"  | samples.defects.replace("38,10", "38,80")
   other_pose      | "aoi/station.json" | `{"rotation": 90, "flipped":  true}`
 }
@@ -881,7 +884,7 @@ test "an inspection that's renamed into place at any moment isn't taken for reco
   set_time_limit(120s)
   with_sample(() => {
     write_file("sheets/G1/station.tmp", `{"rotation": 0, "flipped": false}`)
-    write_file("sheets/G1/defects.tmp", "picture,x,y,width,height\n,60,40,1,20")
+    write_file("sheets/G1/defects.tmp", "picture,x,y,width,height\n,60,40,1,20\n")
     _ = cut_with_pause(() => on_machine(() => {
       if io.exists("sheets/G1/station.tmp") and io.exists("sheets/G1/defects.tmp") {
         io.rename("sheets/G1/station.tmp", "sheets/G1/station.json")
@@ -1064,12 +1067,14 @@ test "the example's table in millimeters gives just the tables that the example 
         775.015,549.990,30,20,이물,dust.pbm
         2.5,449.98,15000,40,긁힘,scratch.pbm
         575.4,-740.3,800,600,깨짐,chip.pbm
+
         """
     plain_table = """
         picture,x,y,width,height,kind
         dust.pbm,1700000,200000,30,20,이물
         scratch.pbm,920000,300000,15000,40,긁힘
         chip.pbm,1500000,1490000,800,600,깨짐
+
         """
 
     for (into, station, table) in [
@@ -1106,6 +1111,7 @@ test "an edge on a cut stays on its side, and a point on a cut goes to both" wit
         ,3.9,0.9,0.05,0.1
         barely.png,3.899999,1.1,0.05,0.1
         ,4,2,0,0
+
         """
     pictures = ["exact.png", "oncut.png", "barely.png"]
     write_sheet("G1", 4000, 2000, station_with(`{"scale": 1000}`), header + rows, pictures)
@@ -1309,6 +1315,7 @@ const sample_table = """
     dust.png,0.8,3.7,0.2,0.3
     scratch.png,2.45,-0.5,0,1
     chip.png,-2.59,-2.09,0.08,0.08
+
     """
 
 // Gives the sample a format. The scene is passed the files that the plain sample's cut makes.
@@ -1369,6 +1376,7 @@ fn with_example(scene: fn()) {
         dust.pbm,1700000,200000,30,20
         scratch.pbm,920000,300000,15000,40
         chip.pbm,1500000,1490000,800,600
+
         """
     station = `{"rotation": 0, "flipped": true}`
     write_sheet("G1", 1850000, 1500000, station, header + rows, [

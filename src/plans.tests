@@ -27,7 +27,7 @@ test "the sheet's own descriptions are shared as history" {
 }
 
 test "a picture of several defects goes once to each of their folders" {
-  more = "\ndust.png,38,20,1,1\ndust.png,38,90,1,1\ndust.png,0,0,1,1\n,38,30,1,1"
+  more = "dust.png,38,20,1,1\ndust.png,38,90,1,1\ndust.png,0,0,1,1\n,38,30,1,1\n"
   Fs.write_file("sheets/G1/aoi/defects.csv", samples.defects + more)
   plan = sample_plan()
   expect plan.folders.map(folder => folder.defect_count) == [4, 2, 2]

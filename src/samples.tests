@@ -17,6 +17,7 @@ pub const defects = """
     dust.png,38,10,2,3
     scratch.png,54,45,1,10
     chip.png,4,70,1,1
+
     """
 
 pub const files: List<(Text, Text)> = [

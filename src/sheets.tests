@@ -25,7 +25,7 @@ test "whatever no table names is a shared record, if it's no picture or was aske
 test "an inspection can be at any depth" {
   prefix = each("", "tft/pass 2/")
   Fs.write_file("sheets/G1/{prefix}station.json", `{"rotation": 0, "flipped": true}`)
-  Fs.write_file("sheets/G1/{prefix}defects.csv", "picture,x,y,width,height\nimg/a.png,0,0,1,1")
+  Fs.write_file("sheets/G1/{prefix}defects.csv", "picture,x,y,width,height\nimg/a.png,0,0,1,1\n")
   Fs.write_file("sheets/G1/{prefix}img/a.png", "")
   sheet = read_sample()
   expect (try sheet.descriptions.inspections.get(prefix)).defects[0].area.x == 99
@@ -55,7 +55,7 @@ test "a station's file may have unknown members, but its table_format can't" {
 
 test "a listed picture has to be a file of the inspection's" {
   picture = each("gone.png", "../route.log", "/etc/passwd", "station.json", ".")
-  Fs.write_file("sheets/G1/aoi/defects.csv", "picture,x,y,width,height\n{picture},0,0,1,1")
+  Fs.write_file("sheets/G1/aoi/defects.csv", "picture,x,y,width,height\n{picture},0,0,1,1\n")
   expect complaint().ends_with("it's listed as a picture, but there's no such picture")
 }
 
