@@ -1367,7 +1367,7 @@ test "an interrupted cut of a sheet that has a format is finished, unless that h
   })
 }
 
-// The rest of this file is about panels that broke.
+// The next tests are about panels that broke.
 
 fn with_example(scene: fn()) {
   scenarios.run(main, autostart: false, () => {
@@ -1558,5 +1558,61 @@ test "a draft from before a panel broke leaves no folder for it" with scenarios 
     on_machine(() => io.rename("panels/G1", "panels/.G1.draft"))
     expect run_command("--broken G1/G1-A {cut_sample}").exit_code == 0
     expect names_in("panels") == ["G1"] and names_in("panels/G1") == ["G1-B", "offcuts"]
+  })
+}
+
+// The next tests are about a table's lines.
+
+const flipped_station = `{"rotation": 0, "flipped": true}`
+
+// Writes a sheet like the example's, but with this table.
+fn write_example_sheet(name: Str, table: Str) {
+  write_sheet(name, 1850000, 1500000, flipped_station, table, [
+    "dust.pbm", "scratch.pbm", "chip.pbm",
+  ])
+  write_file("sheets/{name}/route.log", "r")
+}
+
+fn example_report(name: Str) -> Text {
+  """
+      {name}/{name}-A: 2 defects, 2 pictures, 4 shared records
+      {name}/{name}-B-1: 1 defect, 1 picture, 4 shared records
+      {name}/{name}-B-2: 0 defects, 0 pictures, 4 shared records
+      {name}/offcuts: 1 defect, 1 picture, 4 shared records
+
+      """
+}
+
+const cut_short =
+  `"sheets/G1/aoi/defects.csv": it doesn't end in a line break, so it may be cut short`
+
+test "a table that's cut short in its last number refuses just its own sheet" with scenarios {
+  with_example(() => {
+    table = """
+        picture,x,y,height,width
+        dust.pbm,1700000,200000,20,30
+        chip.pbm,1500000,1490000,600,800
+        scratch.pbm,920000,300000,40,150
+        """
+    write_example_sheet("G1", table)
+    write_example_sheet("G2", table + "00\n")
+
+    before = entries_in("sheets/G1")
+    expect run_command(each("", "--dry-run ") + "{options} G1 G2") == CommandResult {
+      exit_code: 1,
+      stdout: example_report("G2"),
+      stderr: "cutsheet: G1: {cut_short}\n",
+    }
+
+    expect entries_in("sheets/G1") == before
+  })
+}
+
+test "a table with only headings needs its line break too" with scenarios {
+  with_example(() => {
+    on_machine(() => io.remove_tree("sheets/G1"))
+    station = each(flipped_station, station_with(`{}`, `"rotation": 0, "flipped": true`))
+    write_sheet("G1", 1850000, 1500000, station, "picture,x,y,width,height")
+    expect_refusal(each("", "--dry-run ") + cut_sample, cut_short)
   })
 }
