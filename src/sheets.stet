@@ -61,6 +61,10 @@ pub type Sheet {
   }
   // **No inspection passes for records,** however its files' names are capitalized.
   claim every path in @records { is_history(path) or not has_inspection_name(path) }
+  // **No table stops partway through a line,** as one that was cut short would.
+  claim every prefix, _ in @descriptions.inspections {
+    @descriptions.texts.get(prefix + defects_file) is some(table) and table.ends_with("\n")
+  }
   // **It's one piece of glass,** so each of its inspections is of that glass.
   claim every entry in @entries {
     entry.stat.kind is :folder or is_history(entry.name) or not describes_other_glass(entry.name)

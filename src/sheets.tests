@@ -1,4 +1,5 @@
 import file_details
+import ./inspections { Defect }
 import ./samples
 
 with Fs, Disk, FileInfo, FileControl = samples.disk()
@@ -85,4 +86,33 @@ test "a sheet isn't settled while one of its files is open for writing" {
   expect sheet.check_settled(io.Folder.open_to_read("sheets/G1")) fails _
   picture.close()
   expect sheet.check_settled(io.Folder.open_to_read("sheets/G1")) succeeds
+}
+
+// Gives the sample another inspection with this table. The test runs with and without a format.
+fn write_table(table: [u8]) {
+  format = each("", `, "table_format": {}`)
+  Fs.write_file("sheets/G1/edge/station.json", "\{\"rotation\": 0, \"flipped\": false{format}}")
+  io.save("sheets/G1/edge/defects.csv", table)
+}
+
+fn defects_read() -> List<Defect> { read_sample().descriptions.inspections["edge/"].defects }
+
+test "wherever a table is cut, it's called cut short unless just whole lines are lost" {
+  lines = each(
+    ["kind,picture,x,y,height,width", "pit,,1,2,3,45", "dust,,6,7,8,90"],
+    ["picture,x,y,width,height,종류", ",1,2,3,4,긁힘", `,5,6,7,8,"이물, 0.6"""`],
+  )
+  line_break = each("\n", "\r\n")
+  table = lines.map(line => line + line_break).join("")
+  write_table(table)
+  whole = defects_read()
+
+  kept = table.bytes[..each(0..table.size)]
+  io.save("sheets/G1/edge/defects.csv", kept)
+  if kept.ends_with(line_break) {
+    expect defects_read() == whole[..kept.count(byte => byte == '\n') - 1]
+  } else {
+    expect complaint().starts_with(`"sheets/G1/edge/defects.csv": `)
+      and complaint().ends_with("it may be cut short")
+  }
 }
