@@ -38,6 +38,10 @@ measured rightward and downward from the top left corner. Glass that isn't uprig
 | `defects.csv`, beside that | A row for each defect as the station saw it, in UTF-8: `picture,x,y,width,height` and any other columns. `picture` is a path below that folder, or is empty. |
 | Any other file that no row names | A shared record, unless it's a picture. |
 
+**A table has to end in a line break,** LF or CRLF, even if it only has headings. Otherwise it may be
+cut short, so its sheet is refused. A cut that falls between rows is only noticed by an unnamed
+picture.
+
 **A picture that no row names** may mean that a table was cut short, so its sheet is refused, unless
 the picture is in the sheet's own `cut-from`. Here a picture is a file whose name ends in `.png`,
 `.jpg`, `.jpeg`, `.bmp`, `.gif`, `.tif`, `.tiff`, `.pbm`, `.pgm` or `.ppm`, in any letter case, though

@@ -133,8 +133,8 @@ fn recover_descriptions(
 
   history = published.subfolder("{plans.offcuts}/{plans.history_of(name)}")
 
-  // An earlier version ignored a misspelled table_format, and it's too late to refuse its cut.
-  descriptions = Descriptions.read(history, list_tree(history), checks_spelling: false)
+  // An earlier version may have cut by what's now refused, and it's too late to refuse its cut.
+  descriptions = Descriptions.read(history, list_tree(history), is_strict: false)
   publishing.check_descriptions(plans.new_folders(name, descriptions, layout.panels), published)
   descriptions.texts
 }

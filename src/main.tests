@@ -1616,3 +1616,24 @@ test "a table with only headings needs its line break too" with scenarios {
     expect_refusal(each("", "--dry-run ") + cut_sample, cut_short)
   })
 }
+
+// Expects the sample, whose panels an earlier version made, to be refused until it's half retired.
+fn expect_only_finished_if_half_retired(message: Str) {
+  expect_refusal(cut_sample, message)
+  on_machine(() => io.remove("sheets/G1/glass.json"))
+  expect run_command(cut_sample) == CommandResult { stdout: "G1: already cut\n" }
+  expect names_in("sheets").is_empty()
+}
+
+test "a table with no last line break that an earlier version cut by is finished if it's half retired"
+    with scenarios {
+  with_sample(() => {
+    publish_without_retiring()
+    on_machine(() => io.open_to_write("sheets/G1/aoi/defects.csv").resize(samples.defects.size - 1))
+    expect_only_finished_if_half_retired(cut_short)
+
+    // In a panel's cut-from, it's just a record.
+    write_layout("second.json", 49, 50, [("1", 0, 0, 20, 20)])
+    expect run_command(cut_panel).exit_code == 0
+  })
+}

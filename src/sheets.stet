@@ -182,11 +182,12 @@ fn Descriptions.pictures(self) -> Set<Text> {
   pictures
 }
 
-// Reads the descriptions that are among these entries of the folder's.
+// Reads the descriptions that are among these entries of the folder's. Unless `is_strict`, it also
+// accepts those that an earlier version would have cut by.
 pub fn Descriptions.read(
   folder: io.Folder,
   entries: [io.Entry],
-  checks_spelling: Bool = true,
+  is_strict: Bool = true,
 ) -> Descriptions {
   // **No inspection is left out,** and each is read with its own station's pose and format.
   claim if succeeds {
@@ -203,6 +204,12 @@ pub fn Descriptions.read(
     }
   }
 
+  claim if succeeds and is_strict {
+    every path, text in result.texts {
+      if path.ends_with(defects_file) { text.ends_with("\n") }
+    }
+  }
+
   var texts = Map<Text, Text>()
   texts[glass_file] = folder.read_text(glass_file)
   for at, entry in entries {
@@ -210,7 +217,9 @@ pub fn Descriptions.read(
       if describes_inspection(done) { texts.has(done.name) }
     }
 
-    if describes_inspection(entry) { texts[entry.name] = folder.read_text(entry.name) }
+    if describes_inspection(entry) {
+      texts[entry.name] = read_description(folder, entry.name, is_strict)
+    }
   }
 
   glass = parse_as(folder, texts, glass_file, text => json.decode<GlassFile>(text))
@@ -224,7 +233,7 @@ pub fn Descriptions.read(
 
     if inspection_prefix(path) is some(prefix) and not inspections.has(prefix) {
       // This comes first, since such a station's table may not even be readable as a plain one.
-      if checks_spelling {
+      if is_strict {
         parse_as(folder, texts, prefix + station_file, check_spelling)
       }
 
@@ -233,6 +242,17 @@ pub fn Descriptions.read(
   }
 
   Descriptions { texts, extent, inspections }
+}
+
+fn read_description(folder: io.Folder, path: Str, is_strict: Bool) -> Text {
+  bytes = folder.read(path)
+
+  // This goes by the bytes, since a table may be cut short in the middle of a character.
+  if is_strict and path.ends_with(defects_file) and not bytes.ends_with("\n") {
+    fail refusal(folder, path, "it doesn't end in a line break, so it may be cut short")
+  }
+
+  bytes.into_text() else fail folder.error(path, :not_utf8)
 }
 
 // Fails if a station is still at work in the folder, or has changed it since it was read.

@@ -116,3 +116,8 @@ test "wherever a table is cut, it's called cut short unless just whole lines are
       and complaint().ends_with("it may be cut short")
   }
 }
+
+test "a whole table still has to be UTF-8" {
+  write_table(concat(["picture,x,y,width,height,", [0xb1, 0xe2], "\n"]))
+  expect complaint() == `"sheets/G1/edge/defects.csv": it isn't UTF-8 text`
+}
