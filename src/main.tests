@@ -1637,3 +1637,46 @@ test "a table with no last line break that an earlier version cut by is finished
     expect run_command(cut_panel).exit_code == 0
   })
 }
+
+test "two ditto marks don't swallow a row, and refuse just their own sheet" with scenarios {
+  with_example(() => {
+    table = """
+        picture,x,y,width,height,kind
+        ,1500000,1490000,800,600,"
+        ,920000,300000,15000,40,"
+
+        """
+    on_machine(() => io.rename("sheets/G1", "sheets/G2"))
+    station = each(flipped_station, station_with(`{}`, `"rotation": 0, "flipped": true`))
+    write_sheet("G1", 1850000, 1500000, station, table)
+
+    before = entries_in("sheets/G1")
+    outcome = run_command(each("", "--dry-run ") + "{options} G1 G2")
+    expect outcome.exit_code == 1 and outcome.stdout == example_report("G2")
+    expect outcome.stderr.contains(
+      `"sheets/G1/aoi/defects.csv": line 2: a cell can't hold a line break`
+    )
+    expect entries_in("sheets/G1") == before
+  })
+}
+
+test "quoted commas, doubled quotes and blank lines are still read" with scenarios {
+  with_example(() => {
+    lines = [
+      "picture,x,y,width,height,kind",
+      `dust.pbm,1700000,200000,30,20,"dust, fine"`,
+      "",
+      `scratch.pbm,920000,300000,15000,40,"0.6"" long"`,
+      `chip.pbm,1500000,1490000,800,600,""""`,
+    ]
+    write_example_sheet("기판", lines.join("\r\n") + "\r\n")
+    outcome = run_command("--broken 기판/기판-B-2 {options} 기판")
+    expect outcome.exit_code == 0
+      and outcome.stdout.lines() == [
+        "기판/기판-A: 2 defects, 2 pictures, 4 shared records",
+        "기판/기판-B-1: 1 defect, 1 picture, 4 shared records",
+        "기판/기판-B-2: broken",
+        "기판/offcuts: 1 defect, 1 picture, 4 shared records",
+      ]
+  })
+}
