@@ -53,6 +53,13 @@ pub spec fn is_read_from(defect: Defect, row: Row, held: Placement) -> Bool {
     and every cell: Cell { covers(defect.area, cell) == row_covers(row, held, cell) }
 }
 
+// Whether none of the table's cells or headings holds a line break.
+pub spec fn has_one_line_per_row(text: Str) -> Bool {
+  every row in csv.table_of(csv.without_bom(text, true), ',') {
+    every cell in row { not cell.has('\n') }
+  }
+}
+
 // Reads a station's table. `held` says how the glass lay in that station's view.
 pub fn Inspection.parse(text: Str, held: Placement, format: TableFormat?) -> Inspection {
   // **Every row is read exactly.** Each becomes one defect, with the same picture and the same

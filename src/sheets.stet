@@ -3,7 +3,7 @@ import error
 import io
 import json { Json }
 import ./geometry { Extent, Length, Placement, Pose, Rotation }
-import ./inspections { Inspection, is_picture_of }
+import ./inspections { Inspection, has_one_line_per_row, is_picture_of }
 import ./table_formats { TableFormat, check_spelling }
 
 pub const glass_file = "glass.json"
@@ -61,9 +61,11 @@ pub type Sheet {
   }
   // **No inspection passes for records,** however its files' names are capitalized.
   claim every path in @records { is_history(path) or not has_inspection_name(path) }
-  // **No table stops partway through a line,** as one that was cut short would.
+  // **A table's rows are whole lines.** None is cut short, and none swallows the next.
   claim every prefix, _ in @descriptions.inspections {
-    @descriptions.texts.get(prefix + defects_file) is some(table) and table.ends_with("\n")
+    @descriptions.texts.get(prefix + defects_file) is some(table)
+      and table.ends_with("\n")
+      and has_one_line_per_row(table)
   }
   // **It's one piece of glass,** so each of its inspections is of that glass.
   claim every entry in @entries {

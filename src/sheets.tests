@@ -121,3 +121,48 @@ test "a whole table still has to be UTF-8" {
   write_table(concat(["picture,x,y,width,height,", [0xb1, 0xe2], "\n"]))
   expect complaint() == `"sheets/G1/edge/defects.csv": it isn't UTF-8 text`
 }
+
+// What a station may write in a column of its own.
+table Remark | text: Str      | has_stray_quote: Bool {
+  plain      | "pit"          | false
+  comma      | `"dust, fine"` | false
+  inches     | `"0.6"" long"` | false
+  lone_cr    | "\"one\rtwo\"" | false
+  ditto      | `"`            | true
+  opening    | `"as above`    | true
+  closing    | `0.6"`         | true
+}
+
+// A line of a table, with a remark in its first column or its last.
+data Line { remark: Remark, is_first: Bool, follows_blank: Bool, ends_in_crlf: Bool }
+
+test "each line is one defect, or else the first one with a stray quote is named" (
+  headings: Line,
+  rows: List<Line>,
+  has_byte_order_mark: Bool,
+) {
+  var table = if has_byte_order_mark { "\u{feff}" } else { "" }
+  var row_lines = List<Int>(), stray_lines = List<Int>()
+  for at, line in [headings] + rows.first_items(10) {
+    line_break = if line.ends_in_crlf { "\r\n" } else { "\n" }
+    if line.follows_blank { table.add(line_break) }
+    number = table.count("\n") + 1
+    if at > 0 { row_lines.push(number) }
+    if line.remark.has_stray_quote { stray_lines.push(number) }
+
+    // A defect's x is the number of its line.
+    cells = if at == 0 { "picture,x,y,width,height" } else { ",{number},0,1,1" }
+    remark = line.remark.text
+    table.add(if line.is_first { "{remark},{cells}," } else { ",{cells},{remark}" })
+    table.add(line_break)
+  }
+
+  write_table(table)
+  if stray_lines.first() is some(number) {
+    (start, rest) = complaint().cut_text("line ")
+    expect start.starts_with(`"sheets/G1/edge/defects.csv": `)
+    expect (try rest).split_in(ascii_set(`: "`)).first() == "{number}"
+  } else {
+    expect defects_read().map(defect => Int(defect.area.x)) == row_lines
+  }
+}
