@@ -26,7 +26,8 @@ None.
 12. No table is converted twice, however often the glass is cut.
 13. A cut never makes a folder for a panel that it's told is broken.
 14. Every other panel has the same files and the same rows, with or without `--broken`.
-15. Every line of an accepted table ends in a line break.
+15. Every line of an accepted table, other than its headings and blank lines, is one defect, and ends
+    in a line break.
 
 ## Other rules
 - The file formats are the ones in README.md. Retiring a sheet removes its folder, and keeps no
@@ -47,7 +48,8 @@ None.
 - The refusals of rule 8 apply even if an interrupted run has made the sheet's panels, unless it's
   half retired, which means that its `glass.json` is gone. They go by the names of files, not folders.
 - A sheet that breaks rule 15 is refused and left as it was, on those same terms, and in a dry run
-  too. An empty table counts as cut short. Tables in the sheet's own `cut-from` are just records.
+  too. An empty table counts as cut short, and a quoted cell may hold a CR that has no LF after it.
+- A panel that an earlier version gave a cell with an LF can't be cut again until that's corrected.
 - A `glass.json` in a subfolder marks another sheet, in any letter case. A `GLASS.JSON` beside the
   sheet's own is just a record.
 - A scale's limits on digits go by its value, so `1e3`, `1e-06` and `1.0000000` are accepted, and

@@ -42,6 +42,10 @@ measured rightward and downward from the top left corner. Glass that isn't uprig
 cut short, so its sheet is refused. A cut that falls between rows is only noticed by an unnamed
 picture.
 
+**Each row has to be one line.** Two stray quotes, such as ditto marks, would swallow the rows between
+them, so a sheet is refused if a cell or a heading holds an LF. Quoted commas, doubled quotes and blank
+lines are fine. Neither of these refusals applies to the sheet's own `cut-from`.
+
 **A picture that no row names** may mean that a table was cut short, so its sheet is refused, unless
 the picture is in the sheet's own `cut-from`. Here a picture is a file whose name ends in `.png`,
 `.jpg`, `.jpeg`, `.bmp`, `.gif`, `.tif`, `.tiff`, `.pbm`, `.pgm` or `.ppm`, in any letter case, though

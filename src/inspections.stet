@@ -18,6 +18,7 @@ pub type TableError =
   | negative_size(line: Size, column: Text)
   | too_large(line: Size)
   | off_glass(line: Size)
+  | line_break_in_cell(line: Size)
 
 pub TableError is Shown {
   fn text(self) -> LogLine {
@@ -31,6 +32,8 @@ pub TableError is Shown {
       :negative_size(line, column) => "line {line}: {column} can't be negative"
       :too_large(line) => "line {line}: the defect's box needs more than 18 digits"
       :off_glass(line) => "line {line}: the defect isn't on the glass"
+      :line_break_in_cell(line) =>
+        "line {line}: a cell can't hold a line break, since a stray quote may have swallowed a row"
     }
   }
 }
@@ -57,6 +60,24 @@ pub spec fn is_read_from(defect: Defect, row: Row, held: Placement) -> Bool {
 pub spec fn has_one_line_per_row(text: Str) -> Bool {
   every row in csv.table_of(csv.without_bom(text, true), ',') {
     every cell in row { not cell.has('\n') }
+  }
+}
+
+// Fails if a row goes on past the end of its line. CSV allows that, but two stray quotes would then
+// hide the rows between them.
+pub fn check_one_line_per_row(text: Str) {
+  claim if succeeds { has_one_line_per_row(text) }
+
+  var reader = csv.reader(text, ',')
+  loop {
+    // A stray quote may only show as a mistake on a later line.
+    has_row = reader.next() catch e {
+      if e.line > reader.line { fail TableError.line_break_in_cell(reader.line) }
+      fail e
+    }
+
+    if not has_row { return }
+    if reader.row.any(cell => cell.has('\n')) { fail TableError.line_break_in_cell(reader.line) }
   }
 }
 

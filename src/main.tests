@@ -1680,3 +1680,22 @@ test "quoted commas, doubled quotes and blank lines are still read" with scenari
       ]
   })
 }
+
+test "a line break in a cell that an earlier version cut by is finished if it's half retired"
+    with scenarios {
+  with_sample(() => {
+    write_file("sheets/G1/edge/station.json", flipped_station)
+    write_file("sheets/G1/edge/defects.csv", "picture,x,y,width,height,kind\n,80,1,1,1,\"a, b\"\n")
+    publish_without_retiring()
+    for path in ["sheets/G1/edge/defects.csv", "panels/G1/G1-A/edge/defects.csv"] {
+      table = text_of(path).replace("a, b", "a,\nb")
+      on_machine(() => samples.overwrite(io.Folder.open_to_edit("."), path, table))
+    }
+
+    expect_only_finished_if_half_retired("line 2: a cell can't hold a line break")
+
+    // In a panel's cut-from, it's just a record.
+    write_layout("second.json", 49, 50, [("1", 0, 0, 20, 20)])
+    expect run_command(cut_panel).exit_code == 0
+  })
+}

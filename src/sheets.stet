@@ -3,7 +3,7 @@ import error
 import io
 import json { Json }
 import ./geometry { Extent, Length, Placement, Pose, Rotation }
-import ./inspections { Inspection, has_one_line_per_row, is_picture_of }
+import ./inspections { Inspection, check_one_line_per_row, has_one_line_per_row, is_picture_of }
 import ./table_formats { TableFormat, check_spelling }
 
 pub const glass_file = "glass.json"
@@ -212,6 +212,12 @@ pub fn Descriptions.read(
     }
   }
 
+  claim if succeeds and is_strict {
+    every prefix, _ in result.inspections {
+      result.texts.get(prefix + defects_file) is some(table) and has_one_line_per_row(table)
+    }
+  }
+
   var texts = Map<Text, Text>()
   texts[glass_file] = folder.read_text(glass_file)
   for at, entry in entries {
@@ -234,9 +240,10 @@ pub fn Descriptions.read(
     }
 
     if inspection_prefix(path) is some(prefix) and not inspections.has(prefix) {
-      // This comes first, since such a station's table may not even be readable as a plain one.
+      // These come first, since the table may not even be readable if it fails one of them.
       if is_strict {
         parse_as(folder, texts, prefix + station_file, check_spelling)
+        parse_as(folder, texts, prefix + defects_file, check_one_line_per_row)
       }
 
       inspections[prefix] = parse_inspection(folder, texts, prefix, extent)

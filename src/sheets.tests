@@ -166,3 +166,9 @@ test "each line is one defect, or else the first one with a stray quote is named
     expect defects_read().map(defect => Int(defect.area.x)) == row_lines
   }
 }
+
+test "a ditto mark is named by its own line, even if it makes a later one invalid" {
+  later = each(`"`, `"as above`, `"dust, fine"`, "pit")
+  write_table("picture,x,y,width,height,kind\n,1,1,1,1,\"\n,2,2,2,2,{later}\n")
+  expect complaint().contains("line 2")
+}
