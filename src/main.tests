@@ -1699,3 +1699,37 @@ test "a line break in a cell that an earlier version cut by is finished if it's 
     expect run_command(cut_panel).exit_code == 0
   })
 }
+
+// The next tests are about options that are given twice.
+
+test "a second --layout doesn't cut the first sheet by the wrong layout" with scenarios {
+  with_example(() => {
+    write_example_sheet("G2", text_of("sheets/G1/aoi/defects.csv"))
+    write_layout("other.json", 1850000, 1500000, [("A", 925000, 0, 925000, 1500000)])
+    command = "--from sheets --into panels --layout layout.json G1 --layout other.json G2"
+    expect_refusal(command, "--layout was given twice", exit_code: 2)
+  })
+}
+
+test "--layout, --from and --into can't be given twice, in any form or place" with scenarios {
+  with_example(() => {
+    (name, value) = each(("--layout", "layout.json"), ("--from", "sheets"), ("--into", "panels"))
+    first = cut_sample.replace("{name} ", name + each(" ", "="))
+    second = name + each(" ", "=") + each(value, "other")
+    command = each("", "--dry-run ") + each("{first} {second}", "{second} {first}")
+
+    before = entries_in(".")
+    expect_refusal(command, "{name} was given twice", exit_code: 2)
+    expect entries_in(".") == before
+  })
+}
+
+test "the other options may be repeated" with scenarios {
+  with_example(() => {
+    write_example_sheet("G2", text_of("sheets/G1/aoi/defects.csv"))
+    dry_run = each("", "-n -n", "-nn", "--dry-run -n", "--dry-run --dry-run")
+    expect run_command("{dry_run} {options} --share _map.bmp --share _map.png G1 G2")
+      == CommandResult { stdout: example_report("G1") + example_report("G2") }
+    expect names_in("sheets").is_empty() == dry_run.is_empty()
+  })
+}
