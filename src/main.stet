@@ -39,7 +39,7 @@ type SheetName = Text
     "must be a visible folder's name, not a path"
 
 fn main() -> u8 {
-  options = cli.read<Options>("cutsheet") catch e { return cli.report(e) }
+  options = cli.read<Options>("cutsheet", reject_repeats: true) catch e { return cli.report(e) }
   run(options) catch e { io.report(2, "cutsheet: {e}") }
 }
 
