@@ -507,6 +507,22 @@ test "with --from and --into swapped, an uncut sheet isn't called cut" with scen
   })
 }
 
+test "a sheet that no station has written to yet isn't called cut" with scenarios {
+  with_sample(() => {
+    on_machine(() => {
+      for folder in ["sheets/G2/aoi", "panels/G2", "panels/G1"] {
+        io.Folder.open_to_edit(".").make_folders(folder)
+      }
+    })
+
+    (name, folders) =
+      each(("G2", "--from sheets --into panels"), ("G1", "--from panels --into sheets"))
+    before = entries_in(".")
+    expect_refusal("--layout layout.json {folders} {name}", "cutsheet: {name}: ")
+    expect entries_in(".") == before
+  })
+}
+
 test "a sheet that's gone is already cut just if --into has something that was cut from it"
     with scenarios {
   with_sample(() => {
