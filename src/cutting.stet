@@ -31,14 +31,24 @@ pub fn cut(
     }
   }
 
+  // **It's only "already cut"** if something that was cut from it was found in its folder in `into`.
+  claim if succeeds and result is :already_cut {
+    any io.Folder.subfolder(parent, path) returned published {
+      parent.name == into.name and path == name and any has_part_of(sheet, folder) returned true {
+        sheet == name and folder.name == published.name
+      }
+    }
+  }
+
   // **Retiring comes last.** It starts only once the plan has been published, or found on the disk,
   // and the sheet has then been found unchanged. Otherwise the sheet has already lost its
-  // glass.json.
+  // glass.json, and something was cut from it.
   claim before retiring.retire {
     (any plan_for returned plan {
       publishing.publish(plan) returned _ or publishing.check_published(plan) returned _
     })
       or (last io.Folder.exists(path: glass_file) returned false
+        and has_part_of returned true
         and recover_descriptions returned _)
   }
 

@@ -523,7 +523,25 @@ test "a sheet that no station has written to yet isn't called cut" with scenario
   })
 }
 
-test "a sheet that's gone is already cut just if --into has something that was cut from it"
+// What's in --from of a sheet that has no glass.json. A linked file is also in its folder
+// in --into.
+type Remains = nothing | empty_folder | empty_subfolders | linked_file
+
+fn Remains.make(self, name: Str, into: Str) {
+  top = io.Folder.open_to_edit(".")
+  match self {
+    :nothing => {}
+    :empty_folder => top.make_folders("sheets/{name}")
+    :empty_subfolders => top.make_folders("sheets/{name}/aoi/close")
+    :linked_file => {
+      for folder in ["sheets/{name}", "{into}/{name}/backup"] { top.make_folders(folder) }
+      top.save("sheets/{name}/late.log", "late")
+      file_details.make_hard_link_in(top, "sheets/{name}/late.log", "{into}/{name}/backup/late.log")
+    }
+  }
+}
+
+test "whatever is left of a sheet, it's already cut just if --into has something that was cut from it"
     with scenarios {
   with_sample(() => {
     expect run_command(cut_sample).exit_code == 0
@@ -537,10 +555,15 @@ test "a sheet that's gone is already cut just if --into has something that was c
 
     into = each("panels", "panels/G1", "panels/G1/G1-B/cut-from", "other", "empty", "misnamed")
     name = each("G1", "G1-B", "G2")
+    remains = each(Remains.all)
+    on_machine(() => remains.make(name, into))
+
+    before = entries_in("sheets")
     outcome = run_command("--layout layout.json --from sheets --into {into} {name}")
     is_cut = into == "panels" and name == "G1"
     expect outcome.exit_code == if is_cut { 0 } else { 1 }
     expect outcome.stdout == if is_cut { "G1: already cut\n" } else { "" }
+    expect entries_in("sheets") == if is_cut { [] } else { before }
   })
 }
 
