@@ -28,6 +28,7 @@ None.
 14. Every other panel has the same files and the same rows, with or without `--broken`.
 15. Every line of an accepted table, other than its headings and blank lines, is one defect, and ends
     in a line break.
+16. No sheet is called "already cut" unless something that was cut from it is in `--into`.
 
 ## Other rules
 - The file formats are the ones in README.md. Retiring a sheet removes its folder, and keeps no
@@ -78,8 +79,9 @@ None.
   for runs on one machine.
 - One sheet's trouble doesn't stop the sheets after it. But a run doesn't start if any sheet's folder
   overlaps its own panels' folder or their draft.
-- A sheet that's gone from `--from` is "already cut", which is a success, if its folder in `--into`
-  still has one of its panels or its offcuts.
+- A sheet that's gone from `--from`, or has no files there, is "already cut", which is a success, if
+  its folder in `--into` still has one of its panels or its offcuts. Its empty folders are then removed.
+  A half-retired sheet is finished on the same terms. Otherwise it's refused, and nothing is removed.
 - `--into` is created if it's missing. A dry run doesn't look at what's in it.
 - Each cut has one `offcuts` folder, even with second cuts or no defects in the scrap. It has the
   shared records and the sheet's upright coordinates, but no `glass.json`, so it can't be cut again.

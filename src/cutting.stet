@@ -31,7 +31,8 @@ pub fn cut(
     }
   }
 
-  // **It's only "already cut"** if something that was cut from it was found in its folder in `into`.
+  // **It's only "already cut"** if something that was cut from it was found in its folder in
+  // `into`.
   claim if succeeds and result is :already_cut {
     any io.Folder.subfolder(parent, path) returned published {
       parent.name == into.name and path == name and any has_part_of(sheet, folder) returned true {
@@ -98,7 +99,8 @@ pub fn cut(
     fail refusal(from, name, "another program has it locked")
   }
 
-  if is_published and not source.exists(glass_file) {
+  // A sheet that no station has written to has no glass.json either.
+  if is_published and not source.exists(glass_file) and has_part_of(name, into.subfolder(name)) {
     cut_by = recover_descriptions(layout, source, into.subfolder(name), name)
     retiring.retire(source, from, into, name, cut_by)
     return :already_cut
