@@ -1,6 +1,7 @@
 // These tests run the real main on a simulated machine.
 import file_details
 import sim
+import system
 import tasks
 import server/scenarios { CommandResult, main_host, power_loss, run_command, write_file }
 import ./retiring
@@ -1770,5 +1771,17 @@ test "the other options may be repeated" with scenarios {
     expect run_command("{dry_run} {options} --share _map.bmp --share _map.png G1 G2")
       == CommandResult { stdout: example_report("G1") + example_report("G2") }
     expect names_in("sheets").is_empty() == dry_run.is_empty()
+  })
+}
+
+// The rest of this file is about the bytes in names.
+
+test "a sheet's name that isn't UTF-8 exits with 2, and changes nothing" with scenarios {
+  with_example(() => {
+    name = system.decode_file_name([0xb1, 0xe2, 0xc6, 0xc7])  // 기판 in CP949
+    write_example_sheet(name, text_of("sheets/G1/aoi/defects.csv"))
+    before = entries_in(".")
+    expect_refusal(each("", "--dry-run ") + "{cut_sample} {name}", "has to be UTF-8", exit_code: 2)
+    expect entries_in(".") == before
   })
 }

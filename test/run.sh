@@ -70,3 +70,21 @@ expect_mode 700 panels/G1/*/tft panels/G1/*/cut-from/G1/tft
 expect_mode 755 panels panels/G1/*/tft/aoi panels/G1/*/cut-from/G1/tft/aoi
 expect_mode 644 panels/G1/*/tft/aoi/station.json
 expect_mode 600 panels/G1/*/tft/aoi/defects.csv
+
+# A sheet's own name has to be UTF-8, but the folders around it don't. This is 기판 in CP949.
+cp949=$(printf '\261\342\306\307')
+mkdir -p "$cp949/sheets/$cp949"
+echo '{"width": 100, "height": 60}' > "$cp949/sheets/$cp949/glass.json"
+cut_there() { "$PROGRAM" --layout layout.json --from "$cp949/sheets" --into "$cp949/panels" "$@"; }
+
+for flag in --dry-run ''; do
+  code=0
+  cut_there $flag "$cp949" > out 2> err || code=$?
+  [ "$code" = 2 ] && grep -qF 'has to be UTF-8' err || fail "a name in CP949 gave $code: $(cat err)"
+  [ ! -s out ] && [ ! -e "$cp949/panels" ] || fail "a name in CP949 was refused too late"
+done
+
+mv "$cp949/sheets/$cp949" "$cp949/sheets/기판"
+cut_there 기판 > out
+[ "$(cut -d: -f1 out)" = "$(cd "$cp949/panels" && LC_ALL=C ls -d 기판/기판-* && ls -d 기판/offcuts)" ] ||
+  fail "the output doesn't name the folders: $(cat out)"
