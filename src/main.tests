@@ -1,5 +1,7 @@
 // These tests run the real main on a simulated machine.
 import file_details
+import json
+import shlex
 import sim
 import system
 import tasks
@@ -1783,5 +1785,57 @@ test "a sheet's name that isn't UTF-8 exits with 2, and changes nothing" with sc
     before = entries_in(".")
     expect_refusal(each("", "--dry-run ") + "{cut_sample} {name}", "has to be UTF-8", exit_code: 2)
     expect entries_in(".") == before
+  })
+}
+
+// Stet itself uses the last of these to stand for a byte that isn't UTF-8.
+const name_texts: List<Text> = ["G", "기판", " \"", "\u{85}", "\u{fffd}", "\u{10feb1}"]
+
+// These are CP949, the two halves of 기, a surrogate and an overlong slash.
+const name_bytes: List<List<u8>> = [
+  [0xb1, 0xe2, 0xc6, 0xc7],
+  [0xea],
+  [0xb8, 0xb0],
+  [0xed, 0xa0, 0x80],
+  [0xc0, 0xaf],
+]
+
+data Origin { cut_from: Text }
+
+Origin is json.Json
+
+// Returns the path of each folder in the sheet's folder in --into, as the disk has it.
+fn published_paths(sheet: Str) -> List<List<u8>> {
+  names_in("panels/{sheet}").map(part => system.raw_name_bytes("{sheet}/{part}"))
+}
+
+test "whatever bytes a name has, it's refused or else written just as the disk has it"
+    with scenarios {
+  scenarios.run(main, autostart: false, () => {
+    pieces = name_texts.map(text => copy text.bytes) + name_bytes
+    bytes = each(pieces) + each(pieces)
+    sheet = system.decode_file_name(bytes)
+    panel = each(name_texts)
+    write_layout("layout.json", 100, 50, [(panel.replace("\"", "\\\""), 0, 0, 50, 50)])
+    write_plain_sheet("sheets/{sheet}")
+
+    command = "{options} {shlex.join([sheet])}"
+    name = bytes.utf8() else {
+      expect_refusal(command, "has to be UTF-8", exit_code: 2)
+      return
+    }
+
+    // A name that's copied from the output can be passed to --broken.
+    preview = run_command("--dry-run {command}")
+    printed = preview.stdout.lines().map(line => copy line.cut(':').0.bytes)
+    broken = shlex.join(["--broken", system.decode_file_name(printed[0])])
+    expect run_command("--dry-run {broken} {command}").stdout
+      .starts_with("{name}/{name}-{panel}: broken\n")
+
+    expect run_command(command) == preview and preview.exit_code == 0
+    expect printed.sorted() == published_paths(sheet).sorted()
+    glass = text_of("panels/{system.decode_file_name(printed[0])}/glass.json")
+    expect json.decode<Origin>(glass).cut_from == name
+    expect run_command(command) == CommandResult { stdout: "{name}: already cut\n" }
   })
 }
