@@ -29,6 +29,7 @@ None.
 15. Every line of an accepted table, other than its headings and blank lines, is one defect, and ends
     in a line break.
 16. No sheet is called "already cut" unless something that was cut from it is in `--into`.
+17. Every panel's name in the output is its folder's name, byte for byte.
 
 ## Other rules
 - The file formats are the ones in README.md. Retiring a sheet removes its folder, and keeps no
@@ -97,5 +98,7 @@ None.
   as private as both.
 - A layout can't have unknown members. `glass.json` can, and so can `station.json`, other than a
   misspelled `table_format`.
+- If an earlier version cut a sheet whose name isn't UTF-8, its panels have to be renamed before they're
+  cut again. If that cut was interrupted after they appeared, it has to be finished by hand.
 - A sheet's name can't start with a dot. `.SHEET.draft` in `--into`, and `cut-from` and
   `.cutsheet-removing` in a sheet, are the program's own names.

@@ -11,8 +11,9 @@ Each SHEET is the name of a folder in `--from`. It and `--into` have to be on on
 system, and the user has to be allowed to link and remove the sheet's files. The exit code is 0 if
 every sheet is cut, 1 if any isn't, and 2 if the program couldn't start.
 
-`--layout`, `--from` and `--into` apply to all of a run's sheets. If one is given twice, even with the
-same value, the program exits with 2 before it changes anything.
+A sheet's name has to be UTF-8, though other files and folders may have any names. `--layout`, `--from`
+and `--into` apply to all of a run's sheets, so none may be given twice, even with the same value. For
+either mistake, the program exits with 2 before it changes anything.
 
 ## Try it
 

@@ -3,6 +3,7 @@
 import cli
 import error
 import io
+import system
 import ./breakage { BrokenPanels, full_name }
 import ./cutting { Outcome }
 import ./layouts { Layout, Panel }
@@ -33,10 +34,11 @@ Options is cli.Cli {
 
 type SheetNames = List<SheetName> where not it.is_empty()
 
-// Names that start with a dot are kept for drafts.
+// Names that start with a dot are kept for drafts. A name also goes into JSON, which is UTF-8.
 type SheetName = Text
   where layouts.is_folder_name(it) and not it.starts_with("."),
-    "must be a visible folder's name, not a path"
+    "must be a visible folder's name, not a path",
+    system.raw_name_bytes(it).utf8() is not none, "has to be UTF-8"
 
 fn main() -> u8 {
   options = cli.read<Options>("cutsheet", reject_repeats: true) catch e { return cli.report(e) }
@@ -113,7 +115,7 @@ fn for_each_sheet<E: Shown>(
 
     match outcome {
       :cut(plan) => print_plan(name, layout, plan)
-      :already_cut => Console.print("{name}: already cut")
+      :already_cut => system.print_name("{name}: already cut")
     }
   }
 
@@ -151,6 +153,6 @@ fn print_plan(name: Str, layout: Layout, plan: Plan) {
 
   for part in layout.panels.map(panel => folder_name(name, panel)) + [offcuts] {
     // Only a broken panel is left out of the plan.
-    Console.print("{name}/{part}: {contents.get(part) else "broken"}")
+    system.print_name("{name}/{part}: {contents.get(part) else "broken"}")
   }
 }

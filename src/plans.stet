@@ -1,5 +1,6 @@
 // Works out what each new folder will hold, without touching the disk.
 import json { Json }
+import system
 import ./dividing { spoils }
 import ./geometry { Length, Placement }
 import ./inspections { Defect, Inspection, is_picture_of }
@@ -44,7 +45,10 @@ const upright_station: Text =
 
 pub const offcuts = "offcuts"
 
-pub fn folder_name(sheet_name: Str, panel: Panel) -> Text { "{sheet_name}-{panel.name}" }
+// A sheet's name is in the form that file names have, with escapes. A panel's is plain text.
+pub fn folder_name(sheet_name: Str, panel: Panel) -> Text {
+  "{sheet_name}-{system.decode_file_name(panel.name)}"
+}
 
 // Returns the folder, in each new one, that keeps the descriptions of the sheet with this name.
 pub fn history_of(sheet_name: Str) -> Text { "{history_folder}/{sheet_name}" }
@@ -212,7 +216,10 @@ fn panel_folder(sheet_name: Str, sheet: Descriptions, panel: Panel) -> NewFolder
   (name, placement) = (folder_name(sheet_name, panel), panel.placement)
   var folder = new_folder(name, sheet, all => dividing.defects_on(placement, all))
   own = placement.own_extent()
-  glass = PanelGlassFile { width: own.width, height: own.height, cut_from: sheet_name, placement }
+
+  // This undoes the name's escapes. It loses nothing, since main only accepts a name that's UTF-8.
+  cut_from = system.raw_name_bytes(sheet_name).utf8_lossy()
+  glass = PanelGlassFile { width: own.width, height: own.height, cut_from, placement }
   folder.descriptions[glass_file] = json.encode(glass) + "\n"
   folder
 }

@@ -123,6 +123,7 @@ pub fn refusal(folder: io.Folder, path: Str, reason: LogLine) -> error.Error {
 }
 
 pub fn Sheet.read(folder: io.Folder, name: Str, share: [Ending]) -> Sheet {
+  claim if succeeds { result.name == name }
   claim if succeeds {
     every path in result.records { may_be_shared(path, share) }
   }
