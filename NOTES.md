@@ -49,8 +49,8 @@ None.
   has only one of `station.json` and `defects.csv`, or if it holds a symbolic link or a special file.
 - The refusals of rule 8 apply even if an interrupted run has made the sheet's panels, unless it's
   half retired, which means that its `glass.json` is gone. They go by the names of files, not folders.
-- A sheet that breaks rule 15 is refused and left as it was, on those same terms, and in a dry run
-  too. An empty table counts as cut short, and a quoted cell may hold a CR that has no LF after it.
+- A sheet that breaks rule 15 is refused and left as it was, in a dry run too, unless it's half retired.
+  An empty table counts as cut short, and a quoted cell may hold a CR that has no LF after it.
 - A panel that an earlier version gave a cell with an LF can't be cut again until that's corrected.
 - A `glass.json` in a subfolder marks another sheet, in any letter case. A `GLASS.JSON` beside the
   sheet's own is just a record.

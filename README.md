@@ -195,6 +195,10 @@ apply to them all:
 The rules:
 - **Layouts.** The panels are just the layout's finished pieces, and each lies where the layout says,
   however deeply it's nested. They're all on the sheet, and no two share any glass or a name.
+- **Whole lines.** A sheet is only cut if each of its inspections' tables ends in a line break, and no
+  cell or heading holds an LF. A half-retired sheet is finished without those checks.
+  - That the defects then match the table's lines one for one is only tested. So are the line that a
+    refusal names, and that a refused sheet is left as it was.
 - **Defects.** Every row of a station's table becomes a defect, read with that station's own flip,
   rotation and format. A panel's table has every defect that covers any of its glass, and no other.
   The offcuts' table has just those that are on no panel. A defect keeps its picture, and covers
@@ -236,6 +240,9 @@ The rules:
   from is removed only if its text hasn't changed.
   - Comparing panels that are already on the disk with the plan is only tested. So are noticing that a
     sheet has changed, and how a resumed run finds the texts that the panels were planned from.
+- **Already cut.** A sheet is only called that, and one without its `glass.json` is only retired, once
+  a search of its folder in `--into` has reported one of its panels or its offcuts.
+  - The search itself is only tested. It looks for a folder that has `cut-from/SHEET/glass.json`.
 - **A dry run** changes no file.
 
 Checked before each cut: the layout is for glass of the sheet's size, every listed picture exists, and
@@ -255,7 +262,10 @@ Only tested:
   size and time.
 - An interrupted cut is run again after the sheet's files are removed, renamed or linked, and with
   other panels broken.
-- A sheet that's gone is only "already cut" if something that was cut from it is in `--into`.
+- Tables are cut short at every byte, and given stray quotes at random.
+- A second `--layout`, `--from` or `--into` is refused, in either form.
+- A sheet's name that isn't UTF-8 is refused, and any other name in the output or in `cut_from` has
+  the same bytes as on the disk.
 - Scripts on a real disk try a large sheet with kills, and missing permissions. Network disks
   haven't been tried.
 
