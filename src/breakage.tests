@@ -1,12 +1,10 @@
-const nested = """
-    \{"width": 100, "height": 60, "panels": [
-      \{"name": "A", "x": 0, "y": 0, "width": 49, "height": 50},
-      \{"name": "B", "x": 51, "y": 0, "width": 49, "height": 50, "panels": [
-        \{"name": "1", "x": 0, "y": 0, "width": 20, "height": 50},
-        \{"name": "2", "x": 25, "y": 0, "width": 20, "height": 50}]},
-      \{"name": "2", "x": 0, "y": 52, "width": 10, "height": 8}
-    ]}
-    """
+import ./sample_json { layout_json, panels_member, piece }
+
+const nested: Text = layout_json(100, 60, [
+  piece("A", 0, 0, 49, 50),
+  piece("B", 51, 0, 49, 50, [panels_member([piece("1", 0, 0, 20, 50), piece("2", 25, 0, 20, 50)])]),
+  piece("2", 0, 52, 10, 8),
+])
 
 const sheet_names: List<Text> = ["G1", "G1-B"]
 

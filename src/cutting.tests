@@ -7,6 +7,7 @@ import random { Rng }
 import system { FakeDisk }
 import ./breakage { BrokenPanels }
 import ./geometry { Pose }
+import ./sample_json { glass_json, layout_json, panels_member, piece, pose_members, station_json }
 import ./sheets { GlassFile }
 
 with Fs, Disk, FileInfo, FileControl = FakeDisk.new()
@@ -62,11 +63,9 @@ fn expect_folder(name: Str, grid: Grid, expected: [(Text, List<Int>)]) {
   for (picture, _) in expected { expect folder.read_text(picture) == picture }
 }
 
-fn pose_json(pose: Pose) -> Text { "\"rotation\":{pose.rotation},\"flipped\":{pose.flipped}" }
-
-fn piece_json(name: Str, area: Area, pose: Pose, inner: Str = "") -> Text {
-  place = "\"x\":{area.x},\"y\":{area.y},\"width\":{area.width},\"height\":{area.height}"
-  "\{\"name\":\"{name}\",{place},{pose_json(pose)},\"panels\":[{inner}]}"
+// Returns the layout's piece for this area. It's cut again if it has any `inner` pieces.
+fn Area.as_piece(self, name: Str, pose: Pose, inner: [Text] = []) -> Text {
+  piece(name, @x, @y, @width, @height, [pose_members(pose), panels_member(inner)])
 }
 
 data Poses { station: Pose, panel: Pose, half: Pose, inner: Pose }
@@ -93,13 +92,13 @@ test "a cut matches the model" (poses: Poses, spots: [Spot; 6]) {
   }
 
   Fs.write_file("sheets/G/defects.csv", table)
-  Fs.write_file("sheets/G/station.json", "\{{pose_json(poses.station)}}")
-  Fs.write_file("sheets/G/glass.json", `{"width":12,"height":9}`)
+  Fs.write_file("sheets/G/station.json", station_json(poses.station))
+  Fs.write_file("sheets/G/glass.json", glass_json(12, 9))
   pieces = [
-    piece_json("A", panel_area, poses.panel),
-    piece_json("B", half_area, poses.half, piece_json("1", inner_area, poses.inner)),
+    panel_area.as_piece("A", poses.panel),
+    half_area.as_piece("B", poses.half, [inner_area.as_piece("1", poses.inner)]),
   ]
-  layout = Layout.parse(`{"width":12,"height":9,"panels":[` + pieces.join(",") + "]}")
+  layout = Layout.parse(layout_json(12, 9, pieces))
   _ = cut(layout, io.Folder.open_to_edit("sheets"), io.Folder.open_or_create("panels"), "G", [])
 
   defects = spoiled_cells(table, view)
@@ -144,7 +143,7 @@ fn any_pieces(
   name: Str,
   cuts: Int,
   edit panels: Map<Text, Grid>,
-) -> Text {
+) -> List<Text> {
   var pieces = List<Text>(), used = List<Int>()
   for index in 0..6 {
     area = any_area(edit rng, grid, 0)
@@ -154,17 +153,17 @@ fn any_pieces(
 
     pose = any_pose(edit rng)
     own = taken_out_of(pose, glass)
-    var inner = ""
+    var inner = List<Text>()
     if cuts > 1 and rng.below(3) == 0 {
       inner = any_pieces(edit rng, own, "{name}-{index}", cuts - 1, edit panels)
     } else {
       panels["{name}-{index}"] = own
     }
 
-    pieces.push(piece_json("{index}", area, pose, inner))
+    pieces.push(area.as_piece("{index}", pose, inner))
   }
 
-  pieces.join(",")
+  pieces
 }
 
 // A defect, by the cells that it spoils. `size` also counts those that are past an edge.
@@ -209,15 +208,15 @@ fn inspect(edit rng: Rng, edit glass: Glass, folder: Str, prefix: Str) {
   glass.flaws[prefix] = flaws_in(table, view)
 
   // Whichever format describes the defects, the same is expected of the cut.
-  var members = pose_json(pose)
+  var station = station_json(pose)
   if rng.below(2) == 0 {
     (format, rewritten) = in_any_format(edit rng, table, view)
-    members.add(",\"table_format\":{format}")
+    station = station_json(pose, format)
     table = rewritten
   }
 
   Fs.write_file("{folder}/{prefix}defects.csv", table)
-  Fs.write_file("{folder}/{prefix}station.json", "\{{members}}")
+  Fs.write_file("{folder}/{prefix}station.json", station)
 }
 
 // A table's unit, by its scale and by how many millionths of it make an eighth of a cell.
@@ -388,7 +387,7 @@ fn cut_and_compare(edit rng: Rng, glass: Glass, from: io.Folder, name: Str) -> M
 
   var grids = Map<Text, Grid>()
   pieces = any_pieces(edit rng, glass.grid, name, 3, edit grids)
-  layout = Layout.parse("\{{extent_json(glass.grid)},\"panels\":[{pieces}]}")
+  layout = Layout.parse(layout_json(glass.grid[0].size, glass.grid.size, pieces))
   may_break = rng.below(2) == 0
   var broken = List<Text>()
   for folder in grids.keys() {
@@ -421,13 +420,11 @@ fn cut_and_compare(edit rng: Rng, glass: Glass, from: io.Folder, name: Str) -> M
   panels
 }
 
-fn extent_json(grid: Grid) -> Text { "\"width\":{grid[0].size},\"height\":{grid.size}" }
-
 test "any sheet, and then one of its panels, is cut as the model says" (seed: u64) {
   var rng = random.new(seed)
   (width, height) = (1 + rng.below(14), 1 + rng.below(14))
   var sheet = Glass { grid: List.filled_by(height, y => List.filled_by(width, x => width * y + x)) }
-  Fs.write_file("sheets/G/glass.json", "\{{extent_json(sheet.grid)}}")
+  Fs.write_file("sheets/G/glass.json", glass_json(width, height))
   for prefix in ["", "aoi/", "aoi/pass 2/"] {
     if rng.below(3) > 0 { inspect(edit rng, edit sheet, "sheets/G", prefix) }
     if rng.below(2) > 0 { sheet.records.push("{prefix}overview.png") }

@@ -1,12 +1,10 @@
-import ./geometry { Coordinate, Length, Rect, upright }
+import ./geometry { Coordinate, Length, rect, upright }
 
 fn defect(x: Coordinate, y: Coordinate, width: Length, height: Length) -> Defect {
-  Defect { picture: "a.png", area: Rect { x, y, width, height } }
+  Defect { picture: "a.png", area: rect(x, y, width, height) }
 }
 
-fn square_at(x: Coordinate) -> Placement {
-  Placement { area: Rect { x, y: 0, width: 10, height: 10 }, pose: upright }
-}
+fn square_at(x: Coordinate) -> Placement { Placement { area: rect(x, 0, 10, 10), pose: upright } }
 
 // There's a gap of two units between these.
 const panels: List<Panel> = [

@@ -1,4 +1,4 @@
-fn rect(x: Coordinate, y: Coordinate, width: Length, height: Length) -> Rect {
+pub fn rect(x: Coordinate, y: Coordinate, width: Length, height: Length) -> Rect {
   Rect { x, y, width, height }
 }
 

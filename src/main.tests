@@ -6,7 +6,9 @@ import sim
 import system
 import tasks
 import server/scenarios { CommandResult, main_host, power_loss, run_command, write_file }
+import ./geometry { Pose }
 import ./retiring
+import ./sample_json { glass_json, layout_json, piece, station_json }
 import ./samples
 import ./sheets
 
@@ -96,7 +98,7 @@ test "a dry run gives the same report, and changes nothing" with scenarios {
 
 test "a layout for glass of another size is refused" with scenarios {
   with_sample(() => {
-    write_file("sheets/G1/glass.json", `{"width": 120, "height": 60}`)
+    write_file("sheets/G1/glass.json", glass_json(120, 60))
     expect_refusal(cut_sample, "it's 120 x 60, but the layout is for 100 x 60")
   })
 }
@@ -143,17 +145,12 @@ test "whichever rows are lost, a picture only goes with its defect, unless it's 
   })
 }
 
-const two_halves = """
-    \{"width": 100, "height": 50, "panels": [
-      \{"name": "A", "x": 0, "y": 0, "width": 50, "height": 50},
-      \{"name": "B", "x": 50, "y": 0, "width": 45, "height": 50}
-    ]}
-    """
+const two_halves: Text = layout_json(100, 50, [piece("A", 0, 0, 50, 50), piece("B", 50, 0, 45, 50)])
 
 // Writes a sheet for `two_halves`, with a defect on each.
 fn write_plain_sheet(folder: Str) {
-  write_file("{folder}/glass.json", `{"width": 100, "height": 50}`)
-  write_file("{folder}/aoi/station.json", `{"rotation": 0, "flipped": false}`)
+  write_file("{folder}/glass.json", glass_json(100, 50))
+  write_file("{folder}/aoi/station.json", station_json())
   write_file(
     "{folder}/aoi/defects.csv",
     "picture,x,y,width,height\na.png,10,10,2,2\nb.png,60,10,2,2\n",
@@ -207,15 +204,8 @@ test "shared pictures are records, and a later cut has to share them again" with
         "G1/offcuts: 0 defects, 0 pictures, 6 shared records",
       ]
 
-    write_file(
-      "half.json",
-      """
-          \{"width": 50, "height": 50, "panels": [
-            \{"name": "1", "x": 0, "y": 0, "width": 25, "height": 50},
-            \{"name": "2", "x": 25, "y": 0, "width": 25, "height": 50}
-          ]}
-          """,
-    )
+    halves = [piece("1", 0, 0, 25, 50), piece("2", 25, 0, 25, 50)]
+    write_file("half.json", layout_json(50, 50, halves))
     cut_half = "--layout half.json --from panels/G1 --into panels G1-A"
     expect_refusal("--share .png {cut_half}", "G1_map.bmp")
     second = run_command("--share aoi/G1_map.bmp --share label.png {cut_half}")
@@ -273,7 +263,7 @@ test "a picture that no row names is refused, in any format, letter case and pla
 
 test "an inspection in capitals isn't skipped, whatever is shared" with scenarios {
   with_plain_sheet(() => {
-    write_file("sheets/G1/macro/STATION.JSON", `{"rotation": 0, "flipped": false}`)
+    write_file("sheets/G1/macro/STATION.JSON", station_json())
     write_file("sheets/G1/macro/DEFECTS.CSV", "picture,x,y,width,height\n,20,20,3,3\n")
     expect_cut_unless(["macro/DEFECTS.CSV", "macro/STATION.JSON"], "--share .CSV --share .JSON")
   })
@@ -287,7 +277,7 @@ test "an inspection is read or refused, in any letter case and place" (
   with_sample(() => {
     station = place.prefix + with_capitals("station.json", station_capitals)
     table = place.prefix + with_capitals("defects.csv", table_capitals)
-    write_file("sheets/G1/{station}", `{"rotation": 0, "flipped": false}`)
+    write_file("sheets/G1/{station}", station_json())
     write_file("sheets/G1/{table}", "picture,x,y,width,height\n,60,40,1,20\n")
 
     misnamed = [station, table].filter(path => path != path.lower_ascii())
@@ -315,12 +305,12 @@ test "other glass is refused wherever it lies, whatever its size and whatever na
       1 => write_plain_sheet("sheets/G1/{other}")
       2 => {
         write_plain_sheet("sheets/G1/{other}")
-        write_file("sheets/G1/{other}/glass.json", `{"width": 900, "height": 900}`)
+        write_file("sheets/G1/{other}/glass.json", glass_json(900, 900))
         write_file("sheets/G1/{other}/aoi/defects.csv", "picture,x,y,width,height\n,800,800,1,1\n")
       }
       else => {
-        write_file("sheets/G1/{other}/glass.json", `{"width": 100, "height": 60}`)
-        write_file("sheets/G1/station.json", `{"rotation": 0, "flipped": false}`)
+        write_file("sheets/G1/{other}/glass.json", glass_json(100, 60))
+        write_file("sheets/G1/station.json", station_json())
         write_file(
           "sheets/G1/defects.csv",
           "picture,x,y,width,height\n{other}/glass.json,1,1,1,1\n",
@@ -349,7 +339,7 @@ test "a glass.json in a subfolder is refused in any letter case" (
   with_sample(() => {
     path =
       place.prefix + (if has_stem { "old-" } else { "" }) + with_capitals("glass.json", capitals)
-    write_file("sheets/G1/{path}", `{"width": 100, "height": 60}`)
+    write_file("sheets/G1/{path}", glass_json(100, 60))
     expect_cut_unless(if has_stem or place is :top or place.is_ignored { [] } else { [path] })
   })
 }
@@ -474,8 +464,7 @@ fn prepare_second_cut() {
   write_file("panels/G1/G1-B/edge/station.json", `{"rotation": 180, "flipped": false}`)
   write_file("panels/G1/G1-B/edge/defects.csv", "picture,x,y,width,height\nburr.png,0,0,1,1\n")
   write_file("panels/G1/G1-B/edge/burr.png", "burr")
-  panel = `{"name": "1", "x": 2, "y": 2, "width": 20, "height": 20}`
-  write_file("second.json", `{"width": 49, "height": 50, "panels": [` + panel + "]}")
+  write_file("second.json", layout_json(49, 50, [piece("1", 2, 2, 20, 20)]))
 }
 
 test "a panel can be inspected and cut again later" with scenarios {
@@ -821,7 +810,7 @@ fn LateChange.files(self) -> List<(Text, Text)> {
     :new_inspection => [
       ("edge/late.png", "late"),
       ("edge/defects.csv", "picture,x,y,width,height\nlate.png,60,40,1,20\n"),
-      ("edge/station.json", `{"rotation": 0, "flipped": false}`),
+      ("edge/station.json", station_json()),
     ]
   }
 }
@@ -925,7 +914,7 @@ test "an inspection that's renamed into place at any moment isn't taken for reco
     with scenarios {
   set_time_limit(120s)
   with_sample(() => {
-    write_file("sheets/G1/station.tmp", `{"rotation": 0, "flipped": false}`)
+    write_file("sheets/G1/station.tmp", station_json())
     write_file("sheets/G1/defects.tmp", "picture,x,y,width,height\n,60,40,1,20\n")
     _ = cut_with_pause(() => on_machine(() => {
       if io.exists("sheets/G1/station.tmp") and io.exists("sheets/G1/defects.tmp") {
@@ -1054,22 +1043,9 @@ test "a folder that's merged with an inherited one is as private as both" with s
 
 // The next tests are about tables that have a station's own format.
 
-fn station_with(format: Str, pose: Str = `"rotation": 0, "flipped": false`) -> Text {
-  "\{{pose}, \"table_format\": {format}}"
-}
-
-// Writes a layout of upright panels, each as its name, x, y, width and height.
-fn write_layout(path: Str, width: Int, height: Int, panels: [(Str, Int, Int, Int, Int)]) {
-  pieces = panels.map(((name, x, y, across, down)) => {
-    "\{\"name\": \"{name}\", \"x\": {x}, \"y\": {y}, \"width\": {across}, \"height\": {down}}"
-  })
-
-  write_file(path, "\{\"width\": {width}, \"height\": {height}, \"panels\": [{pieces.join(",")}]}")
-}
-
 // Writes a sheet with one inspection, which has this station.json and table, and these pictures.
 fn write_sheet(name: Str, width: Int, height: Int, station: Str, table: Str, pictures: [Str] = []) {
-  write_file("sheets/{name}/glass.json", "\{\"width\": {width}, \"height\": {height}}")
+  write_file("sheets/{name}/glass.json", glass_json(width, height))
   write_file("sheets/{name}/aoi/station.json", station)
   write_file("sheets/{name}/aoi/defects.csv", table)
   for picture in pictures { write_file("sheets/{name}/aoi/{picture}", picture) }
@@ -1143,8 +1119,12 @@ test "the example's table in millimeters gives just the tables that the example 
 
 test "an edge on a cut stays on its side, and a point on a cut goes to both" with scenarios {
   scenarios.run(main, autostart: false, () => {
-    panels = [("A", 0, 0, 1005, 2000), ("B", 1005, 0, 1002, 2000), ("C", 2007, 0, 1893, 2000)]
-    write_layout("layout.json", 4000, 2000, panels)
+    panels = [
+      piece("A", 0, 0, 1005, 2000),
+      piece("B", 1005, 0, 1002, 2000),
+      piece("C", 2007, 0, 1893, 2000),
+    ]
+    write_file("layout.json", layout_json(4000, 2000, panels))
     rows = """
         exact.png,1.005,0.1,1.002,0.1
         ,1.0049,0.3,0.0002,0.1
@@ -1156,7 +1136,7 @@ test "an edge on a cut stays on its side, and a point on a cut goes to both" wit
 
         """
     pictures = ["exact.png", "oncut.png", "barely.png"]
-    write_sheet("G1", 4000, 2000, station_with(`{"scale": 1000}`), header + rows, pictures)
+    write_sheet("G1", 4000, 2000, station_json(format: `{"scale": 1000}`), header + rows, pictures)
 
     outcome = run_command(cut_sample)
     expect outcome.exit_code == 0
@@ -1174,13 +1154,16 @@ test "an edge on a cut stays on its side, and a point on a cut goes to both" wit
 test "each inspection has its own format, and a later cut converts none of them again"
     with scenarios {
   scenarios.run(main, autostart: false, () => {
-    write_layout("layout.json", 100, 50, [("A", 0, 0, 51, 50), ("B", 51, 0, 44, 50)])
+    write_file("layout.json", layout_json(100, 50, [
+      piece("A", 0, 0, 51, 50),
+      piece("B", 51, 0, 44, 50),
+    ]))
     format = `{"columns": {"width": "지름", "height": "지름"}, "scale": 2.5,`
       + ` "origin": "bottom-right", "x_axis": "left", "y_axis": "up"}`
-    station = station_with(format, `"rotation": 90, "flipped": false`)
+    station = station_json(Pose { rotation: 90, flipped: false }, format)
     table = "picture,x,y,지름\na.png,4,32,2\nb.png,12,19,1\nc.png,2,0,2\n"
     write_sheet("G1", 100, 50, station, table, ["a.png", "b.png", "c.png"])
-    write_file("sheets/G1/macro/station.json", `{"rotation": 0, "flipped": false}`)
+    write_file("sheets/G1/macro/station.json", station_json())
     write_file("sheets/G1/macro/defects.csv", header + ",60,10,2,2\n")
 
     first = run_command(cut_sample)
@@ -1191,16 +1174,16 @@ test "each inspection has its own format, and a later cut converts none of them 
         "G1/offcuts: 1 defect, 1 picture, 5 shared records",
       ]
 
-    write_layout("strips.json", 51, 50, [
-      ("1", 0, 0, 15, 50),
-      ("2", 15, 10, 5, 5),
-      ("3", 20, 0, 5, 50),
-      ("4", 25, 0, 1, 50),
-      ("5", 26, 0, 25, 50),
-    ])
+    write_file("strips.json", layout_json(51, 50, [
+      piece("1", 0, 0, 15, 50),
+      piece("2", 15, 10, 5, 5),
+      piece("3", 20, 0, 5, 50),
+      piece("4", 25, 0, 1, 50),
+      piece("5", 26, 0, 25, 50),
+    ]))
     write_file(
       "panels/G1/G1-A/later/station.json",
-      station_with(`{"origin": "center", "anchor": "center"}`),
+      station_json(format: `{"origin": "center", "anchor": "center"}`),
     )
     write_file("panels/G1/G1-A/later/defects.csv", header + ",0,0,1,1\n,0.5,0,0,0\n")
 
@@ -1244,8 +1227,8 @@ test "a bad format or table refuses just its own sheet, and a dry run says the s
       (`{"y_axis": "up"}`, row, `defects.csv": line 2: the defect isn't on the glass`),
     )
     on_machine(() => io.remove_tree("sheets/G1"))
-    write_sheet("G1", 100, 50, station_with(format), table)
-    write_sheet("G6", 100, 50, station_with(`{}`), header + ",49.5,10,0.500001,2\n")
+    write_sheet("G1", 100, 50, station_json(format: format), table)
+    write_sheet("G6", 100, 50, station_json(format: `{}`), header + ",49.5,10,0.500001,2\n")
 
     before = entries_in("sheets/G1")
     preview = run_command("--dry-run {options} G1 G6")
@@ -1266,7 +1249,10 @@ test "a misspelled table_format is refused by its station.json, whatever the tab
   with_plain_sheet(() => {
     station = `{"rotation": 0, "flipped": false, "tableFormat": {"scale": 10}}`
     table = each(header + "a.png,15,5,1,1\n", "Image,X,Y,W,H\na.png,1.5,0.5,1,1\n")
-    write_layout("layout.json", 200, 100, [("A", 0, 0, 90, 100), ("B", 100, 0, 90, 100)])
+    write_file("layout.json", layout_json(200, 100, [
+      piece("A", 0, 0, 90, 100),
+      piece("B", 100, 0, 90, 100),
+    ]))
     on_machine(() => io.remove_tree("sheets/G1"))
     write_sheet("G1", 200, 100, station, table, ["a.png"])
     expect_refusal(
@@ -1291,15 +1277,15 @@ test "a misspelled table_format that an earlier version cut by is only finished 
     expect names_in("sheets").is_empty()
 
     // In a panel's cut-from, it's just a record.
-    write_layout("second.json", 49, 50, [("1", 0, 0, 20, 20)])
+    write_file("second.json", layout_json(49, 50, [piece("1", 0, 0, 20, 20)]))
     expect run_command(cut_panel).exit_code == 0
   })
 }
 
 test "a decimal needs a format, and a format may swap x and y" with scenarios {
   with_plain_sheet(() => {
-    write_sheet("G2", 100, 50, `{"rotation": 0, "flipped": false}`, header + ",10.5,10,2,2\n")
-    swapped = station_with(`{"columns": {"x": "y", "y": "x"}}`)
+    write_sheet("G2", 100, 50, station_json(), header + ",10.5,10,2,2\n")
+    swapped = station_json(format: `{"columns": {"x": "y", "y": "x"}}`)
     write_sheet("G7", 100, 50, swapped, header + ",10,60,2,2\n")
     outcome = run_command("--dry-run {options} G2 G7")
     expect outcome.stderr.contains("G2/aoi/defects.csv")
@@ -1315,20 +1301,24 @@ test "a decimal needs a format, and a format may swap x and y" with scenarios {
 test "a box is exact up to 18 digits, and is refused past them" with scenarios {
   scenarios.run(main, autostart: false, () => {
     width = 999_999_999_999_999_999
-    panels = [("A", 0, 0, width - 2, 10), ("B", width - 2, 0, 1, 10), ("C", width - 1, 0, 1, 10)]
-    write_layout("layout.json", width, 10, panels)
+    panels = [
+      piece("A", 0, 0, width - 2, 10),
+      piece("B", width - 2, 0, 1, 10),
+      piece("C", width - 1, 0, 1, 10),
+    ]
+    write_file("layout.json", layout_json(width, 10, panels))
     write_sheet(
       "G1",
       width,
       10,
-      station_with(`{"size_scale": 999999999999}`),
+      station_json(format: `{"size_scale": 999999999999}`),
       header + ",0,0,999999999999,1\n",
     )
     write_sheet(
       "G2",
       width,
       10,
-      station_with(`{"scale": 1000000, "size_scale": 1}`),
+      station_json(format: `{"scale": 1000000, "size_scale": 1}`),
       header + ",999999999999.999997,0,1,1\n",
     )
 
@@ -1444,7 +1434,7 @@ test "a broken panel keeps its line, and gets no folder to be cut later" with sc
     expect names_in("sheets").is_empty() and names_in("panels/G1") == ["G1-A", "G1-B-1", "offcuts"]
     expect run_command(command) == CommandResult { stdout: "G1: already cut\n" }
 
-    write_layout("halves.json", 745000, 925000, [("L", 0, 0, 370000, 925000)])
+    write_file("halves.json", layout_json(745000, 925000, [piece("L", 0, 0, 370000, 925000)]))
     expect_refusal("--layout halves.json --from panels/G1 --into panels G1-B-2", "G1-B-2")
   })
 }
@@ -1470,8 +1460,11 @@ test "a defect that's only on broken glass is kept with the offcuts" with scenar
 
 test "naming a panel twice is as naming it once, and other sheets aren't affected" with scenarios {
   scenarios.run(main, autostart: false, () => {
-    write_layout("layout.json", 200, 100, [("A", 0, 0, 90, 100), ("B", 100, 0, 90, 100)])
-    station = `{"rotation": 0, "flipped": false}`
+    write_file("layout.json", layout_json(200, 100, [
+      piece("A", 0, 0, 90, 100),
+      piece("B", 100, 0, 90, 100),
+    ]))
+    station = station_json()
     write_sheet("G1", 200, 100, station, header + "a.png,10,10,5,5\n", ["a.png"])
     write_sheet("G2", 200, 100, station, header + "b.png,110,10,5,5\n,195,10,2,2\n", ["b.png"])
 
@@ -1491,7 +1484,10 @@ test "naming a panel twice is as naming it once, and other sheets aren't affecte
 
 test "every panel of a sheet may be broken" with scenarios {
   scenarios.run(main, autostart: false, () => {
-    write_layout("layout.json", 200, 100, [("A", 0, 0, 90, 100), ("B", 100, 0, 90, 100)])
+    write_file("layout.json", layout_json(200, 100, [
+      piece("A", 0, 0, 90, 100),
+      piece("B", 100, 0, 90, 100),
+    ]))
     station = `{"rotation": 0, "flipped": false, "table": "T7", "table_format": {"scale": 1e3}}`
     write_sheet("G1", 200, 100, station, header)
 
@@ -1605,7 +1601,8 @@ test "a draft from before a panel broke leaves no folder for it" with scenarios 
 
 // The next tests are about a table's lines.
 
-const flipped_station = `{"rotation": 0, "flipped": true}`
+const flipped = Pose { rotation: 0, flipped: true }
+const flipped_station: Text = station_json(flipped)
 
 // Writes a sheet like the example's, but with this table.
 fn write_example_sheet(name: Str, table: Str) {
@@ -1653,7 +1650,7 @@ test "a table that's cut short in its last number refuses just its own sheet" wi
 test "a table with only headings needs its line break too" with scenarios {
   with_example(() => {
     on_machine(() => io.remove_tree("sheets/G1"))
-    station = each(flipped_station, station_with(`{}`, `"rotation": 0, "flipped": true`))
+    station = each(flipped_station, station_json(flipped, `{}`))
     write_sheet("G1", 1850000, 1500000, station, "picture,x,y,width,height")
     expect_refusal(each("", "--dry-run ") + cut_sample, cut_short)
   })
@@ -1675,7 +1672,7 @@ test "a table with no last line break that an earlier version cut by is finished
     expect_only_finished_if_half_retired(cut_short)
 
     // In a panel's cut-from, it's just a record.
-    write_layout("second.json", 49, 50, [("1", 0, 0, 20, 20)])
+    write_file("second.json", layout_json(49, 50, [piece("1", 0, 0, 20, 20)]))
     expect run_command(cut_panel).exit_code == 0
   })
 }
@@ -1689,7 +1686,7 @@ test "two ditto marks don't swallow a row, and refuse just their own sheet" with
 
         """
     on_machine(() => io.rename("sheets/G1", "sheets/G2"))
-    station = each(flipped_station, station_with(`{}`, `"rotation": 0, "flipped": true`))
+    station = each(flipped_station, station_json(flipped, `{}`))
     write_sheet("G1", 1850000, 1500000, station, table)
 
     before = entries_in("sheets/G1")
@@ -1737,7 +1734,7 @@ test "a line break in a cell that an earlier version cut by is finished if it's 
     expect_only_finished_if_half_retired("line 2: a cell can't hold a line break")
 
     // In a panel's cut-from, it's just a record.
-    write_layout("second.json", 49, 50, [("1", 0, 0, 20, 20)])
+    write_file("second.json", layout_json(49, 50, [piece("1", 0, 0, 20, 20)]))
     expect run_command(cut_panel).exit_code == 0
   })
 }
@@ -1747,7 +1744,9 @@ test "a line break in a cell that an earlier version cut by is finished if it's 
 test "a second --layout doesn't cut the first sheet by the wrong layout" with scenarios {
   with_example(() => {
     write_example_sheet("G2", text_of("sheets/G1/aoi/defects.csv"))
-    write_layout("other.json", 1850000, 1500000, [("A", 925000, 0, 925000, 1500000)])
+    write_file("other.json", layout_json(1850000, 1500000, [
+      piece("A", 925000, 0, 925000, 1500000),
+    ]))
     command = "--from sheets --into panels --layout layout.json G1 --layout other.json G2"
     expect_refusal(command, "--layout was given twice", exit_code: 2)
   })
@@ -1816,7 +1815,7 @@ test "whatever bytes a name has, it's refused or else written just as the disk h
     bytes = each(pieces) + each(pieces)
     sheet = system.decode_file_name(bytes)
     panel = each(name_texts)
-    write_layout("layout.json", 100, 50, [(panel.replace("\"", "\\\""), 0, 0, 50, 50)])
+    write_file("layout.json", layout_json(100, 50, [piece(panel, 0, 0, 50, 50)]))
     write_plain_sheet("sheets/{sheet}")
 
     command = "{options} {shlex.join([sheet])}"

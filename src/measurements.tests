@@ -1,12 +1,10 @@
+import ./geometry { rect }
+
 // Returns the box of a row with these four cells, on glass that the station sees as `view`.
 fn box_of(cells: Str, format: Str = "", view: Extent = Extent { width: 100, height: 60 }) -> Rect? {
   [x, y, width, height] = cells.split(',').map(cell => parse_decimal(cell) else panic("bad cell"))
     else panic("a row has four numbers")
   Measurement { x, y, width, height }.to_box(TableFormat.parse("\{{format}}"), view)
-}
-
-fn rect(x: Coordinate, y: Coordinate, width: Length, height: Length) -> Rect {
-  Rect { x, y, width, height }
 }
 
 test "a decimal is read exactly" {

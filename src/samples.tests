@@ -2,14 +2,10 @@
 import file_details
 import io
 import system { FakeDisk }
+import ./sample_json { layout_json, piece }
 
 // Two panels, with a gap between them and a strip of scrap below.
-pub const layout = """
-    \{"width": 100, "height": 60, "panels": [
-      \{"name": "A", "x": 0, "y": 0, "width": 49, "height": 50},
-      \{"name": "B", "x": 51, "y": 0, "width": 49, "height": 50}
-    ]}
-    """
+pub const layout: Text = layout_json(100, 60, [piece("A", 0, 0, 49, 50), piece("B", 51, 0, 49, 50)])
 
 // Upright, these are at (10, 20), at (45, 5) across the cut, and at (70, 55) in the scrap.
 pub const defects = """

@@ -1,5 +1,6 @@
 import file_details
 import ./inspections { Defect }
+import ./sample_json { station_json }
 import ./samples
 
 with Fs, Disk, FileInfo, FileControl = samples.disk()
@@ -90,8 +91,8 @@ test "a sheet isn't settled while one of its files is open for writing" {
 
 // Gives the sample another inspection with this table. The test runs with and without a format.
 fn write_table(table: [u8]) {
-  format = each("", `, "table_format": {}`)
-  Fs.write_file("sheets/G1/edge/station.json", "\{\"rotation\": 0, \"flipped\": false{format}}")
+  station = each(station_json(), station_json(format: `{}`))
+  Fs.write_file("sheets/G1/edge/station.json", station)
   io.save("sheets/G1/edge/defects.csv", table)
 }
 
