@@ -14,6 +14,10 @@ with Fs, Disk, FileInfo, FileControl = FakeDisk.new()
 
 type Grid = List<List<Int>>
 
+fn numbered_grid(width: Int, height: Int) -> Grid {
+  List.filled_by(height, y => List.filled_by(width, x => width * y + x))
+}
+
 fn mirrored(grid: Grid) -> Grid { grid.map(row => row.reversed()) }
 
 // Each clockwise quarter turn makes the columns, read from the bottom up, into rows.
@@ -42,30 +46,117 @@ fn cropped(grid: Grid, area: Area) -> Grid {
 
 fn cells(grid: Grid) -> List<Int> { grid.flat_map(row => copy row).sorted() }
 
-data Row { picture: Text, x: Int, y: Int, width: Int, height: Int }
-
-Row is csv.Csv
-
-// Returns the cells under each defect of a table, by its picture.
-fn spoiled_cells(table: Str, grid: Grid) -> List<(Text, List<Int>)> {
-  csv.decode<Row>(table, ',').map(row => {
-    Row { picture, x, y, width, height } = row
-    (picture, cells(cropped(grid, Area { x, y, width, height })))
-  })
-}
-
-// Expects the folder to list just these cells for these pictures, and to have just those pictures.
-fn expect_folder(name: Str, grid: Grid, expected: [(Text, List<Int>)]) {
-  folder = io.Folder.open_to_read("panels/G/{name}")
-  expect spoiled_cells(folder.read_text("defects.csv"), grid) == expected
-  expect folder.list_names().filter(file => file.ends_with(".png"))
-    == expected.map(defect => defect.0).sorted()
-  for (picture, _) in expected { expect folder.read_text(picture) == picture }
-}
-
 // Returns the layout's piece for this area. It's cut again if it has any `inner` pieces.
 fn Area.as_piece(self, name: Str, pose: Pose, inner: [Text] = []) -> Text {
   piece(name, @x, @y, @width, @height, [pose_members(pose), panels_member(inner)])
+}
+
+// A defect, by the cells that it spoils. `size` also counts those that are past an edge.
+data Flaw { id: Int, picture: Text, size: Int, cells: List<Int> }
+
+// What a sheet's or a panel's folder should hold. `flaws` are by their inspection's prefix.
+data Glass {
+  grid: Grid,
+  flaws: Map<Text, List<Flaw>> = Map(),
+  records: List<Text> = [],
+  empty_folders: List<Text> = [],
+}
+
+data Row { id: Int, picture: Text, x: Int, y: Int, width: Int, height: Int }
+
+Row is csv.Csv
+
+fn flaws_in(table: Str, grid: Grid) -> List<Flaw> {
+  csv.decode<Row>(table, ',').map(row => {
+    Row { id, picture, x, y, width, height } = row
+    Flaw {
+      id,
+      picture,
+      size: width * height,
+      cells: cells(cropped(grid, Area { x, y, width, height })),
+    }
+  })
+}
+
+fn Glass.inspection_files(self) -> List<Text> {
+  @flaws.keys().flat_map(prefix => ["{prefix}defects.csv", "{prefix}station.json"])
+}
+
+// Returns the part of the glass that has this grid, and the flaws that pass `keep`.
+fn Glass.part(self, name: Str, grid: Grid, keep: fn(Flaw) -> Bool) -> Glass {
+  history = (@inspection_files() + ["glass.json"]).map(path => "cut-from/{name}/{path}")
+  var part = Glass { grid, records: @records + history, empty_folders: @empty_folders }
+  own = cells(grid)
+  for prefix, flaws in @flaws {
+    part.flaws[prefix] = flaws.filter(keep)
+      .map(flaw => Flaw { ..flaw, cells: flaw.cells.filter(cell => own.has(cell)) })
+  }
+
+  part
+}
+
+fn inodes_in(folder: io.Folder) -> Map<Text, Int> {
+  files = list_tree(folder).filter(entry => entry.stat.kind is :file)
+  Map.of(files, entry => (entry.name, entry.stat.inode))
+}
+
+// Returns the inode that each link from this sheet should have, by its path in a new folder.
+fn inodes_to_link(from: io.Folder, name: Str) -> Map<Text, Int> {
+  var originals = inodes_in(from.subfolder(name))
+  for path, inode in copy originals { originals["cut-from/{name}/{path}"] = inode }
+  originals
+}
+
+// Expects the folder to hold just this glass. `originals` has the inode that each link should have.
+fn expect_glass(folder: io.Folder, glass: Glass, is_panel: Bool, originals: Map<Text, Int>) {
+  var linked = Set.of(glass.records)
+  for prefix, flaws in glass.flaws {
+    expect flaws_in(folder.read_text("{prefix}defects.csv"), glass.grid) == flaws
+    expect folder.read_text("{prefix}station.json") == "\{\"rotation\":0,\"flipped\":false}\n"
+    for flaw in flaws {
+      if flaw.picture != "" { linked.add(prefix + flaw.picture) }
+    }
+  }
+
+  var written = glass.inspection_files()
+  if is_panel {
+    written.push("glass.json")
+    extent = json.decode<GlassFile>(folder.read_text("glass.json"))
+    expect (extent.width, extent.height) == (glass.grid[0].size, glass.grid.size)
+  }
+
+  found = inodes_in(folder)
+  expect found.keys().sorted() == (linked.keys() + written).sorted()
+  for path in linked { expect found.get(path) == originals.get(path) }
+
+  // The sheet's empty folders are kept, and the cut makes no more of them.
+  folders = list_tree(folder).filter(entry => entry.stat.kind is :folder).map(entry => entry.name)
+  expect folders.filter(path => folder.list_names(path).is_empty()) == glass.empty_folders.sorted()
+}
+
+// Expects `published` to hold just the panels that have these grids, and the offcuts, of the glass
+// that was called `name`. Returns those panels.
+fn expect_parts(
+  published: io.Folder,
+  glass: Glass,
+  name: Str,
+  grids: Map<Text, Grid>,
+  originals: Map<Text, Int>,
+) -> Map<Text, Glass> {
+  expect published.list_names() == grids.keys() + ["offcuts"]
+
+  var panels = Map<Text, Glass>(), used = List<Int>()
+  for folder, grid in grids {
+    own = cells(grid)
+    used += own
+    panel = glass.part(name, grid, flaw => flaw.cells.any(cell => own.has(cell)))
+    expect_glass(published.subfolder(folder), panel, true, originals)
+    panels[folder] = panel
+  }
+
+  offcuts = glass.part(name, glass.grid, flaw => not flaw.cells.any(cell => used.has(cell)))
+  expect_glass(published.subfolder("offcuts"), offcuts, false, originals)
+  panels
 }
 
 data Poses { station: Pose, panel: Pose, half: Pose, inner: Pose }
@@ -78,16 +169,16 @@ const half_area = Area { x: 5, y: 0, width: 7, height: 8 }
 const inner_area = Area { x: 1, y: 2, width: 3, height: 5 }
 
 test "a cut matches the model" (poses: Poses, spots: [Spot; 6]) {
-  sheet = List.filled_by(9, y => List.filled_by(12, x => 12 * y + x))
+  sheet = numbered_grid(12, 9)
   view = put_in(poses.station, sheet)
   panel = taken_out_of(poses.panel, cropped(sheet, panel_area))
   half = taken_out_of(poses.half, cropped(sheet, half_area))
   inner = taken_out_of(poses.inner, cropped(half, inner_area))
 
-  var table = "picture,x,y,width,height\n"
+  var table = "id,picture,x,y,width,height\n"
   for index, spot in spots {
     (x, y) = (Int(spot.x) % view[0].size, Int(spot.y) % view.size)
-    table.add("{index}.png,{x},{y},{spot.width},{spot.height}\n")
+    table.add("{index},{index}.png,{x},{y},{spot.width},{spot.height}\n")
     Fs.write_file("sheets/G/{index}.png", "{index}.png")
   }
 
@@ -99,21 +190,13 @@ test "a cut matches the model" (poses: Poses, spots: [Spot; 6]) {
     half_area.as_piece("B", poses.half, [inner_area.as_piece("1", poses.inner)]),
   ]
   layout = Layout.parse(layout_json(12, 9, pieces))
-  _ = cut(layout, io.Folder.open_to_edit("sheets"), io.Folder.open_or_create("panels"), "G", [])
+  (from, into) = (io.Folder.open_to_edit("sheets"), io.Folder.open_or_create("panels"))
+  originals = inodes_to_link(from, "G")
+  _ = cut(layout, from, into, "G", [])
 
-  defects = spoiled_cells(table, view)
-  for (name, grid) in [("G-A", panel), ("G-B-1", inner)] {
-    glass = cells(grid)
-    parts = defects.map(((picture, under)) => (picture, under.filter(cell => glass.has(cell))))
-    expect_folder(name, grid, parts.filter(part => not part.1.is_empty()))
-  }
-
-  used = cells(panel) + cells(inner)
-  expect_folder(
-    "offcuts",
-    sheet,
-    defects.filter(defect => not defect.1.any(cell => used.has(cell))),
-  )
+  glass = Glass { grid: sheet, flaws: Map.of_pairs([("", flaws_in(table, view))]) }
+  grids: Map<Text, Grid> = Map.of_pairs([("G-A", panel), ("G-B-1", inner)])
+  _ = expect_parts(into.subfolder("G"), glass, "G", grids, originals)
 }
 
 // The rest of this file draws everything at random: the sheet, its layout and its files.
@@ -164,33 +247,6 @@ fn any_pieces(
   }
 
   pieces
-}
-
-// A defect, by the cells that it spoils. `size` also counts those that are past an edge.
-data Flaw { id: Int, picture: Text, size: Int, cells: List<Int> }
-
-// What a sheet's or a panel's folder should hold.
-data Glass {
-  grid: Grid,
-  flaws: Map<Text, List<Flaw>> = Map(),
-  records: List<Text> = [],
-  empty_folders: List<Text> = [],
-}
-
-data NumberedRow { id: Int, picture: Text, x: Int, y: Int, width: Int, height: Int }
-
-NumberedRow is csv.Csv
-
-fn flaws_in(table: Str, grid: Grid) -> List<Flaw> {
-  csv.decode<NumberedRow>(table, ',').map(row => {
-    NumberedRow { id, picture, x, y, width, height } = row
-    Flaw {
-      id,
-      picture,
-      size: width * height,
-      cells: cells(cropped(grid, Area { x, y, width, height })),
-    }
-  })
 }
 
 // Has a station inspect the glass, whose folder is `folder`. Its defects may share a picture.
@@ -285,7 +341,7 @@ fn in_any_format(edit rng: Rng, plain: Str, view: Grid) -> (Text, Text) {
   if is_centered { members.push(`"anchor":"center"`) }
 
   var table = "{headings[..5].join(",")},id\n"
-  for row in csv.decode<NumberedRow>(plain, ',') {
+  for row in csv.decode<Row>(plain, ',') {
     (x, width) = across.measure(any_edges(edit rng, row.x, row.width))
     (y, height) = down.measure(any_edges(edit rng, row.y, row.height))
     numbers = [unit.write(x), unit.write(y), size_unit.write(width), size_unit.write(height)]
@@ -293,55 +349,6 @@ fn in_any_format(edit rng: Rng, plain: Str, view: Grid) -> (Text, Text) {
   }
 
   ("\{{members.join(",")}}", table)
-}
-
-fn Glass.inspection_files(self) -> List<Text> {
-  @flaws.keys().flat_map(prefix => ["{prefix}defects.csv", "{prefix}station.json"])
-}
-
-// Returns the part of the glass that has this grid, and the flaws that pass `keep`.
-fn Glass.part(self, name: Str, grid: Grid, keep: fn(Flaw) -> Bool) -> Glass {
-  history = (@inspection_files() + ["glass.json"]).map(path => "cut-from/{name}/{path}")
-  var part = Glass { grid, records: @records + history, empty_folders: @empty_folders }
-  own = cells(grid)
-  for prefix, flaws in @flaws {
-    part.flaws[prefix] = flaws.filter(keep)
-      .map(flaw => Flaw { ..flaw, cells: flaw.cells.filter(cell => own.has(cell)) })
-  }
-
-  part
-}
-
-fn inodes_in(folder: io.Folder) -> Map<Text, Int> {
-  files = list_tree(folder).filter(entry => entry.stat.kind is :file)
-  Map.of(files, entry => (entry.name, entry.stat.inode))
-}
-
-// Expects the folder to hold just this glass. `originals` has the inode that each link should have.
-fn expect_glass(folder: io.Folder, glass: Glass, is_panel: Bool, originals: Map<Text, Int>) {
-  var linked = Set.of(glass.records)
-  for prefix, flaws in glass.flaws {
-    expect flaws_in(folder.read_text("{prefix}defects.csv"), glass.grid) == flaws
-    expect folder.read_text("{prefix}station.json") == "\{\"rotation\":0,\"flipped\":false}\n"
-    for flaw in flaws {
-      if flaw.picture != "" { linked.add(prefix + flaw.picture) }
-    }
-  }
-
-  var written = glass.inspection_files()
-  if is_panel {
-    written.push("glass.json")
-    extent = json.decode<GlassFile>(folder.read_text("glass.json"))
-    expect (extent.width, extent.height) == (glass.grid[0].size, glass.grid.size)
-  }
-
-  found = inodes_in(folder)
-  expect found.keys().sorted() == (linked.keys() + written).sorted()
-  for path in linked { expect found.get(path) == originals.get(path) }
-
-  // The sheet's empty folders are kept, and the cut makes no more of them.
-  folders = list_tree(folder).filter(entry => entry.stat.kind is :folder).map(entry => entry.name)
-  expect folders.filter(path => folder.list_names(path).is_empty()) == glass.empty_folders.sorted()
 }
 
 // Gives the folder and all that's in it any mode that lets it be cut. Returns those by their paths.
@@ -382,8 +389,7 @@ fn expect_modes(published: io.Folder, name: Str, modes: Map<Text, Int>, umask: I
 // Cuts the glass by a new layout, compares each new folder with the model, and returns the panels.
 // In half of the cuts, any of them may break and be thrown away.
 fn cut_and_compare(edit rng: Rng, glass: Glass, from: io.Folder, name: Str) -> Map<Text, Glass> {
-  var originals = inodes_in(from.subfolder(name))
-  for path, inode in copy originals { originals["cut-from/{name}/{path}"] = inode }
+  originals = inodes_to_link(from, name)
 
   var grids = Map<Text, Grid>()
   pieces = any_pieces(edit rng, glass.grid, name, 3, edit grids)
@@ -404,26 +410,14 @@ fn cut_and_compare(edit rng: Rng, glass: Glass, from: io.Folder, name: Str) -> M
   unbroken = BrokenPanels(broken, [name], layout).left_out_of(layout, name)
   _ = cut(unbroken, from, into, name, ["overview.png"])
   expect_modes(into.subfolder(name), name, modes, umask)
-  expect not from.exists(name) and into.list_names(name) == grids.keys() + ["offcuts"]
-
-  var panels = Map<Text, Glass>(), used = List<Int>()
-  for folder, grid in grids {
-    own = cells(grid)
-    used += own
-    panel = glass.part(name, grid, flaw => flaw.cells.any(cell => own.has(cell)))
-    expect_glass(into.subfolder("{name}/{folder}"), panel, true, originals)
-    panels[folder] = panel
-  }
-
-  offcuts = glass.part(name, glass.grid, flaw => not flaw.cells.any(cell => used.has(cell)))
-  expect_glass(into.subfolder("{name}/offcuts"), offcuts, false, originals)
-  panels
+  expect not from.exists(name)
+  expect_parts(into.subfolder(name), glass, name, grids, originals)
 }
 
 test "any sheet, and then one of its panels, is cut as the model says" (seed: u64) {
   var rng = random.new(seed)
   (width, height) = (1 + rng.below(14), 1 + rng.below(14))
-  var sheet = Glass { grid: List.filled_by(height, y => List.filled_by(width, x => width * y + x)) }
+  var sheet = Glass { grid: numbered_grid(width, height) }
   Fs.write_file("sheets/G/glass.json", glass_json(width, height))
   for prefix in ["", "aoi/", "aoi/pass 2/"] {
     if rng.below(3) > 0 { inspect(edit rng, edit sheet, "sheets/G", prefix) }
