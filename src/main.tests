@@ -9,18 +9,24 @@ import server/scenarios { CommandResult, main_host, power_loss, run_command, wri
 import ./geometry { Pose }
 import ./retiring
 import ./sample_json { glass_json, layout_json, piece, station_json }
-import ./samples
+import ./samples { Sample, header }
 import ./sheets
 
 const options = "--layout layout.json --from sheets --into panels"
 const cut_sample = options + " G1"
 
-fn with_sample(scene: fn()) {
+// Runs the scene on a machine that has the sample in sheets/G1, and its layout in layout.json.
+fn with_sample(sample: Sample = samples.usual, has_into: Bool = true, scene: fn()) {
   scenarios.run(main, autostart: false, () => {
-    for (path, text) in samples.files { write_file(path, text) }
-    on_machine(() => io.make_folders("panels"))
+    write_file("layout.json", sample.layout)
+    write_sheet("sheets/G1", sample)
+    if has_into { on_machine(() => io.make_folders("panels")) }
     scene()
   })
+}
+
+fn write_sheet(folder: Str, sample: Sample = samples.usual) {
+  for (path, text) in sample.files() { write_file("{folder}/{path}", text) }
 }
 
 fn on_machine<T: Owned, E: Shown>(work: fn() -> T fails E) -> T {
@@ -72,15 +78,14 @@ test "a sheet is cut into panels that share its files" with scenarios {
       "cut-from/G1/aoi/station.json", "cut-from/G1/glass.json", "glass.json", "route.log",
     ]
     for path in ["aoi/scratch.png", "route.log"] { expect panel.get(path) == sheet.get(path) }
-    expect text_of("panels/G1/offcuts/aoi/defects.csv")
-      == "picture,x,y,width,height\nchip.png,70,55,1,1\n"
+    expect text_of("panels/G1/offcuts/aoi/defects.csv") == header + "chip.png,70,55,1,1\n"
   })
 }
 
 test "a folder of one defect's pictures only goes where they do" with scenarios {
   with_sample(() => {
     write_file("sheets/G1/aoi/0004/top.png", "pit")
-    write_file("sheets/G1/aoi/defects.csv", samples.defects + "0004/top.png,38,10,1,1\n")
+    write_file("sheets/G1/aoi/defects.csv", samples.usual.table + "0004/top.png,38,10,1,1\n")
     expect run_command(cut_sample).exit_code == 0
     expect names_in("panels/G1/G1-A/aoi/0004") == ["top.png"]
     expect names_in("panels/G1/G1-B/aoi") == ["defects.csv", "scratch.png", "station.json"]
@@ -105,7 +110,7 @@ test "a layout for glass of another size is refused" with scenarios {
 
 test "a table that's cut short doesn't give clean panels" with scenarios {
   with_sample(() => {
-    write_file("sheets/G1/aoi/defects.csv", samples.defects.lines()[..2].join("\n") + "\n")
+    write_file("sheets/G1/aoi/defects.csv", samples.usual.table.lines()[..2].join("\n") + "\n")
     expect_refusal(each("", "--dry-run ") + cut_sample, `"sheets/G1/aoi/chip.png": no row names`)
   })
 }
@@ -130,8 +135,8 @@ test "whichever rows are lost, a picture only goes with its defect, unless it's 
     with scenarios {
   with_sample(() => {
     ending = each(".jpg", "chip.png", "aoi/dust.png", "G1/aoi/dust.png", ".PNG", "dust", "g")
-    var table = "picture,x,y,width,height\n", unnamed = List<Text>()
-    for row in samples.defects.lines()[1..] {
+    var table = header, unnamed = List<Text>()
+    for row in samples.usual.table.lines()[1..] {
       if each(true, false) { table.add("{row}\n") } else { unnamed.push("aoi/{row.cut(',').0}") }
     }
 
@@ -145,32 +150,10 @@ test "whichever rows are lost, a picture only goes with its defect, unless it's 
   })
 }
 
-const two_halves: Text = layout_json(100, 50, [piece("A", 0, 0, 50, 50), piece("B", 50, 0, 45, 50)])
-
-// Writes a sheet for `two_halves`, with a defect on each.
-fn write_plain_sheet(folder: Str) {
-  write_file("{folder}/glass.json", glass_json(100, 50))
-  write_file("{folder}/aoi/station.json", station_json())
-  write_file(
-    "{folder}/aoi/defects.csv",
-    "picture,x,y,width,height\na.png,10,10,2,2\nb.png,60,10,2,2\n",
-  )
-  for name in ["a", "b"] { write_file("{folder}/aoi/{name}.png", name) }
-}
-
-fn with_plain_sheet(scene: fn()) {
-  scenarios.run(main, autostart: false, () => {
-    write_file("layout.json", two_halves)
-    write_plain_sheet("sheets/G1")
-    on_machine(() => io.make_folders("panels"))
-    scene()
-  })
-}
-
 test "the sheet after one with a lost row is still cut" with scenarios {
-  with_plain_sheet(() => {
-    write_file("sheets/G1/aoi/defects.csv", "picture,x,y,width,height\na.png,10,10,2,2\n")
-    write_plain_sheet("sheets/G2")
+  with_sample(samples.plain, () => {
+    write_file("sheets/G1/aoi/defects.csv", header + "a.png,10,10,2,2\n")
+    write_sheet("sheets/G2", samples.plain)
     before = entries_in("sheets/G1")
     outcome = run_command("{options} G1 G2")
     expect outcome.exit_code == 1 and outcome.stderr.contains("aoi/b.png")
@@ -184,14 +167,14 @@ test "the sheet after one with a lost row is still cut" with scenarios {
 }
 
 test "an ending is matched in its own letter case" with scenarios {
-  with_plain_sheet(() => {
+  with_sample(samples.plain, () => {
     write_file("sheets/G1/macro/0001.JPG", "m")
     expect_refusal("--dry-run --share .jpg {cut_sample}", "macro/0001.JPG")
   })
 }
 
 test "shared pictures are records, and a later cut has to share them again" with scenarios {
-  with_plain_sheet(() => {
+  with_sample(samples.plain, () => {
     for path in ["aoi/G1_map.bmp", "label.png", "aoi/png.txt"] {
       write_file("sheets/G1/{path}", path)
     }
@@ -221,7 +204,7 @@ test "shared pictures are records, and a later cut has to share them again" with
 test "a row may name a file of any kind" with scenarios {
   with_sample(() => {
     write_file("sheets/G1/aoi/pit.raw", "pit")
-    write_file("sheets/G1/aoi/defects.csv", samples.defects + "pit.raw,38,10,1,1\n")
+    write_file("sheets/G1/aoi/defects.csv", samples.usual.table + "pit.raw,38,10,1,1\n")
     expect_cut_unless([])
     expect inodes("panels/G1").keys().filter(path => path.ends_with(".raw")) == ["G1-A/aoi/pit.raw"]
   })
@@ -262,9 +245,9 @@ test "a picture that no row names is refused, in any format, letter case and pla
 }
 
 test "an inspection in capitals isn't skipped, whatever is shared" with scenarios {
-  with_plain_sheet(() => {
+  with_sample(samples.plain, () => {
     write_file("sheets/G1/macro/STATION.JSON", station_json())
-    write_file("sheets/G1/macro/DEFECTS.CSV", "picture,x,y,width,height\n,20,20,3,3\n")
+    write_file("sheets/G1/macro/DEFECTS.CSV", header + ",20,20,3,3\n")
     expect_cut_unless(["macro/DEFECTS.CSV", "macro/STATION.JSON"], "--share .CSV --share .JSON")
   })
 }
@@ -278,7 +261,7 @@ test "an inspection is read or refused, in any letter case and place" (
     station = place.prefix + with_capitals("station.json", station_capitals)
     table = place.prefix + with_capitals("defects.csv", table_capitals)
     write_file("sheets/G1/{station}", station_json())
-    write_file("sheets/G1/{table}", "picture,x,y,width,height\n,60,40,1,20\n")
+    write_file("sheets/G1/{table}", header + ",60,40,1,20\n")
 
     misnamed = [station, table].filter(path => path != path.lower_ascii())
     expect_cut_unless(if place.is_ignored { [] } else { misnamed }, "--share .png")
@@ -289,8 +272,8 @@ test "an inspection is read or refused, in any letter case and place" (
 }
 
 test "a sheet inside another doesn't spoil its panels" with scenarios {
-  with_plain_sheet(() => {
-    write_plain_sheet("sheets/G1/G2")
+  with_sample(samples.plain, () => {
+    write_sheet("sheets/G1/G2", samples.plain)
     expect_cut_unless(["G2/glass.json"])
   })
 }
@@ -302,19 +285,16 @@ test "other glass is refused wherever it lies, whatever its size and whatever na
     other = "{place.prefix}G2"
     match each(0..4) {
       0 => write_file("sheets/G1/{other}/glass.json", "")
-      1 => write_plain_sheet("sheets/G1/{other}")
+      1 => write_sheet("sheets/G1/{other}", samples.plain)
       2 => {
-        write_plain_sheet("sheets/G1/{other}")
+        write_sheet("sheets/G1/{other}", samples.plain)
         write_file("sheets/G1/{other}/glass.json", glass_json(900, 900))
-        write_file("sheets/G1/{other}/aoi/defects.csv", "picture,x,y,width,height\n,800,800,1,1\n")
+        write_file("sheets/G1/{other}/aoi/defects.csv", header + ",800,800,1,1\n")
       }
       else => {
         write_file("sheets/G1/{other}/glass.json", glass_json(100, 60))
         write_file("sheets/G1/station.json", station_json())
-        write_file(
-          "sheets/G1/defects.csv",
-          "picture,x,y,width,height\n{other}/glass.json,1,1,1,1\n",
-        )
+        write_file("sheets/G1/defects.csv", header + "{other}/glass.json,1,1,1,1\n")
       }
     }
 
@@ -324,8 +304,8 @@ test "other glass is refused wherever it lies, whatever its size and whatever na
 }
 
 test "a sheet inside another is refused even if its GLASS.JSON is in capitals" with scenarios {
-  with_plain_sheet(() => {
-    write_plain_sheet("sheets/G1/G2")
+  with_sample(samples.plain, () => {
+    write_sheet("sheets/G1/G2", samples.plain)
     on_machine(() => io.rename("sheets/G1/G2/glass.json", "sheets/G1/G2/GLASS.JSON"))
     expect_cut_unless(["G2/GLASS.JSON"])
   })
@@ -385,7 +365,7 @@ test "a name that's too long to look up doesn't stop the next sheet" with scenar
 
 test "an error at any of one sheet's paths doesn't stop the next" with scenarios {
   with_sample(() => {
-    for (path, text) in samples.files { write_file(path.replace("G1", "G0"), text) }
+    write_sheet("sheets/G0")
     denied = each("sheets/G0", "sheets/G0/glass.json", "panels/G0", "panels/.G0.draft")
     main_host().edit_disk(disk => disk.denied = [denied])
 
@@ -419,7 +399,7 @@ test "a wrong command line or layout exits with 2" with scenarios {
 
     expect_refusal(`--share "" ` + cut_sample, "can't be empty", exit_code: 2)
 
-    write_file("layout.json", samples.layout.replace("51", "48"))
+    write_file("layout.json", samples.usual.layout.replace("51", "48"))
     expect_refusal(cut_sample, "panels A and B overlap", exit_code: 2)
   })
 }
@@ -445,7 +425,7 @@ test "no file is lost, however --from and --into lie" with scenarios {
   with_sample(() => {
     places = ["top", "top/G1", "top/G1/G1", "top/.G1.draft", "top/.G1.draft/old"]
     (from, into) = (each(places), each(places))
-    for (path, text) in samples.files { write_file(path.replace("sheets", from), text) }
+    write_sheet("{from}/G1")
     if each(false, true) and not names_in("top").has("G1") {
       on_machine(() => file_details.make_symlink("/tmp", "top/G1"))
     }
@@ -462,7 +442,7 @@ const cut_panel = "--layout second.json --from panels/G1 --into panels G1-B"
 fn prepare_second_cut() {
   expect run_command(cut_sample).exit_code == 0
   write_file("panels/G1/G1-B/edge/station.json", `{"rotation": 180, "flipped": false}`)
-  write_file("panels/G1/G1-B/edge/defects.csv", "picture,x,y,width,height\nburr.png,0,0,1,1\n")
+  write_file("panels/G1/G1-B/edge/defects.csv", header + "burr.png,0,0,1,1\n")
   write_file("panels/G1/G1-B/edge/burr.png", "burr")
   write_file("second.json", layout_json(49, 50, [piece("1", 2, 2, 20, 20)]))
 }
@@ -473,8 +453,7 @@ test "a panel can be inspected and cut again later" with scenarios {
     prepare_second_cut()
     expect run_command(cut_panel).exit_code == 0
     expect names_in("panels/G1") == ["G1-A", "offcuts"]
-    expect text_of("panels/G1-B/G1-B-1/aoi/defects.csv")
-      == "picture,x,y,width,height\nscratch.png,-8,3,10,1\n"
+    expect text_of("panels/G1-B/G1-B-1/aoi/defects.csv") == header + "scratch.png,-8,3,10,1\n"
     expect text_of("panels/G1-B/offcuts/edge/burr.png") == "burr"
 
     inherited = inodes("panels/G1-B/G1-B-1")
@@ -562,9 +541,9 @@ test "whatever is left of a sheet, it's already cut just if --into has something
 test "another sheet of the same name is refused" with scenarios {
   with_sample(() => {
     expect run_command(cut_sample).exit_code == 0
-    write_file("sheets/G1/route.log", "washed")
+    write_file("sheets/G1/route.log", "route.log")
     expect_refusal(cut_sample, "it has no new home")
-    for (path, text) in samples.files { write_file(path, text) }
+    write_sheet("sheets/G1")
     expect_refusal(cut_sample, "it doesn't match this sheet and layout")
   })
 }
@@ -573,7 +552,7 @@ test "another sheet of the same name is refused" with scenarios {
 fn publish_without_retiring(broken: [Text] = []) {
   on_machine(() => {
     source = io.Folder.open_to_edit("sheets/G1")
-    whole = Layout.parse(samples.layout)
+    whole = Layout.parse(samples.usual.layout)
     layout = BrokenPanels(broken, ["G1"], whole).left_out_of(whole, "G1")
     plan = Plan(sheets.Sheet.read(source, "G1", []), layout.panels)
     publishing.publish(plan, source, io.Folder.open_to_edit("panels"), "G1", () => {})
@@ -585,10 +564,10 @@ test "an interrupted cut can only be finished with its own layout" with scenario
     publish_without_retiring()
     write_file(
       "layout.json",
-      each(samples.layout.replace("51", "50"), samples.layout.replace("B", "C")),
+      each(samples.usual.layout.replace("51", "50"), samples.usual.layout.replace("B", "C")),
     )
     expect_refusal(cut_sample, "it doesn't match this sheet and layout")
-    write_file("layout.json", samples.layout)
+    write_file("layout.json", samples.usual.layout)
     expect run_command(cut_sample) == CommandResult { stdout: "{sample_report}\n" }
   })
 }
@@ -660,12 +639,13 @@ fn contents(folder: Path) -> List<Text> {
 // Expects that none of the sample's files is lost, and that its panels are whole if they exist.
 fn expect_nothing_lost() {
   everything = contents(".")
-  for (_, text) in samples.files { expect everything.has(text) }
+  expect text_of("layout.json") == samples.usual.layout
+  for (_, text) in samples.usual.files() { expect everything.has(text) }
   if names_in("panels").has("G1") {
     published = contents("panels/G1")
     expect published.size == 24 and not published.has("")
   } else {
-    for (path, text) in samples.files { expect text_of(path) == text }
+    for (path, text) in samples.usual.files() { expect text_of("sheets/G1/{path}") == text }
   }
 }
 
@@ -805,11 +785,11 @@ fn LateChange.files(self) -> List<(Text, Text)> {
     :replaced_log => [("route.log", "late")]
     :new_picture => [
       ("aoi/late.png", "late"),
-      ("aoi/defects.csv", samples.defects + "late.png,0,60,20,1\n"),
+      ("aoi/defects.csv", samples.usual.table + "late.png,0,60,20,1\n"),
     ]
     :new_inspection => [
       ("edge/late.png", "late"),
-      ("edge/defects.csv", "picture,x,y,width,height\nlate.png,60,40,1,20\n"),
+      ("edge/defects.csv", header + "late.png,60,40,1,20\n"),
       ("edge/station.json", station_json()),
     ]
   }
@@ -858,8 +838,8 @@ test "a late change reaches the panels, or else stays in the sheet" with scenari
 
 // These keep the file's inode, so its link under cut-from/ changes too, and it still has a home.
 table InPlaceEdit | path: Str          | text: Str {
-  added_row       | "aoi/defects.csv"  | samples.defects + ",0,60,20,1\n"
-  moved_defect    | "aoi/defects.csv"  | samples.defects.replace("38,10", "38,80")
+  added_row       | "aoi/defects.csv"  | samples.usual.table + ",0,60,20,1\n"
+  moved_defect    | "aoi/defects.csv"  | samples.usual.table.replace("38,10", "38,80")
   other_pose      | "aoi/station.json" | `{"rotation": 90, "flipped":  true}`
 }
 
@@ -879,8 +859,7 @@ fn expect_not_ignored(change: InPlaceEdit) {
   outcome = run_command(cut_sample)
   expect outcome.exit_code == if names_in("sheets").is_empty() { 0 } else { 1 }
   if outcome.exit_code == 0 {
-    expect text_of("panels/G1/G1-B/aoi/defects.csv")
-      == "picture,x,y,width,height\n" + rows_on_b(change)
+    expect text_of("panels/G1/G1-B/aoi/defects.csv") == header + rows_on_b(change)
   } else {
     expect text_of("sheets/G1/{change.path}") == change.text
   }
@@ -915,7 +894,7 @@ test "an inspection that's renamed into place at any moment isn't taken for reco
   set_time_limit(120s)
   with_sample(() => {
     write_file("sheets/G1/station.tmp", station_json())
-    write_file("sheets/G1/defects.tmp", "picture,x,y,width,height\n,60,40,1,20\n")
+    write_file("sheets/G1/defects.tmp", header + ",60,40,1,20\n")
     _ = cut_with_pause(() => on_machine(() => {
       if io.exists("sheets/G1/station.tmp") and io.exists("sheets/G1/defects.tmp") {
         io.rename("sheets/G1/station.tmp", "sheets/G1/station.json")
@@ -928,7 +907,7 @@ test "an inspection that's renamed into place at any moment isn't taken for reco
     if not names_in(".").has("renamed") {
       expect outcome.exit_code == 0
     } else if outcome.exit_code == 0 {
-      expect text_of("panels/G1/G1-B/defects.csv") == "picture,x,y,width,height\n,9,40,1,20\n"
+      expect text_of("panels/G1/G1-B/defects.csv") == header + ",9,40,1,20\n"
     } else {
       expect outcome.exit_code == 1
         and ["defects.csv", "station.json"].all(name => names_in("sheets/G1").has(name))
@@ -1043,14 +1022,6 @@ test "a folder that's merged with an inherited one is as private as both" with s
 
 // The next tests are about tables that have a station's own format.
 
-// Writes a sheet with one inspection, which has this station.json and table, and these pictures.
-fn write_sheet(name: Str, width: Int, height: Int, station: Str, table: Str, pictures: [Str] = []) {
-  write_file("sheets/{name}/glass.json", glass_json(width, height))
-  write_file("sheets/{name}/aoi/station.json", station)
-  write_file("sheets/{name}/aoi/defects.csv", table)
-  for picture in pictures { write_file("sheets/{name}/aoi/{picture}", picture) }
-}
-
 // Returns the text of each file in the new folders, other than the originals in their cut-from.
 fn texts_outside_history(folder: Path) -> Map<Text, Text> {
   var found = texts(folder)
@@ -1058,22 +1029,9 @@ fn texts_outside_history(folder: Path) -> Map<Text, Text> {
   found
 }
 
-const header = "picture,x,y,width,height\n"
-
-const example_layout = """
-    \{"width": 1850000, "height": 1500000, "panels": [
-      \{"name": "A", "x": 0, "y": 0, "width": 920000, "height": 1450000},
-      \{"name": "B", "x": 925000, "y": 0, "width": 925000, "height": 1500000, "rotation": 90,
-        "panels": [
-          \{"name": "1", "x": 0, "y": 0, "width": 745000, "height": 925000},
-          \{"name": "2", "x": 755000, "y": 0, "width": 745000, "height": 925000}]}
-    ]}
-    """
-
 test "the example's table in millimeters gives just the tables that the example does"
     with scenarios {
-  scenarios.run(main, autostart: false, () => {
-    write_file("layout.json", example_layout)
+  with_sample(samples.example, () => {
     own_station = """
         \{"rotation": 0, "flipped": true, "table_format": \{
           "columns": \{"picture": "Image", "x": "PosX", "y": "PosY", "width": "SizeX",
@@ -1087,29 +1045,11 @@ test "the example's table in millimeters gives just the tables that the example 
         575.4,-740.3,800,600,깨짐,chip.pbm
 
         """
-    plain_table = """
-        picture,x,y,width,height,kind
-        dust.pbm,1700000,200000,30,20,이물
-        scratch.pbm,920000,300000,15000,40,긁힘
-        chip.pbm,1500000,1490000,800,600,깨짐
 
-        """
-
-    for (into, station, table) in [
-      ("own", own_station, own_table),
-      ("plain", `{"rotation": 0, "flipped": true}`, plain_table),
-    ] {
-      write_sheet("G1", 1850000, 1500000, station, table, ["dust.pbm", "scratch.pbm", "chip.pbm"])
-      write_file("sheets/G1/route.log", "r")
-      outcome = run_command(cut_sample.replace("panels", into))
-      expect outcome.exit_code == 0
-        and outcome.stdout.lines() == [
-          "G1/G1-A: 2 defects, 2 pictures, 4 shared records",
-          "G1/G1-B-1: 1 defect, 1 picture, 4 shared records",
-          "G1/G1-B-2: 0 defects, 0 pictures, 4 shared records",
-          "G1/offcuts: 1 defect, 1 picture, 4 shared records",
-        ]
-    }
+    expected = CommandResult { stdout: example_report("G1") }
+    expect run_command(cut_sample.replace("panels", "plain")) == expected
+    write_sheet("sheets/G1", Sample { ..samples.example, station: own_station, table: own_table })
+    expect run_command(cut_sample.replace("panels", "own")) == expected
 
     expect texts_outside_history("own") == texts_outside_history("plain")
     expect text_of("own/G1/G1-A/cut-from/G1/aoi/defects.csv") == own_table
@@ -1118,26 +1058,29 @@ test "the example's table in millimeters gives just the tables that the example 
 }
 
 test "an edge on a cut stays on its side, and a point on a cut goes to both" with scenarios {
-  scenarios.run(main, autostart: false, () => {
-    panels = [
-      piece("A", 0, 0, 1005, 2000),
-      piece("B", 1005, 0, 1002, 2000),
-      piece("C", 2007, 0, 1893, 2000),
-    ]
-    write_file("layout.json", layout_json(4000, 2000, panels))
-    rows = """
-        exact.png,1.005,0.1,1.002,0.1
-        ,1.0049,0.3,0.0002,0.1
-        oncut.png,2.007,0.5,0,0
-        ,2.0065,0.7,0,0
-        ,3.9,0.9,0.05,0.1
-        barely.png,3.899999,1.1,0.05,0.1
-        ,4,2,0,0
+  panels = [
+    piece("A", 0, 0, 1005, 2000),
+    piece("B", 1005, 0, 1002, 2000),
+    piece("C", 2007, 0, 1893, 2000),
+  ]
+  rows = """
+      exact.png,1.005,0.1,1.002,0.1
+      ,1.0049,0.3,0.0002,0.1
+      oncut.png,2.007,0.5,0,0
+      ,2.0065,0.7,0,0
+      ,3.9,0.9,0.05,0.1
+      barely.png,3.899999,1.1,0.05,0.1
+      ,4,2,0,0
 
-        """
-    pictures = ["exact.png", "oncut.png", "barely.png"]
-    write_sheet("G1", 4000, 2000, station_json(format: `{"scale": 1000}`), header + rows, pictures)
+      """
+  sample = Sample {
+    ..samples.blank(4000, 2000, panels),
+    station: station_json(format: `{"scale": 1000}`),
+    table: header + rows,
+    pictures: ["exact.png", "oncut.png", "barely.png"],
+  }
 
+  with_sample(sample, () => {
     outcome = run_command(cut_sample)
     expect outcome.exit_code == 0
       and outcome.stdout.lines() == [
@@ -1153,16 +1096,16 @@ test "an edge on a cut stays on its side, and a point on a cut goes to both" wit
 
 test "each inspection has its own format, and a later cut converts none of them again"
     with scenarios {
-  scenarios.run(main, autostart: false, () => {
-    write_file("layout.json", layout_json(100, 50, [
-      piece("A", 0, 0, 51, 50),
-      piece("B", 51, 0, 44, 50),
-    ]))
-    format = `{"columns": {"width": "지름", "height": "지름"}, "scale": 2.5,`
-      + ` "origin": "bottom-right", "x_axis": "left", "y_axis": "up"}`
-    station = station_json(Pose { rotation: 90, flipped: false }, format)
-    table = "picture,x,y,지름\na.png,4,32,2\nb.png,12,19,1\nc.png,2,0,2\n"
-    write_sheet("G1", 100, 50, station, table, ["a.png", "b.png", "c.png"])
+  format = `{"columns": {"width": "지름", "height": "지름"}, "scale": 2.5,`
+    + ` "origin": "bottom-right", "x_axis": "left", "y_axis": "up"}`
+  sample = Sample {
+    ..samples.blank(100, 50, [piece("A", 0, 0, 51, 50), piece("B", 51, 0, 44, 50)]),
+    station: station_json(Pose { rotation: 90, flipped: false }, format),
+    table: "picture,x,y,지름\na.png,4,32,2\nb.png,12,19,1\nc.png,2,0,2\n",
+    pictures: ["a.png", "b.png", "c.png"],
+  }
+
+  with_sample(sample, () => {
     write_file("sheets/G1/macro/station.json", station_json())
     write_file("sheets/G1/macro/defects.csv", header + ",60,10,2,2\n")
 
@@ -1203,7 +1146,7 @@ test "each inspection has its own format, and a later cut converts none of them 
 
 test "a bad format or table refuses just its own sheet, and a dry run says the same"
     with scenarios {
-  with_plain_sheet(() => {
+  with_sample(samples.halves, () => {
     row = header + ",10,10,2,2\n"
     (format, table, complaint) = each(
       (`{"orign": "center"}`, row, `station.json": "table_format.orign": isn't allowed`),
@@ -1226,9 +1169,17 @@ test "a bad format or table refuses just its own sheet, and a dry run says the s
       (`{}`, header + ",10,10,-0.5,2\n", `defects.csv": line 2: width can't be negative`),
       (`{"y_axis": "up"}`, row, `defects.csv": line 2: the defect isn't on the glass`),
     )
-    on_machine(() => io.remove_tree("sheets/G1"))
-    write_sheet("G1", 100, 50, station_json(format: format), table)
-    write_sheet("G6", 100, 50, station_json(format: `{}`), header + ",49.5,10,0.500001,2\n")
+    write_sheet("sheets/G1", Sample {
+      ..samples.halves,
+      station: station_json(format: format),
+      table,
+    })
+
+    write_sheet("sheets/G6", Sample {
+      ..samples.halves,
+      station: station_json(format: `{}`),
+      table: header + ",49.5,10,0.500001,2\n",
+    })
 
     before = entries_in("sheets/G1")
     preview = run_command("--dry-run {options} G1 G6")
@@ -1246,15 +1197,9 @@ test "a bad format or table refuses just its own sheet, and a dry run says the s
 
 test "a misspelled table_format is refused by its station.json, whatever the table holds"
     with scenarios {
-  with_plain_sheet(() => {
-    station = `{"rotation": 0, "flipped": false, "tableFormat": {"scale": 10}}`
-    table = each(header + "a.png,15,5,1,1\n", "Image,X,Y,W,H\na.png,1.5,0.5,1,1\n")
-    write_file("layout.json", layout_json(200, 100, [
-      piece("A", 0, 0, 90, 100),
-      piece("B", 100, 0, 90, 100),
-    ]))
-    on_machine(() => io.remove_tree("sheets/G1"))
-    write_sheet("G1", 200, 100, station, table, ["a.png"])
+  station = `{"rotation": 0, "flipped": false, "tableFormat": {"scale": 10}}`
+  table = each(header + "a.png,15,5,1,1\n", "Image,X,Y,W,H\na.png,1.5,0.5,1,1\n")
+  with_sample(Sample { ..samples.spaced, station, table, pictures: ["a.png"] }, () => {
     expect_refusal(
       each("", "--dry-run ") + cut_sample,
       `"sheets/G1/aoi/station.json": the member tableFormat has to be spelled table_format`,
@@ -1283,10 +1228,10 @@ test "a misspelled table_format that an earlier version cut by is only finished 
 }
 
 test "a decimal needs a format, and a format may swap x and y" with scenarios {
-  with_plain_sheet(() => {
-    write_sheet("G2", 100, 50, station_json(), header + ",10.5,10,2,2\n")
-    swapped = station_json(format: `{"columns": {"x": "y", "y": "x"}}`)
-    write_sheet("G7", 100, 50, swapped, header + ",10,60,2,2\n")
+  with_sample(samples.plain, () => {
+    write_sheet("sheets/G2", Sample { ..samples.halves, table: header + ",10.5,10,2,2\n" })
+    station = station_json(format: `{"columns": {"x": "y", "y": "x"}}`)
+    write_sheet("sheets/G7", Sample { ..samples.halves, station, table: header + ",10,60,2,2\n" })
     outcome = run_command("--dry-run {options} G2 G7")
     expect outcome.stderr.contains("G2/aoi/defects.csv")
     expect outcome.exit_code == 1
@@ -1299,29 +1244,26 @@ test "a decimal needs a format, and a format may swap x and y" with scenarios {
 }
 
 test "a box is exact up to 18 digits, and is refused past them" with scenarios {
-  scenarios.run(main, autostart: false, () => {
-    width = 999_999_999_999_999_999
-    panels = [
-      piece("A", 0, 0, width - 2, 10),
-      piece("B", width - 2, 0, 1, 10),
-      piece("C", width - 1, 0, 1, 10),
-    ]
-    write_file("layout.json", layout_json(width, 10, panels))
-    write_sheet(
-      "G1",
-      width,
-      10,
-      station_json(format: `{"size_scale": 999999999999}`),
-      header + ",0,0,999999999999,1\n",
-    )
-    write_sheet(
-      "G2",
-      width,
-      10,
-      station_json(format: `{"scale": 1000000, "size_scale": 1}`),
-      header + ",999999999999.999997,0,1,1\n",
-    )
+  width = 999_999_999_999_999_999
+  blank = samples.blank(width, 10, [
+    piece("A", 0, 0, width - 2, 10),
+    piece("B", width - 2, 0, 1, 10),
+    piece("C", width - 1, 0, 1, 10),
+  ])
+  too_large = Sample {
+    ..blank,
+    station: station_json(format: `{"size_scale": 999999999999}`),
+    table: header + ",0,0,999999999999,1\n",
+  }
 
+  largest = Sample {
+    ..blank,
+    station: station_json(format: `{"scale": 1000000, "size_scale": 1}`),
+    table: header + ",999999999999.999997,0,1,1\n",
+  }
+
+  with_sample(too_large, () => {
+    write_sheet("sheets/G2", largest)
     outcome = run_command("{options} G1 G2")
     expect outcome.stderr.contains(
       `G1/aoi/defects.csv": line 2: the defect's box needs more than 18`
@@ -1354,9 +1296,12 @@ const sample_table = """
 fn with_formatted_sample(scene: fn(Map<Text, Text>)) {
   with_sample(() => {
     expect run_command(cut_sample.replace("panels", "plain")).exit_code == 0
-    for (path, text) in samples.files { write_file(path, text) }
-    write_file("sheets/G1/aoi/station.json", sample_station)
-    write_file("sheets/G1/aoi/defects.csv", sample_table)
+    write_sheet("sheets/G1", Sample {
+      ..samples.usual,
+      station: sample_station,
+      table: sample_table,
+    })
+
     scene(texts_outside_history("plain"))
   })
 }
@@ -1401,26 +1346,8 @@ test "an interrupted cut of a sheet that has a format is finished, unless that h
 
 // The next tests are about panels that broke.
 
-fn with_example(scene: fn()) {
-  scenarios.run(main, autostart: false, () => {
-    write_file("layout.json", example_layout)
-    rows = """
-        dust.pbm,1700000,200000,30,20
-        scratch.pbm,920000,300000,15000,40
-        chip.pbm,1500000,1490000,800,600
-
-        """
-    station = `{"rotation": 0, "flipped": true}`
-    write_sheet("G1", 1850000, 1500000, station, header + rows, [
-      "dust.pbm", "scratch.pbm", "chip.pbm",
-    ])
-    write_file("sheets/G1/route.log", "r")
-    scene()
-  })
-}
-
 test "a broken panel keeps its line, and gets no folder to be cut later" with scenarios {
-  with_example(() => {
+  with_sample(samples.example, has_into: false, () => {
     command = "--broken G1/G1-B-2 {cut_sample}"
     preview = run_command("--dry-run {command}")
     outcome = run_command(command)
@@ -1459,15 +1386,15 @@ test "a defect that's only on broken glass is kept with the offcuts" with scenar
 }
 
 test "naming a panel twice is as naming it once, and other sheets aren't affected" with scenarios {
-  scenarios.run(main, autostart: false, () => {
-    write_file("layout.json", layout_json(200, 100, [
-      piece("A", 0, 0, 90, 100),
-      piece("B", 100, 0, 90, 100),
-    ]))
-    station = station_json()
-    write_sheet("G1", 200, 100, station, header + "a.png,10,10,5,5\n", ["a.png"])
-    write_sheet("G2", 200, 100, station, header + "b.png,110,10,5,5\n,195,10,2,2\n", ["b.png"])
+  first = Sample { ..samples.spaced, table: header + "a.png,10,10,5,5\n", pictures: ["a.png"] }
+  second = Sample {
+    ..samples.spaced,
+    table: header + "b.png,110,10,5,5\n,195,10,2,2\n",
+    pictures: ["b.png"],
+  }
 
+  with_sample(first, () => {
+    write_sheet("sheets/G2", second)
     outcome =
       run_command(each("", "--dry-run ") + "--broken G2/G2-A --broken G2/G2-A {options} G1 G2")
     expect outcome.exit_code == 0
@@ -1483,14 +1410,8 @@ test "naming a panel twice is as naming it once, and other sheets aren't affecte
 }
 
 test "every panel of a sheet may be broken" with scenarios {
-  scenarios.run(main, autostart: false, () => {
-    write_file("layout.json", layout_json(200, 100, [
-      piece("A", 0, 0, 90, 100),
-      piece("B", 100, 0, 90, 100),
-    ]))
-    station = `{"rotation": 0, "flipped": false, "table": "T7", "table_format": {"scale": 1e3}}`
-    write_sheet("G1", 200, 100, station, header)
-
+  station = `{"rotation": 0, "flipped": false, "table": "T7", "table_format": {"scale": 1e3}}`
+  with_sample(Sample { ..samples.spaced, station }, () => {
     command = "--broken G1/G1-B --broken G1/G1-A {cut_sample}"
     outcome = run_command(command)
     expect outcome.exit_code == 0
@@ -1506,8 +1427,8 @@ test "every panel of a sheet may be broken" with scenarios {
 
 test "a --broken that's no finished panel of the run's exits with 2, and changes nothing"
     with scenarios {
-  with_example(() => {
-    write_plain_sheet("sheets/G2")
+  with_sample(samples.example, has_into: false, () => {
+    write_sheet("sheets/G2", samples.plain)
     name = each("G1/G1-B", "G1/offcuts", "G2/G2-A", "G1-A", "G1/G1-패널")
     command = each("", "--dry-run ") + "--broken G1/G1-A --broken {name} {cut_sample}"
     before = entries_in(".")
@@ -1534,7 +1455,7 @@ const sample_breakages: List<Text> = ["", "G1-A", "G1-B", "G1-A G1-B"]
 test "whichever panels break, the others have the same files, and no file is lost" with scenarios {
   with_sample(() => {
     expect run_command(cut_sample.replace("panels", "whole")).exit_code == 0
-    for (path, text) in samples.files { write_file(path, text) }
+    write_sheet("sheets/G1")
     originals = inodes("sheets/G1").values()
 
     broken = each(sample_breakages).words().list()
@@ -1555,13 +1476,13 @@ test "whatever fails, a broken panel gets no folder, and the same command finish
   with_sample(() => {
     command = broken_flags(each("G1-A", "G1-A G1-B").words().list()) + cut_sample
     expect run_command(command.replace("panels", "calm")).exit_code == 0
-    for (path, text) in samples.files { write_file(path, text) }
+    write_sheet("sheets/G1")
 
     _ = simulate(() => run_command(command))
     if each(true, false) { power_loss() }
     expect not entries_in("panels").any(entry => entry.name.contains("G1-A"))
     everything = contents("sheets") + contents("panels")
-    for (path, text) in samples.files { expect path == "layout.json" or everything.has(text) }
+    for (_, text) in samples.usual.files() { expect everything.has(text) }
 
     expect run_command(command).exit_code == 0
     power_loss()
@@ -1601,17 +1522,6 @@ test "a draft from before a panel broke leaves no folder for it" with scenarios 
 
 // The next tests are about a table's lines.
 
-const flipped = Pose { rotation: 0, flipped: true }
-const flipped_station: Text = station_json(flipped)
-
-// Writes a sheet like the example's, but with this table.
-fn write_example_sheet(name: Str, table: Str) {
-  write_sheet(name, 1850000, 1500000, flipped_station, table, [
-    "dust.pbm", "scratch.pbm", "chip.pbm",
-  ])
-  write_file("sheets/{name}/route.log", "r")
-}
-
 fn example_report(name: Str) -> Text {
   """
       {name}/{name}-A: 2 defects, 2 pictures, 4 shared records
@@ -1626,15 +1536,15 @@ const cut_short =
   `"sheets/G1/aoi/defects.csv": it doesn't end in a line break, so it may be cut short`
 
 test "a table that's cut short in its last number refuses just its own sheet" with scenarios {
-  with_example(() => {
+  with_sample(samples.example, () => {
     table = """
         picture,x,y,height,width
         dust.pbm,1700000,200000,20,30
         chip.pbm,1500000,1490000,600,800
         scratch.pbm,920000,300000,40,150
         """
-    write_example_sheet("G1", table)
-    write_example_sheet("G2", table + "00\n")
+    write_sheet("sheets/G1", Sample { ..samples.example, table })
+    write_sheet("sheets/G2", Sample { ..samples.example, table: table + "00\n" })
 
     before = entries_in("sheets/G1")
     expect run_command(each("", "--dry-run ") + "{options} G1 G2") == CommandResult {
@@ -1647,11 +1557,15 @@ test "a table that's cut short in its last number refuses just its own sheet" wi
   })
 }
 
+// Returns the example with this table and no pictures. The test runs with and without a format.
+fn example_without_pictures(table: Str) -> Sample {
+  flipped = Pose { rotation: 0, flipped: true }
+  station = each(station_json(flipped), station_json(flipped, `{}`))
+  Sample { ..samples.example, station, table, pictures: [] }
+}
+
 test "a table with only headings needs its line break too" with scenarios {
-  with_example(() => {
-    on_machine(() => io.remove_tree("sheets/G1"))
-    station = each(flipped_station, station_json(flipped, `{}`))
-    write_sheet("G1", 1850000, 1500000, station, "picture,x,y,width,height")
+  with_sample(example_without_pictures("picture,x,y,width,height"), () => {
     expect_refusal(each("", "--dry-run ") + cut_sample, cut_short)
   })
 }
@@ -1668,7 +1582,9 @@ test "a table with no last line break that an earlier version cut by is finished
     with scenarios {
   with_sample(() => {
     publish_without_retiring()
-    on_machine(() => io.open_to_write("sheets/G1/aoi/defects.csv").resize(samples.defects.size - 1))
+    on_machine(
+      () => io.open_to_write("sheets/G1/aoi/defects.csv").resize(samples.usual.table.size - 1)
+    )
     expect_only_finished_if_half_retired(cut_short)
 
     // In a panel's cut-from, it's just a record.
@@ -1678,17 +1594,14 @@ test "a table with no last line break that an earlier version cut by is finished
 }
 
 test "two ditto marks don't swallow a row, and refuse just their own sheet" with scenarios {
-  with_example(() => {
-    table = """
-        picture,x,y,width,height,kind
-        ,1500000,1490000,800,600,"
-        ,920000,300000,15000,40,"
+  table = """
+      picture,x,y,width,height,kind
+      ,1500000,1490000,800,600,"
+      ,920000,300000,15000,40,"
 
-        """
-    on_machine(() => io.rename("sheets/G1", "sheets/G2"))
-    station = each(flipped_station, station_json(flipped, `{}`))
-    write_sheet("G1", 1850000, 1500000, station, table)
-
+      """
+  with_sample(example_without_pictures(table), () => {
+    write_sheet("sheets/G2", samples.example)
     before = entries_in("sheets/G1")
     outcome = run_command(each("", "--dry-run ") + "{options} G1 G2")
     expect outcome.exit_code == 1 and outcome.stdout == example_report("G2")
@@ -1700,7 +1613,7 @@ test "two ditto marks don't swallow a row, and refuse just their own sheet" with
 }
 
 test "quoted commas, doubled quotes and blank lines are still read" with scenarios {
-  with_example(() => {
+  with_sample(samples.example, () => {
     lines = [
       "picture,x,y,width,height,kind",
       `dust.pbm,1700000,200000,30,20,"dust, fine"`,
@@ -1708,7 +1621,7 @@ test "quoted commas, doubled quotes and blank lines are still read" with scenari
       `scratch.pbm,920000,300000,15000,40,"0.6"" long"`,
       `chip.pbm,1500000,1490000,800,600,""""`,
     ]
-    write_example_sheet("기판", lines.join("\r\n") + "\r\n")
+    write_sheet("sheets/기판", Sample { ..samples.example, table: lines.join("\r\n") + "\r\n" })
     outcome = run_command("--broken 기판/기판-B-2 {options} 기판")
     expect outcome.exit_code == 0
       and outcome.stdout.lines() == [
@@ -1723,7 +1636,7 @@ test "quoted commas, doubled quotes and blank lines are still read" with scenari
 test "a line break in a cell that an earlier version cut by is finished if it's half retired"
     with scenarios {
   with_sample(() => {
-    write_file("sheets/G1/edge/station.json", flipped_station)
+    write_file("sheets/G1/edge/station.json", station_json(Pose { rotation: 0, flipped: true }))
     write_file("sheets/G1/edge/defects.csv", "picture,x,y,width,height,kind\n,80,1,1,1,\"a, b\"\n")
     publish_without_retiring()
     for path in ["sheets/G1/edge/defects.csv", "panels/G1/G1-A/edge/defects.csv"] {
@@ -1742,8 +1655,8 @@ test "a line break in a cell that an earlier version cut by is finished if it's 
 // The next tests are about options that are given twice.
 
 test "a second --layout doesn't cut the first sheet by the wrong layout" with scenarios {
-  with_example(() => {
-    write_example_sheet("G2", text_of("sheets/G1/aoi/defects.csv"))
+  with_sample(samples.example, has_into: false, () => {
+    write_sheet("sheets/G2", samples.example)
     write_file("other.json", layout_json(1850000, 1500000, [
       piece("A", 925000, 0, 925000, 1500000),
     ]))
@@ -1753,7 +1666,7 @@ test "a second --layout doesn't cut the first sheet by the wrong layout" with sc
 }
 
 test "--layout, --from and --into can't be given twice, in any form or place" with scenarios {
-  with_example(() => {
+  with_sample(samples.example, has_into: false, () => {
     (name, value) = each(("--layout", "layout.json"), ("--from", "sheets"), ("--into", "panels"))
     first = cut_sample.replace("{name} ", name + each(" ", "="))
     second = name + each(" ", "=") + each(value, "other")
@@ -1766,8 +1679,8 @@ test "--layout, --from and --into can't be given twice, in any form or place" wi
 }
 
 test "the other options may be repeated" with scenarios {
-  with_example(() => {
-    write_example_sheet("G2", text_of("sheets/G1/aoi/defects.csv"))
+  with_sample(samples.example, () => {
+    write_sheet("sheets/G2", samples.example)
     dry_run = each("", "-n -n", "-nn", "--dry-run -n", "--dry-run --dry-run")
     expect run_command("{dry_run} {options} --share _map.bmp --share _map.png G1 G2")
       == CommandResult { stdout: example_report("G1") + example_report("G2") }
@@ -1778,9 +1691,9 @@ test "the other options may be repeated" with scenarios {
 // The rest of this file is about the bytes in names.
 
 test "a sheet's name that isn't UTF-8 exits with 2, and changes nothing" with scenarios {
-  with_example(() => {
+  with_sample(samples.example, has_into: false, () => {
     name = system.decode_file_name([0xb1, 0xe2, 0xc6, 0xc7])  // 기판 in CP949
-    write_example_sheet(name, text_of("sheets/G1/aoi/defects.csv"))
+    write_sheet("sheets/{name}", samples.example)
     before = entries_in(".")
     expect_refusal(each("", "--dry-run ") + "{cut_sample} {name}", "has to be UTF-8", exit_code: 2)
     expect entries_in(".") == before
@@ -1810,13 +1723,13 @@ fn published_paths(sheet: Str) -> List<List<u8>> {
 
 test "whatever bytes a name has, it's refused or else written just as the disk has it"
     with scenarios {
-  scenarios.run(main, autostart: false, () => {
+  with_sample(samples.plain, has_into: false, () => {
     pieces = name_texts.map(text => copy text.bytes) + name_bytes
     bytes = each(pieces) + each(pieces)
     sheet = system.decode_file_name(bytes)
     panel = each(name_texts)
     write_file("layout.json", layout_json(100, 50, [piece(panel, 0, 0, 50, 50)]))
-    write_plain_sheet("sheets/{sheet}")
+    write_sheet("sheets/{sheet}", samples.plain)
 
     command = "{options} {shlex.join([sheet])}"
     name = bytes.utf8() else {

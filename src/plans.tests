@@ -6,7 +6,7 @@ with Fs, Disk, FileInfo, FileControl = samples.disk()
 
 fn sample_plan() -> Plan {
   sheet = Sheet.read(io.Folder.open_to_read("sheets/G1"), "G1", [])
-  Plan(sheet, Layout.parse(samples.layout).panels)
+  Plan(sheet, Layout.parse(samples.usual.layout).panels)
 }
 
 test "each picture goes where its defect lies" {
@@ -28,7 +28,7 @@ test "the sheet's own descriptions are shared as history" {
 
 test "a picture of several defects goes once to each of their folders" {
   more = "dust.png,38,20,1,1\ndust.png,38,90,1,1\ndust.png,0,0,1,1\n,38,30,1,1\n"
-  Fs.write_file("sheets/G1/aoi/defects.csv", samples.defects + more)
+  Fs.write_file("sheets/G1/aoi/defects.csv", samples.usual.table + more)
   plan = sample_plan()
   expect plan.folders.map(folder => folder.defect_count) == [4, 2, 2]
   for folder in plan.folders {

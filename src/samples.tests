@@ -1,35 +1,82 @@
-// A small sheet that several modules' tests share.
+// The sheets that tests start from. To vary one, write `Sample { ..samples.plain, table }`.
 import file_details
 import io
 import system { FakeDisk }
-import ./sample_json { layout_json, piece }
+import ./sample_json { glass_json, layout_json, piece, station_json }
 
-// Two panels, with a gap between them and a strip of scrap below.
-pub const layout: Text = layout_json(100, 60, [piece("A", 0, 0, 49, 50), piece("B", 51, 0, 49, 50)])
+pub const header: Text = "picture,x,y,width,height\n"
 
-// Upright, these are at (10, 20), at (45, 5) across the cut, and at (70, 55) in the scrap.
-pub const defects = """
-    picture,x,y,width,height
-    dust.png,38,10,2,3
-    scratch.png,54,45,1,10
-    chip.png,4,70,1,1
+// A sheet that has one inspection, in aoi/, and a layout to cut it by.
+pub data Sample {
+  layout: Text,
+  glass: Text,
+  station: Text,
+  table: Text,
+  pictures: List<Text> = [],  // beside the table
+  records: List<Text> = [],
+}
 
-    """
+// Returns the path and the text of each file in the sheet. A picture or a record holds its name.
+pub fn Sample.files(self) -> List<(Text, Text)> {
+  descriptions: List<(Text, Text)> = [
+    ("glass.json", @glass),
+    ("aoi/station.json", @station),
+    ("aoi/defects.csv", @table),
+  ]
+  descriptions + @pictures.map(name => ("aoi/{name}", name)) + @records.map(name => (name, name))
+}
 
-pub const files: List<(Text, Text)> = [
-  ("layout.json", layout),
-  ("sheets/G1/glass.json", `{"width": 100, "height": 60, "lot": "L7"}`),
-  ("sheets/G1/route.log", "washed"),
-  ("sheets/G1/aoi/station.json", `{"rotation": 90, "flipped": false}`),
-  ("sheets/G1/aoi/defects.csv", defects),
-  ("sheets/G1/aoi/dust.png", "dust"),
-  ("sheets/G1/aoi/scratch.png", "scratch"),
-  ("sheets/G1/aoi/chip.png", "chip"),
-]
+// Returns a sheet that was held upright and found clean, with a layout of these pieces.
+pub fn blank(width: Int, height: Int, pieces: [Text]) -> Sample {
+  Sample {
+    layout: layout_json(width, height, pieces),
+    glass: glass_json(width, height),
+    station: station_json(),
+    table: header,
+  }
+}
 
+// Most tests use this one. It has two panels, with a gap between them and a strip of scrap below.
+// Upright, its defects are at (10, 20), at (45, 5) across the cut, and at (70, 55) in the scrap.
+pub const usual = Sample {
+  layout: layout_json(100, 60, [piece("A", 0, 0, 49, 50), piece("B", 51, 0, 49, 50)]),
+  glass: `{"width": 100, "height": 60, "lot": "L7"}`,
+  station: `{"rotation": 90, "flipped": false}`,
+  table: header + "dust.png,38,10,2,3\nscratch.png,54,45,1,10\nchip.png,4,70,1,1\n",
+  pictures: ["dust.png", "scratch.png", "chip.png"],
+  records: ["route.log"],
+}
+
+// These two are clean. The first one's panels meet, and the second one's don't.
+pub const halves = blank(100, 50, [piece("A", 0, 0, 50, 50), piece("B", 50, 0, 45, 50)])
+pub const spaced = blank(200, 100, [piece("A", 0, 0, 90, 100), piece("B", 100, 0, 90, 100)])
+
+// This one was held upright, and has a defect on each of its panels.
+pub const plain = Sample {
+  ..halves,
+  table: header + "a.png,10,10,2,2\nb.png,60,10,2,2\n",
+  pictures: ["a.png", "b.png"],
+}
+
+const example_layout: Str = embed "../example/layout.json"
+const example_glass: Str = embed "../example/sheets/G1/glass.json"
+const example_station: Str = embed "../example/sheets/G1/aoi/station.json"
+const example_table: Str = embed "../example/sheets/G1/aoi/defects.csv"
+
+// This is the example that README.md shows.
+pub const example = Sample {
+  layout: example_layout,
+  glass: example_glass,
+  station: example_station,
+  table: example_table,
+  pictures: ["dust.pbm", "scratch.pbm", "chip.pbm"],
+  records: ["route.log"],
+}
+
+// Returns a disk that has the usual sheet in sheets/G1.
 pub fn disk() -> FakeDisk {
   var fake = FakeDisk.new()
-  for (path, text) in files { fake.write_file(path, text) }
+  for (path, text) in usual.files() { fake.write_file("sheets/G1/{path}", text) }
   fake
 }
 

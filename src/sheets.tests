@@ -68,7 +68,7 @@ test "a symbolic link is refused" {
 
 test "a description that's rewritten at the same size and time counts as a change" {
   (name, text) = each(
-    ("aoi/defects.csv", samples.defects.replace("38,10", "38,80")),
+    ("aoi/defects.csv", samples.usual.table.replace("38,10", "38,80")),
     ("aoi/station.json", `{"rotation": 90, "flipped":  true}`),
     ("glass.json", `{"width": 120, "height": 60, "lot": "L7"}`),
   )
