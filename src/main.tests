@@ -50,25 +50,58 @@ fn inodes(folder: Path) -> Map<Text, Int> {
   Map.of(files, entry => (entry.name, entry.stat.inode))
 }
 
-// Expects the command to fail with this message, and to leave every file where it was.
+const drafts = ".draft/"
+const history = "/cut-from/"
+
+// Returns the text of each file below the folder, by its path, unless that contains `outside`.
+fn texts(folder: Path, outside: Str? = none) -> Map<Text, Text> {
+  paths = inodes(folder).keys().filter(path => not (outside is some(part) and path.contains(part)))
+  on_machine(() => Map.of(paths, path => (path, io.Folder.open_to_read(folder).read_text(path))))
+}
+
+fn remove(path: Str) { on_machine(() => io.Folder.open_to_edit(".").remove(path)) }
+
+// Edits a file in place, and keeps its modification time.
+fn overwrite(path: Str, text: Str) {
+  on_machine(() => samples.overwrite(io.Folder.open_to_edit("."), path, text))
+}
+
+// Runs the command, and expects a dry run to have said the same.
+fn run_with_preview(command: Str) -> CommandResult {
+  preview = run_command("--dry-run {command}")
+  outcome = run_command(command)
+  expect outcome == preview
+  outcome
+}
+
+// Returns the path and the details of every file and folder. It has no details for panels itself,
+// whose time changes when a draft is made and then removed.
+fn snapshot() -> List<(Text, io.Entry?)> {
+  entries_in(".").map(entry => (entry.name, if entry.name == "panels" { none } else { entry }))
+}
+
+// Expects the command to fail with this message, and to leave every file and folder as it was.
 fn expect_refusal(command: Str, message: Str, exit_code: Int = 1) {
-  before = inodes(".")
+  before = snapshot()
   outcome = run_command(command)
   expect outcome.stderr.contains(message)
   expect outcome.exit_code == exit_code and outcome.stdout == ""
-  expect inodes(".") == before
+  expect snapshot() == before
 }
+
+const already_cut = "G1: already cut\n"
 
 const sample_report = """
     G1/G1-A: 2 defects, 2 pictures, 4 shared records
     G1/G1-B: 1 defect, 1 picture, 4 shared records
     G1/offcuts: 1 defect, 1 picture, 4 shared records
+
     """
 
 test "a sheet is cut into panels that share its files" with scenarios {
   with_sample(() => {
     sheet = inodes("sheets/G1")
-    expect run_command(cut_sample) == CommandResult { stdout: "{sample_report}\n" }
+    expect run_command(cut_sample) == CommandResult { stdout: sample_report }
     expect names_in("sheets").is_empty() and names_in("panels") == ["G1"]
     expect names_in("panels/G1") == ["G1-A", "G1-B", "offcuts"]
 
@@ -96,7 +129,7 @@ test "a dry run gives the same report, and changes nothing" with scenarios {
   with_sample(() => {
     before = inodes(".")
     expect run_command("--dry-run " + cut_sample.replace("panels", "new"))
-      == CommandResult { stdout: "{sample_report}\n" }
+      == CommandResult { stdout: sample_report }
     expect inodes(".") == before and not names_in(".").has("new")
   })
 }
@@ -119,9 +152,7 @@ test "a table that's cut short doesn't give clean panels" with scenarios {
 // has to name one of them and change nothing. Otherwise it has to succeed.
 fn expect_cut_unless(offending: [Text], flags: Str = "") {
   before = entries_in(".")
-  preview = run_command("--dry-run {flags} {cut_sample}")
-  outcome = run_command("{flags} {cut_sample}")
-  expect outcome == preview
+  outcome = run_with_preview("{flags} {cut_sample}")
   if offending.is_empty() {
     expect outcome.exit_code == 0
   } else {
@@ -341,7 +372,7 @@ test "a read-only folder stops a cut before it starts, unless it's empty" with s
     })
 
     if folder == "G1/old/empty" {
-      expect run_command(cut_sample) == CommandResult { stdout: "{sample_report}\n" }
+      expect run_command(cut_sample) == CommandResult { stdout: sample_report }
     } else {
       expect_refusal(cut_sample, "access is denied")
     }
@@ -370,7 +401,7 @@ test "an error at any of one sheet's paths doesn't stop the next" with scenarios
     main_host().edit_disk(disk => disk.denied = [denied])
 
     outcome = run_command("{options} G0 G1")
-    expect outcome.exit_code == 1 and outcome.stdout == "{sample_report}\n"
+    expect outcome.exit_code == 1 and outcome.stdout == sample_report
   })
 }
 
@@ -467,7 +498,7 @@ test "cutting a sheet a second time does nothing" with scenarios {
   with_sample(() => {
     expect run_command(cut_sample).exit_code == 0
     before = inodes(".")
-    expect run_command(cut_sample) == CommandResult { stdout: "G1: already cut\n" }
+    expect run_command(cut_sample) == CommandResult { stdout: already_cut }
     expect inodes(".") == before
   })
 }
@@ -533,7 +564,7 @@ test "whatever is left of a sheet, it's already cut just if --into has something
     outcome = run_command("--layout layout.json --from sheets --into {into} {name}")
     is_cut = into == "panels" and name == "G1"
     expect outcome.exit_code == if is_cut { 0 } else { 1 }
-    expect outcome.stdout == if is_cut { "G1: already cut\n" } else { "" }
+    expect outcome.stdout == if is_cut { already_cut } else { "" }
     expect entries_in("sheets") == if is_cut { [] } else { before }
   })
 }
@@ -559,6 +590,9 @@ fn publish_without_retiring(broken: [Text] = []) {
   })
 }
 
+// Goes on from there, and leaves things as a crash does when retiring has just begun.
+fn half_retire() { remove("sheets/G1/glass.json") }
+
 test "an interrupted cut can only be finished with its own layout" with scenarios {
   with_sample(() => {
     publish_without_retiring()
@@ -568,7 +602,7 @@ test "an interrupted cut can only be finished with its own layout" with scenario
     )
     expect_refusal(cut_sample, "it doesn't match this sheet and layout")
     write_file("layout.json", samples.usual.layout)
-    expect run_command(cut_sample) == CommandResult { stdout: "{sample_report}\n" }
+    expect run_command(cut_sample) == CommandResult { stdout: sample_report }
   })
 }
 
@@ -594,10 +628,7 @@ test "a sheet that would now be refused is only finished if it's half retired" w
       }
     )
 
-    expect_refusal(cut_sample, "sheets/G1/aoi/{name}")
-    on_machine(() => io.remove("sheets/G1/glass.json"))
-    expect run_command(cut_sample) == CommandResult { stdout: "G1: already cut\n" }
-    expect names_in("sheets").is_empty()
+    expect_only_finished_if_half_retired("sheets/G1/aoi/{name}")
   })
 }
 
@@ -617,32 +648,26 @@ test "an interrupted cut is finished just if its sheet has lost no file" with sc
     var removed = 0
     for path, _ in inodes("sheets/G1") {
       if path != "glass.json" and each(false, true) {
-        on_machine(() => io.Folder.open_to_edit("sheets/G1").remove(path))
+        remove("sheets/G1/{path}")
         removed += 1
       }
     }
 
     if removed == 0 {
-      expect run_command(cut_sample) == CommandResult { stdout: "{sample_report}\n" }
+      expect run_command(cut_sample) == CommandResult { stdout: sample_report }
     } else {
       expect_refusal(cut_sample, "cutsheet: G1: ")
     }
   })
 }
 
-// Returns the text of every file below the folder, other than those in a draft.
-fn contents(folder: Path) -> List<Text> {
-  paths = inodes(folder).keys().filter(path => not path.contains(".draft/"))
-  on_machine(() => paths.map(path => io.Folder.open_to_read(folder).read_text(path)))
-}
-
 // Expects that none of the sample's files is lost, and that its panels are whole if they exist.
 fn expect_nothing_lost() {
-  everything = contents(".")
+  everything = texts(".", outside: drafts).values()
   expect text_of("layout.json") == samples.usual.layout
   for (_, text) in samples.usual.files() { expect everything.has(text) }
   if names_in("panels").has("G1") {
-    published = contents("panels/G1")
+    published = texts("panels/G1", outside: drafts).values()
     expect published.size == 24 and not published.has("")
   } else {
     for (path, text) in samples.usual.files() { expect text_of("sheets/G1/{path}") == text }
@@ -665,12 +690,6 @@ test "whatever fails, nothing is lost, and another run finishes the cut" with sc
     power_loss()
     expect_finished()
   })
-}
-
-// Returns the text of each file below the folder, by its path.
-fn texts(folder: Path) -> Map<Text, Text> {
-  paths = inodes(folder).keys()
-  on_machine(() => Map.of(paths, path => (path, io.Folder.open_to_read(folder).read_text(path))))
 }
 
 // Expects the second cut's folders to be whole, given what panel B held before it.
@@ -725,7 +744,7 @@ test "of three runs at once, just one cuts the sheet" with scenarios {
     outcomes = simulate(only: [], () => tasks.map_index(3, _ => run_command(cut_sample)))
     expect outcomes.all(outcome => outcome.exit_code == 0)
     expect outcomes.map(outcome => outcome.stdout).sorted()
-      == ["{sample_report}\n", "G1: already cut\n", "G1: already cut\n"]
+      == [sample_report, already_cut, already_cut]
     expect_finished()
   })
 }
@@ -877,7 +896,7 @@ test "an edit in place reaches the panels, or else stays in the sheet" with scen
 test "an edit in place to a half-retired sheet stops the next run" with scenarios {
   with_sample(() => {
     publish_without_retiring()
-    on_machine(() => io.remove("sheets/G1/glass.json"))
+    half_retire()
     change = each(InPlaceEdit.all)
     on_machine(() => change.make())
     if each(true, false) {
@@ -934,10 +953,8 @@ test "a record that's renamed into place in a half-retired sheet is kept" with s
   with_sample(() => {
     write_file("sheets/G1/route.tmp", "washed, then dropped")
     publish_without_retiring()
-    on_machine(() => {
-      io.remove("sheets/G1/glass.json")
-      io.rename("sheets/G1/route.tmp", "sheets/G1/route.log")
-    })
+    half_retire()
+    on_machine(() => io.rename("sheets/G1/route.tmp", "sheets/G1/route.log"))
 
     expect_refusal(cut_sample, `"sheets/G1/route.log": it has no new home`)
   })
@@ -946,7 +963,7 @@ test "a record that's renamed into place in a half-retired sheet is kept" with s
 test "no file is retired under a name that it doesn't have in the new folders" with scenarios {
   with_sample(() => {
     publish_without_retiring()
-    on_machine(() => io.remove("sheets/G1/glass.json"))
+    half_retire()
     paths = inodes("sheets/G1").keys()
     from = each(paths)
     to = each(paths.filter(path => path != from) + ["late.log", "dust.png", "aoi/route.log"])
@@ -1022,13 +1039,6 @@ test "a folder that's merged with an inherited one is as private as both" with s
 
 // The next tests are about tables that have a station's own format.
 
-// Returns the text of each file in the new folders, other than the originals in their cut-from.
-fn texts_outside_history(folder: Path) -> Map<Text, Text> {
-  var found = texts(folder)
-  found.retain((path, _) => not path.contains("/cut-from/"))
-  found
-}
-
 test "the example's table in millimeters gives just the tables that the example does"
     with scenarios {
   with_sample(samples.example, () => {
@@ -1051,7 +1061,7 @@ test "the example's table in millimeters gives just the tables that the example 
     write_sheet("sheets/G1", Sample { ..samples.example, station: own_station, table: own_table })
     expect run_command(cut_sample.replace("panels", "own")) == expected
 
-    expect texts_outside_history("own") == texts_outside_history("plain")
+    expect texts("own", outside: history) == texts("plain", outside: history)
     expect text_of("own/G1/G1-A/cut-from/G1/aoi/defects.csv") == own_table
     expect text_of("own/G1/G1-A/cut-from/G1/aoi/station.json") == own_station
   })
@@ -1182,9 +1192,8 @@ test "a bad format or table refuses just its own sheet, and a dry run says the s
     })
 
     before = entries_in("sheets/G1")
-    preview = run_command("--dry-run {options} G1 G6")
-    outcome = run_command("{options} G1 G6")
-    expect outcome == preview and outcome.stderr.contains("\"sheets/G1/aoi/{complaint}")
+    outcome = run_with_preview("{options} G1 G6")
+    expect outcome.stderr.contains("\"sheets/G1/aoi/{complaint}")
     expect outcome.exit_code == 1
       and outcome.stdout.lines() == [
         "G6/G6-A: 1 defect, 0 pictures, 3 shared records",
@@ -1212,18 +1221,10 @@ test "a misspelled table_format that an earlier version cut by is only finished 
   with_sample(() => {
     publish_without_retiring()
     station = `{"rotation": 90, "flipped": false, "tableFormat": {}}`
-    on_machine(
-      () => samples.overwrite(io.Folder.open_to_edit("sheets/G1"), "aoi/station.json", station)
-    )
+    overwrite("sheets/G1/aoi/station.json", station)
 
-    expect_refusal(cut_sample, "has to be spelled table_format")
-    on_machine(() => io.remove("sheets/G1/glass.json"))
-    expect run_command(cut_sample) == CommandResult { stdout: "G1: already cut\n" }
-    expect names_in("sheets").is_empty()
-
-    // In a panel's cut-from, it's just a record.
-    write_file("second.json", layout_json(49, 50, [piece("1", 0, 0, 20, 20)]))
-    expect run_command(cut_panel).exit_code == 0
+    expect_only_finished_if_half_retired("has to be spelled table_format")
+    expect_history_ignored()
   })
 }
 
@@ -1302,7 +1303,7 @@ fn with_formatted_sample(scene: fn(Map<Text, Text>)) {
       table: sample_table,
     })
 
-    scene(texts_outside_history("plain"))
+    scene(texts("plain", outside: history))
   })
 }
 
@@ -1313,7 +1314,7 @@ test "whatever fails, another run finishes the cut of a sheet that has a format"
     if each(true, false) { power_loss() }
 
     expect run_command(cut_sample).exit_code == 0
-    expect names_in("sheets").is_empty() and texts_outside_history("panels") == plain
+    expect names_in("sheets").is_empty() and texts("panels", outside: history) == plain
     expect text_of("panels/G1/offcuts/cut-from/G1/aoi/defects.csv") == sample_table
   })
 }
@@ -1325,21 +1326,19 @@ test "an interrupted cut of a sheet that has a format is finished, unless that h
     is_edited = each(false, true)
     if is_edited {
       edited = sample_station.replace("10", "11")
-      on_machine(
-        () => samples.overwrite(io.Folder.open_to_edit("sheets/G1"), "aoi/station.json", edited)
-      )
+      overwrite("sheets/G1/aoi/station.json", edited)
     }
 
     for path in each("", "glass.json", "glass.json aoi/defects.csv", "glass.json aoi/station.json")
         .words() {
-      on_machine(() => io.Folder.open_to_edit("sheets/G1").remove(path))
+      remove("sheets/G1/{path}")
     }
 
     if is_edited {
       expect_refusal(cut_sample, "it doesn't match this sheet and layout")
     } else {
       expect run_command(cut_sample).exit_code == 0
-      expect names_in("sheets").is_empty() and texts_outside_history("panels") == plain
+      expect names_in("sheets").is_empty() and texts("panels", outside: history) == plain
     }
   })
 }
@@ -1349,17 +1348,10 @@ test "an interrupted cut of a sheet that has a format is finished, unless that h
 test "a broken panel keeps its line, and gets no folder to be cut later" with scenarios {
   with_sample(samples.example, has_into: false, () => {
     command = "--broken G1/G1-B-2 {cut_sample}"
-    preview = run_command("--dry-run {command}")
-    outcome = run_command(command)
-    expect outcome == preview and outcome.exit_code == 0
-    expect outcome.stdout.lines() == [
-      "G1/G1-A: 2 defects, 2 pictures, 4 shared records",
-      "G1/G1-B-1: 1 defect, 1 picture, 4 shared records",
-      "G1/G1-B-2: broken",
-      "G1/offcuts: 1 defect, 1 picture, 4 shared records",
-    ]
+    expect run_with_preview(command)
+      == CommandResult { stdout: example_report("G1", b_2: "broken") }
     expect names_in("sheets").is_empty() and names_in("panels/G1") == ["G1-A", "G1-B-1", "offcuts"]
-    expect run_command(command) == CommandResult { stdout: "G1: already cut\n" }
+    expect run_command(command) == CommandResult { stdout: already_cut }
 
     write_file("halves.json", layout_json(745000, 925000, [piece("L", 0, 0, 370000, 925000)]))
     expect_refusal("--layout halves.json --from panels/G1 --into panels G1-B-2", "G1-B-2")
@@ -1421,7 +1413,7 @@ test "every panel of a sheet may be broken" with scenarios {
         "G1/offcuts: 0 defects, 0 pictures, 3 shared records",
       ]
     expect names_in("sheets").is_empty() and names_in("panels/G1") == ["offcuts"]
-    expect run_command(command) == CommandResult { stdout: "G1: already cut\n" }
+    expect run_command(command) == CommandResult { stdout: already_cut }
   })
 }
 
@@ -1431,9 +1423,7 @@ test "a --broken that's no finished panel of the run's exits with 2, and changes
     write_sheet("sheets/G2", samples.plain)
     name = each("G1/G1-B", "G1/offcuts", "G2/G2-A", "G1-A", "G1/G1-패널")
     command = each("", "--dry-run ") + "--broken G1/G1-A --broken {name} {cut_sample}"
-    before = entries_in(".")
     expect_refusal(command, name, exit_code: 2)
-    expect entries_in(".") == before and not names_in(".").has("panels")
   })
 }
 
@@ -1441,8 +1431,7 @@ test "a sheet that's already cut keeps a panel that's said to be broken later" w
   with_sample(() => {
     expect run_command(cut_sample).exit_code == 0
     before = entries_in(".")
-    expect run_command("--broken G1/G1-A {cut_sample}")
-      == CommandResult { stdout: "G1: already cut\n" }
+    expect run_command("--broken G1/G1-A {cut_sample}") == CommandResult { stdout: already_cut }
     expect entries_in(".") == before
   })
 }
@@ -1481,7 +1470,8 @@ test "whatever fails, a broken panel gets no folder, and the same command finish
     _ = simulate(() => run_command(command))
     if each(true, false) { power_loss() }
     expect not entries_in("panels").any(entry => entry.name.contains("G1-A"))
-    everything = contents("sheets") + contents("panels")
+    everything =
+      texts("sheets", outside: drafts).values() + texts("panels", outside: drafts).values()
     for (_, text) in samples.usual.files() { expect everything.has(text) }
 
     expect run_command(command).exit_code == 0
@@ -1495,7 +1485,7 @@ test "an interrupted cut is only finished with the same broken panels" with scen
     (first, second) = (each(sample_breakages), each(sample_breakages))
     publish_without_retiring(first.words().map(panel => "G1/{panel}"))
     is_half_retired = each(false, true)
-    if is_half_retired { on_machine(() => io.remove("sheets/G1/glass.json")) }
+    if is_half_retired { half_retire() }
     published = entries_in("panels")
 
     // B has no defect of its own, so leaving it out changes no table, and a half-retired sheet is
@@ -1522,11 +1512,12 @@ test "a draft from before a panel broke leaves no folder for it" with scenarios 
 
 // The next tests are about a table's lines.
 
-fn example_report(name: Str) -> Text {
+// Returns the output for a copy of the example that has this name. `b_2` is said of panel B-2.
+fn example_report(name: Str, b_2: Str = "0 defects, 0 pictures, 4 shared records") -> Text {
   """
       {name}/{name}-A: 2 defects, 2 pictures, 4 shared records
       {name}/{name}-B-1: 1 defect, 1 picture, 4 shared records
-      {name}/{name}-B-2: 0 defects, 0 pictures, 4 shared records
+      {name}/{name}-B-2: {b_2}
       {name}/offcuts: 1 defect, 1 picture, 4 shared records
 
       """
@@ -1573,9 +1564,15 @@ test "a table with only headings needs its line break too" with scenarios {
 // Expects the sample, whose panels an earlier version made, to be refused until it's half retired.
 fn expect_only_finished_if_half_retired(message: Str) {
   expect_refusal(cut_sample, message)
-  on_machine(() => io.remove("sheets/G1/glass.json"))
-  expect run_command(cut_sample) == CommandResult { stdout: "G1: already cut\n" }
+  half_retire()
+  expect run_command(cut_sample) == CommandResult { stdout: already_cut }
   expect names_in("sheets").is_empty()
+}
+
+// Expects that panel B can be cut again, since what's in its cut-from is just records.
+fn expect_history_ignored() {
+  write_file("second.json", layout_json(49, 50, [piece("1", 0, 0, 20, 20)]))
+  expect run_command(cut_panel).exit_code == 0
 }
 
 test "a table with no last line break that an earlier version cut by is finished if it's half retired"
@@ -1586,10 +1583,7 @@ test "a table with no last line break that an earlier version cut by is finished
       () => io.open_to_write("sheets/G1/aoi/defects.csv").resize(samples.usual.table.size - 1)
     )
     expect_only_finished_if_half_retired(cut_short)
-
-    // In a panel's cut-from, it's just a record.
-    write_file("second.json", layout_json(49, 50, [piece("1", 0, 0, 20, 20)]))
-    expect run_command(cut_panel).exit_code == 0
+    expect_history_ignored()
   })
 }
 
@@ -1622,14 +1616,8 @@ test "quoted commas, doubled quotes and blank lines are still read" with scenari
       `chip.pbm,1500000,1490000,800,600,""""`,
     ]
     write_sheet("sheets/기판", Sample { ..samples.example, table: lines.join("\r\n") + "\r\n" })
-    outcome = run_command("--broken 기판/기판-B-2 {options} 기판")
-    expect outcome.exit_code == 0
-      and outcome.stdout.lines() == [
-        "기판/기판-A: 2 defects, 2 pictures, 4 shared records",
-        "기판/기판-B-1: 1 defect, 1 picture, 4 shared records",
-        "기판/기판-B-2: broken",
-        "기판/offcuts: 1 defect, 1 picture, 4 shared records",
-      ]
+    expect run_command("--broken 기판/기판-B-2 {options} 기판")
+      == CommandResult { stdout: example_report("기판", b_2: "broken") }
   })
 }
 
@@ -1640,15 +1628,11 @@ test "a line break in a cell that an earlier version cut by is finished if it's 
     write_file("sheets/G1/edge/defects.csv", "picture,x,y,width,height,kind\n,80,1,1,1,\"a, b\"\n")
     publish_without_retiring()
     for path in ["sheets/G1/edge/defects.csv", "panels/G1/G1-A/edge/defects.csv"] {
-      table = text_of(path).replace("a, b", "a,\nb")
-      on_machine(() => samples.overwrite(io.Folder.open_to_edit("."), path, table))
+      overwrite(path, text_of(path).replace("a, b", "a,\nb"))
     }
 
     expect_only_finished_if_half_retired("line 2: a cell can't hold a line break")
-
-    // In a panel's cut-from, it's just a record.
-    write_file("second.json", layout_json(49, 50, [piece("1", 0, 0, 20, 20)]))
-    expect run_command(cut_panel).exit_code == 0
+    expect_history_ignored()
   })
 }
 
@@ -1672,9 +1656,7 @@ test "--layout, --from and --into can't be given twice, in any form or place" wi
     second = name + each(" ", "=") + each(value, "other")
     command = each("", "--dry-run ") + each("{first} {second}", "{second} {first}")
 
-    before = entries_in(".")
     expect_refusal(command, "{name} was given twice", exit_code: 2)
-    expect entries_in(".") == before
   })
 }
 
@@ -1694,9 +1676,7 @@ test "a sheet's name that isn't UTF-8 exits with 2, and changes nothing" with sc
   with_sample(samples.example, has_into: false, () => {
     name = system.decode_file_name([0xb1, 0xe2, 0xc6, 0xc7])  // 기판 in CP949
     write_sheet("sheets/{name}", samples.example)
-    before = entries_in(".")
     expect_refusal(each("", "--dry-run ") + "{cut_sample} {name}", "has to be UTF-8", exit_code: 2)
-    expect entries_in(".") == before
   })
 }
 
