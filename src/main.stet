@@ -40,7 +40,7 @@ type SheetName = Text
     "must be a visible folder's name, not a path",
     system.raw_name_bytes(it).utf8() is not none, "has to be UTF-8"
 
-fn main() -> u8 {
+pub fn main() -> u8 {
   options = cli.read<Options>("cutsheet", reject_repeats: true) catch e { return cli.report(e) }
   run(options) catch e { io.report(2, "cutsheet: {e}") }
 }

@@ -3,7 +3,6 @@ import file_details
 import json
 import shlex
 import sim
-import system
 import tasks
 import server/scenarios { CommandResult, main_host, power_loss, run_command, write_file }
 import ./geometry { Pose }
@@ -11,92 +10,13 @@ import ./retiring
 import ./sample_json { glass_json, layout_json, piece, station_json }
 import ./samples { Sample, header }
 import ./sheets
-
-const options = "--layout layout.json --from sheets --into panels"
-const cut_sample = options + " G1"
-
-// Runs the scene on a machine that has the sample in sheets/G1, and its layout in layout.json.
-fn with_sample(sample: Sample = samples.usual, has_into: Bool = true, scene: fn()) {
-  scenarios.run(main, autostart: false, () => {
-    write_file("layout.json", sample.layout)
-    write_sheet("sheets/G1", sample)
-    if has_into { on_machine(() => io.make_folders("panels")) }
-    scene()
-  })
+import ./end_to_end/helpers {
+  InPlaceEdit, already_cut, broken_flags, cut_panel, cut_sample, cut_short, cut_with_pause, drafts,
+  entries_in, example_report, expect_finished, expect_nothing_lost, expect_refusal, history, inodes,
+  names_in, on_machine, options, overwrite, prepare_second_cut, remove, run_with_preview,
+  sample_breakages, sample_report, sample_station, sample_table, text_of, texts,
+  with_formatted_sample, with_sample, write_sheet,
 }
-
-fn write_sheet(folder: Str, sample: Sample = samples.usual) {
-  for (path, text) in sample.files() { write_file("{folder}/{path}", text) }
-}
-
-fn on_machine<T: Owned, E: Shown>(work: fn() -> T fails E) -> T {
-  main_host().run_function(() => work() catch e { panic("{e}") })
-}
-
-fn names_in(folder: Path) -> List<Text> { on_machine(() => io.list_names(folder)) }
-
-// The scene's own `read_file` finds a file with several names under only one of them.
-fn text_of(path: Str) -> Text {
-  on_machine(() => io.Folder.open_to_read(".").read_text(path))
-}
-
-fn entries_in(folder: Path) -> List<io.Entry> {
-  on_machine(() => sheets.list_tree(io.Folder.open_to_read(folder)))
-}
-
-// Returns the inode of each file below the folder, by its path.
-fn inodes(folder: Path) -> Map<Text, Int> {
-  files = entries_in(folder).filter(entry => entry.stat.kind is :file)
-  Map.of(files, entry => (entry.name, entry.stat.inode))
-}
-
-const drafts = ".draft/"
-const history = "/cut-from/"
-
-// Returns the text of each file below the folder, by its path, unless that contains `outside`.
-fn texts(folder: Path, outside: Str? = none) -> Map<Text, Text> {
-  paths = inodes(folder).keys().filter(path => not (outside is some(part) and path.contains(part)))
-  on_machine(() => Map.of(paths, path => (path, io.Folder.open_to_read(folder).read_text(path))))
-}
-
-fn remove(path: Str) { on_machine(() => io.Folder.open_to_edit(".").remove(path)) }
-
-// Edits a file in place, and keeps its modification time.
-fn overwrite(path: Str, text: Str) {
-  on_machine(() => samples.overwrite(io.Folder.open_to_edit("."), path, text))
-}
-
-// Runs the command, and expects a dry run to have said the same.
-fn run_with_preview(command: Str) -> CommandResult {
-  preview = run_command("--dry-run {command}")
-  outcome = run_command(command)
-  expect outcome == preview
-  outcome
-}
-
-// Returns the path and the details of every file and folder. It has no details for panels itself,
-// whose time changes when a draft is made and then removed.
-fn snapshot() -> List<(Text, io.Entry?)> {
-  entries_in(".").map(entry => (entry.name, if entry.name == "panels" { none } else { entry }))
-}
-
-// Expects the command to fail with this message, and to leave every file and folder as it was.
-fn expect_refusal(command: Str, message: Str, exit_code: Int = 1) {
-  before = snapshot()
-  outcome = run_command(command)
-  expect outcome.stderr.contains(message)
-  expect outcome.exit_code == exit_code and outcome.stdout == ""
-  expect snapshot() == before
-}
-
-const already_cut = "G1: already cut\n"
-
-const sample_report = """
-    G1/G1-A: 2 defects, 2 pictures, 4 shared records
-    G1/G1-B: 1 defect, 1 picture, 4 shared records
-    G1/offcuts: 1 defect, 1 picture, 4 shared records
-
-    """
 
 test "a sheet is cut into panels that share its files" with scenarios {
   with_sample(() => {
@@ -467,17 +387,6 @@ test "no file is lost, however --from and --into lie" with scenarios {
   })
 }
 
-const cut_panel = "--layout second.json --from panels/G1 --into panels G1-B"
-
-// Cuts the sample, and has another station inspect panel B, which is then ready for `cut_panel`.
-fn prepare_second_cut() {
-  expect run_command(cut_sample).exit_code == 0
-  write_file("panels/G1/G1-B/edge/station.json", `{"rotation": 180, "flipped": false}`)
-  write_file("panels/G1/G1-B/edge/defects.csv", header + "burr.png,0,0,1,1\n")
-  write_file("panels/G1/G1-B/edge/burr.png", "burr")
-  write_file("second.json", layout_json(49, 50, [piece("1", 2, 2, 20, 20)]))
-}
-
 test "a panel can be inspected and cut again later" with scenarios {
   with_sample(() => {
     sheet = inodes("sheets/G1")
@@ -661,24 +570,6 @@ test "an interrupted cut is finished just if its sheet has lost no file" with sc
   })
 }
 
-// Expects that none of the sample's files is lost, and that its panels are whole if they exist.
-fn expect_nothing_lost() {
-  everything = texts(".", outside: drafts).values()
-  expect text_of("layout.json") == samples.usual.layout
-  for (_, text) in samples.usual.files() { expect everything.has(text) }
-  if names_in("panels").has("G1") {
-    published = texts("panels/G1", outside: drafts).values()
-    expect published.size == 24 and not published.has("")
-  } else {
-    for (path, text) in samples.usual.files() { expect text_of("sheets/G1/{path}") == text }
-  }
-}
-
-fn expect_finished() {
-  expect_nothing_lost()
-  expect names_in("sheets").is_empty() and names_in("panels") == ["G1"]
-}
-
 test "whatever fails, nothing is lost, and another run finishes the cut" with scenarios {
   set_time_limit(120s)
   with_sample(() => {
@@ -747,26 +638,6 @@ test "of three runs at once, just one cuts the sheet" with scenarios {
       == [sample_report, already_cut, already_cut]
     expect_finished()
   })
-}
-
-// This is more than the file operations that it takes to cut the sample.
-const max_operations = 900
-
-// Cuts the sample, with a pause for `interfere`. The test runs again for each place to pause.
-fn cut_with_pause(interfere: concurrent fn()) -> CommandResult {
-  operation = each(1..=max_operations)
-  (outcome, paused) = sim.pause_at_file_operation(
-    operation,
-    1m,
-    () => run_command(cut_sample),
-    _ => {
-      interfere()
-      true
-    },
-  )
-  if operation == max_operations { expect paused is none }
-  if paused is none { interfere() }
-  outcome
 }
 
 test "two runs can't cut one sheet into different places" with scenarios {
@@ -853,18 +724,6 @@ test "a late change reaches the panels, or else stays in the sheet" with scenari
       for (path, text) in change.files() { expect text_of("sheets/G1/{path}") == text }
     }
   })
-}
-
-// These keep the file's inode, so its link under cut-from/ changes too, and it still has a home.
-table InPlaceEdit | path: Str          | text: Str {
-  added_row       | "aoi/defects.csv"  | samples.usual.table + ",0,60,20,1\n"
-  moved_defect    | "aoi/defects.csv"  | samples.usual.table.replace("38,10", "38,80")
-  other_pose      | "aoi/station.json" | `{"rotation": 90, "flipped":  true}`
-}
-
-fn InPlaceEdit.make(self) {
-  io.make_folders("sheets/G1/aoi")
-  samples.overwrite(io.Folder.open_to_edit("sheets/G1"), @path, @text)
 }
 
 // Returns the rows that panel B has if the edit came before the cut.
@@ -1036,8 +895,6 @@ test "a folder that's merged with an inherited one is as private as both" with s
     expect mode_of("panels/G1/G1-A/cut-from/G1/aoi") == 0o701
   })
 }
-
-// The next tests are about tables that have a station's own format.
 
 test "the example's table in millimeters gives just the tables that the example does"
     with scenarios {
@@ -1279,34 +1136,6 @@ test "a box is exact up to 18 digits, and is refused past them" with scenarios {
   })
 }
 
-// These describe the sample's own defects, in tens of units from the center of the station's view.
-const sample_station = """
-    \{"rotation": 90, "flipped": false, "table_format": \{
-      "columns": \{"picture": "Image"}, "scale": 10, "origin": "center", "y_axis": "up"}}
-    """
-
-const sample_table = """
-    Image,x,y,width,height
-    dust.png,0.8,3.7,0.2,0.3
-    scratch.png,2.45,-0.5,0,1
-    chip.png,-2.59,-2.09,0.08,0.08
-
-    """
-
-// Gives the sample a format. The scene is passed the files that the plain sample's cut makes.
-fn with_formatted_sample(scene: fn(Map<Text, Text>)) {
-  with_sample(() => {
-    expect run_command(cut_sample.replace("panels", "plain")).exit_code == 0
-    write_sheet("sheets/G1", Sample {
-      ..samples.usual,
-      station: sample_station,
-      table: sample_table,
-    })
-
-    scene(texts("plain", outside: history))
-  })
-}
-
 test "whatever fails, another run finishes the cut of a sheet that has a format" with scenarios {
   set_time_limit(120s)
   with_formatted_sample(plain => {
@@ -1342,8 +1171,6 @@ test "an interrupted cut of a sheet that has a format is finished, unless that h
     }
   })
 }
-
-// The next tests are about panels that broke.
 
 test "a broken panel keeps its line, and gets no folder to be cut later" with scenarios {
   with_sample(samples.example, has_into: false, () => {
@@ -1436,11 +1263,6 @@ test "a sheet that's already cut keeps a panel that's said to be broken later" w
   })
 }
 
-// Returns the flags that say that these panels of the sample are broken.
-fn broken_flags(panels: [Str]) -> Text { panels.map(panel => "--broken G1/{panel} ").join("") }
-
-const sample_breakages: List<Text> = ["", "G1-A", "G1-B", "G1-A G1-B"]
-
 test "whichever panels break, the others have the same files, and no file is lost" with scenarios {
   with_sample(() => {
     expect run_command(cut_sample.replace("panels", "whole")).exit_code == 0
@@ -1509,22 +1331,6 @@ test "a draft from before a panel broke leaves no folder for it" with scenarios 
     expect names_in("panels") == ["G1"] and names_in("panels/G1") == ["G1-B", "offcuts"]
   })
 }
-
-// The next tests are about a table's lines.
-
-// Returns the output for a copy of the example that has this name. `b_2` is said of panel B-2.
-fn example_report(name: Str, b_2: Str = "0 defects, 0 pictures, 4 shared records") -> Text {
-  """
-      {name}/{name}-A: 2 defects, 2 pictures, 4 shared records
-      {name}/{name}-B-1: 1 defect, 1 picture, 4 shared records
-      {name}/{name}-B-2: {b_2}
-      {name}/offcuts: 1 defect, 1 picture, 4 shared records
-
-      """
-}
-
-const cut_short =
-  `"sheets/G1/aoi/defects.csv": it doesn't end in a line break, so it may be cut short`
 
 test "a table that's cut short in its last number refuses just its own sheet" with scenarios {
   with_sample(samples.example, () => {
@@ -1636,8 +1442,6 @@ test "a line break in a cell that an earlier version cut by is finished if it's 
   })
 }
 
-// The next tests are about options that are given twice.
-
 test "a second --layout doesn't cut the first sheet by the wrong layout" with scenarios {
   with_sample(samples.example, has_into: false, () => {
     write_sheet("sheets/G2", samples.example)
@@ -1669,8 +1473,6 @@ test "the other options may be repeated" with scenarios {
     expect names_in("sheets").is_empty() == dry_run.is_empty()
   })
 }
-
-// The rest of this file is about the bytes in names.
 
 test "a sheet's name that isn't UTF-8 exits with 2, and changes nothing" with scenarios {
   with_sample(samples.example, has_into: false, () => {
