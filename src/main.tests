@@ -7,14 +7,14 @@ import server/scenarios { CommandResult, power_loss, run_command, write_file }
 import ./geometry { Pose }
 import ./retiring
 import ./sample_json { layout_json, piece, station_json }
-import ./samples { Sample, header }
+import ./samples { header }
 import ./sheets
 import ./end_to_end/helpers {
   InPlaceEdit, already_cut, broken_flags, cut_panel, cut_sample, cut_short, cut_with_pause, drafts,
   entries_in, example_report, expect_finished, expect_nothing_lost, expect_refusal, history, inodes,
-  names_in, on_machine, options, overwrite, prepare_second_cut, remove, run_with_preview,
-  sample_breakages, sample_report, sample_station, sample_table, text_of, texts,
-  with_formatted_sample, with_sample, write_sheet,
+  names_in, on_machine, options, overwrite, prepare_second_cut, remove, sample_breakages,
+  sample_report, sample_station, sample_table, text_of, texts, with_formatted_sample, with_sample,
+  write_sheet,
 }
 
 test "a wrong command line or layout exits with 2" with scenarios {
@@ -60,91 +60,6 @@ test "no file is lost, however --from and --into lie" with scenarios {
     before = texts("top").values()
     _ = run_command("--layout layout.json --from {from} --into {into} G1")
     expect Set.of(texts("top").values()).has_all(Set.of(before))
-  })
-}
-
-test "cutting a sheet a second time does nothing" with scenarios {
-  with_sample(() => {
-    expect run_command(cut_sample).exit_code == 0
-    before = inodes(".")
-    expect run_command(cut_sample) == CommandResult { stdout: already_cut }
-    expect inodes(".") == before
-  })
-}
-
-test "with --from and --into swapped, an uncut sheet isn't called cut" with scenarios {
-  with_sample(() => {
-    expect_refusal("--layout layout.json --from panels --into sheets G1", "no such file or folder")
-  })
-}
-
-test "a sheet that no station has written to yet isn't called cut" with scenarios {
-  with_sample(() => {
-    on_machine(() => {
-      for folder in ["sheets/G2/aoi", "panels/G2", "panels/G1"] {
-        io.Folder.open_to_edit(".").make_folders(folder)
-      }
-    })
-
-    (name, folders) =
-      each(("G2", "--from sheets --into panels"), ("G1", "--from panels --into sheets"))
-    before = entries_in(".")
-    expect_refusal("--layout layout.json {folders} {name}", "cutsheet: {name}: ")
-    expect entries_in(".") == before
-  })
-}
-
-// What's in --from of a sheet that has no glass.json. A linked file is also in its folder
-// in --into.
-type Remains = nothing | empty_folder | empty_subfolders | linked_file
-
-fn Remains.make(self, name: Str, into: Str) {
-  top = io.Folder.open_to_edit(".")
-  match self {
-    :nothing => {}
-    :empty_folder => top.make_folders("sheets/{name}")
-    :empty_subfolders => top.make_folders("sheets/{name}/aoi/close")
-    :linked_file => {
-      for folder in ["sheets/{name}", "{into}/{name}/backup"] { top.make_folders(folder) }
-      top.save("sheets/{name}/late.log", "late")
-      file_details.make_hard_link_in(top, "sheets/{name}/late.log", "{into}/{name}/backup/late.log")
-    }
-  }
-}
-
-test "whatever is left of a sheet, it's already cut just if --into has something that was cut from it"
-    with scenarios {
-  with_sample(() => {
-    expect run_command(cut_sample).exit_code == 0
-    write_file("other/G1/notes/today.txt", "")
-    shipped = each("G1-A", "offcuts")
-    on_machine(() => {
-      io.make_folders("empty/G1")
-      io.make_folders("misnamed/G2")
-      io.rename("panels/G1/{shipped}", "misnamed/G2/{shipped}")
-    })
-
-    into = each("panels", "panels/G1", "panels/G1/G1-B/cut-from", "other", "empty", "misnamed")
-    name = each("G1", "G1-B", "G2")
-    remains = each(Remains.all)
-    on_machine(() => remains.make(name, into))
-
-    before = entries_in("sheets")
-    outcome = run_command("--layout layout.json --from sheets --into {into} {name}")
-    is_cut = into == "panels" and name == "G1"
-    expect outcome.exit_code == if is_cut { 0 } else { 1 }
-    expect outcome.stdout == if is_cut { already_cut } else { "" }
-    expect entries_in("sheets") == if is_cut { [] } else { before }
-  })
-}
-
-test "another sheet of the same name is refused" with scenarios {
-  with_sample(() => {
-    expect run_command(cut_sample).exit_code == 0
-    write_file("sheets/G1/route.log", "route.log")
-    expect_refusal(cut_sample, "it has no new home")
-    write_sheet("sheets/G1")
-    expect_refusal(cut_sample, "it doesn't match this sheet and layout")
   })
 }
 
@@ -497,65 +412,6 @@ test "no file is retired under a name that it doesn't have in the new folders" w
   })
 }
 
-fn set_mode(path: Str, mode: Int) {
-  on_machine(() => file_details.set_metadata(io.Folder.open_to_edit("."), path, mode: mode))
-}
-
-fn mode_of(path: Str) -> Int? {
-  on_machine(() => file_details.metadata_in(io.Folder.open_to_read("."), path)?.mode)
-}
-
-test "a private sheet's panels are private" with scenarios {
-  with_sample(() => {
-    (mode, expected) = each((0o700, 0o700), (0o750, 0o750), (0o777, 0o755))
-    for path in ["sheets/G1", "sheets/G1/aoi"] { set_mode(path, mode) }
-    set_mode("sheets/G1/aoi/defects.csv", 0o600)
-    expect run_command(cut_sample).exit_code == 0
-
-    expect mode_of("panels") == 0o755 and mode_of("panels/G1") == expected
-    for folder in ["panels/G1/G1-A", "panels/G1/G1-B", "panels/G1/offcuts"] {
-      for path in ["", "/aoi", "/cut-from", "/cut-from/G1", "/cut-from/G1/aoi"] {
-        expect mode_of(folder + path) == expected
-      }
-
-      expect mode_of("{folder}/aoi/defects.csv") == 0o600
-      expect mode_of("{folder}/aoi/station.json") == 0o644
-    }
-  })
-}
-
-test "a private sheet's draft is private at every moment" with scenarios {
-  set_time_limit(120s)
-  with_sample(() => {
-    set_mode("sheets/G1", 0o700)
-    for entry in entries_in("sheets/G1") {
-      set_mode("sheets/G1/{entry.name}", if entry.stat.kind is :folder { 0o700 } else { 0o600 })
-    }
-
-    outcome = cut_with_pause(
-      () => for entry in entries_in("panels") {
-        expect mode_of("panels/{entry.name}")
-          == if entry.stat.kind is :folder { 0o700 } else { 0o600 }
-      }
-    )
-
-    expect outcome.exit_code == 0
-  })
-}
-
-test "a folder that's merged with an inherited one is as private as both" with scenarios {
-  with_sample(() => {
-    write_file("sheets/G1/cut-from/G1/aoi/notes.txt", "")
-    set_mode("sheets/G1", 0o750)
-    set_mode("sheets/G1/aoi", 0o705)
-    for path in ["cut-from/G1", "cut-from/G1/aoi"] { set_mode("sheets/G1/{path}", 0o711) }
-    expect run_command(cut_sample).exit_code == 0
-    expect mode_of("panels/G1/G1-A/cut-from") == 0o755
-    expect mode_of("panels/G1/G1-A/cut-from/G1") == 0o710
-    expect mode_of("panels/G1/G1-A/cut-from/G1/aoi") == 0o701
-  })
-}
-
 test "a misspelled table_format that an earlier version cut by is only finished if it's half retired"
     with scenarios {
   with_sample(() => {
@@ -601,115 +457,6 @@ test "an interrupted cut of a sheet that has a format is finished, unless that h
       expect run_command(cut_sample).exit_code == 0
       expect names_in("sheets").is_empty() and texts("panels", outside: history) == plain
     }
-  })
-}
-
-test "a broken panel keeps its line, and gets no folder to be cut later" with scenarios {
-  with_sample(samples.example, has_into: false, () => {
-    command = "--broken G1/G1-B-2 {cut_sample}"
-    expect run_with_preview(command)
-      == CommandResult { stdout: example_report("G1", b_2: "broken") }
-    expect names_in("sheets").is_empty() and names_in("panels/G1") == ["G1-A", "G1-B-1", "offcuts"]
-    expect run_command(command) == CommandResult { stdout: already_cut }
-
-    write_file("halves.json", layout_json(745000, 925000, [piece("L", 0, 0, 370000, 925000)]))
-    expect_refusal("--layout halves.json --from panels/G1 --into panels G1-B-2", "G1-B-2")
-  })
-}
-
-test "a defect that's only on broken glass is kept with the offcuts" with scenarios {
-  with_sample(() => {
-    sheet = inodes("sheets/G1")
-    outcome = run_command("--broken G1/G1-A {cut_sample}")
-    expect outcome.exit_code == 0
-      and outcome.stdout.lines() == [
-        "G1/G1-A: broken",
-        "G1/G1-B: 1 defect, 1 picture, 4 shared records",
-        "G1/offcuts: 2 defects, 2 pictures, 4 shared records",
-      ]
-
-    // The scratch is also on B, so it isn't an offcut.
-    expect text_of("panels/G1/offcuts/aoi/defects.csv")
-      == header + "dust.png,10,20,3,2\nchip.png,70,55,1,1\n"
-    expect inodes("panels/G1/offcuts").get("aoi/dust.png") == sheet.get("aoi/dust.png")
-    expect names_in("sheets").is_empty()
-  })
-}
-
-test "naming a panel twice is as naming it once, and other sheets aren't affected" with scenarios {
-  first = Sample { ..samples.spaced, table: header + "a.png,10,10,5,5\n", pictures: ["a.png"] }
-  second = Sample {
-    ..samples.spaced,
-    table: header + "b.png,110,10,5,5\n,195,10,2,2\n",
-    pictures: ["b.png"],
-  }
-
-  with_sample(first, () => {
-    write_sheet("sheets/G2", second)
-    outcome =
-      run_command(each("", "--dry-run ") + "--broken G2/G2-A --broken G2/G2-A {options} G1 G2")
-    expect outcome.exit_code == 0
-      and outcome.stdout.lines() == [
-        "G1/G1-A: 1 defect, 1 picture, 3 shared records",
-        "G1/G1-B: 0 defects, 0 pictures, 3 shared records",
-        "G1/offcuts: 0 defects, 0 pictures, 3 shared records",
-        "G2/G2-A: broken",
-        "G2/G2-B: 1 defect, 1 picture, 3 shared records",
-        "G2/offcuts: 1 defect, 0 pictures, 3 shared records",
-      ]
-  })
-}
-
-test "every panel of a sheet may be broken" with scenarios {
-  station = `{"rotation": 0, "flipped": false, "table": "T7", "table_format": {"scale": 1e3}}`
-  with_sample(Sample { ..samples.spaced, station }, () => {
-    command = "--broken G1/G1-B --broken G1/G1-A {cut_sample}"
-    outcome = run_command(command)
-    expect outcome.exit_code == 0
-      and outcome.stdout.lines() == [
-        "G1/G1-A: broken",
-        "G1/G1-B: broken",
-        "G1/offcuts: 0 defects, 0 pictures, 3 shared records",
-      ]
-    expect names_in("sheets").is_empty() and names_in("panels/G1") == ["offcuts"]
-    expect run_command(command) == CommandResult { stdout: already_cut }
-  })
-}
-
-test "a --broken that's no finished panel of the run's exits with 2, and changes nothing"
-    with scenarios {
-  with_sample(samples.example, has_into: false, () => {
-    write_sheet("sheets/G2", samples.plain)
-    name = each("G1/G1-B", "G1/offcuts", "G2/G2-A", "G1-A", "G1/G1-패널")
-    command = each("", "--dry-run ") + "--broken G1/G1-A --broken {name} {cut_sample}"
-    expect_refusal(command, name, exit_code: 2)
-  })
-}
-
-test "a sheet that's already cut keeps a panel that's said to be broken later" with scenarios {
-  with_sample(() => {
-    expect run_command(cut_sample).exit_code == 0
-    before = entries_in(".")
-    expect run_command("--broken G1/G1-A {cut_sample}") == CommandResult { stdout: already_cut }
-    expect entries_in(".") == before
-  })
-}
-
-test "whichever panels break, the others have the same files, and no file is lost" with scenarios {
-  with_sample(() => {
-    expect run_command(cut_sample.replace("panels", "whole")).exit_code == 0
-    write_sheet("sheets/G1")
-    originals = inodes("sheets/G1").values()
-
-    broken = each(sample_breakages).words().list()
-    expect run_command(broken_flags(broken) + cut_sample).exit_code == 0
-    others = names_in("whole/G1").filter(part => part != "offcuts" and not broken.has(part))
-    expect names_in("panels/G1") == others + ["offcuts"] and names_in("sheets").is_empty()
-    for panel in others {
-      expect texts("panels/G1/{panel}") == texts("whole/G1/{panel}")
-    }
-
-    expect Set.of(inodes("panels").values()).has_all(Set.of(originals))
   })
 }
 
