@@ -1,16 +1,14 @@
-// These tests run the real main on a simulated machine.
+// Tests of the command line: its options, its folders and the bytes in its names. The tests that
+// run main for any other subject are in end_to_end/.
 import file_details
 import json
 import shlex
-import tasks
-import server/scenarios { CommandResult, power_loss, run_command, write_file }
-import ./sample_json { layout_json, piece, station_json }
-import ./samples { header }
+import server/scenarios { CommandResult, run_command, write_file }
+import ./sample_json { layout_json, piece }
+import ./samples
 import ./end_to_end/helpers {
-  InPlaceEdit, already_cut, broken_flags, cut_panel, cut_sample, cut_with_pause, drafts, entries_in,
-  example_report, expect_finished, expect_nothing_lost, expect_refusal, history, inodes, names_in,
-  on_machine, options, prepare_second_cut, sample_report, sample_table, text_of, texts,
-  with_formatted_sample, with_sample, write_sheet,
+  cut_sample, example_report, expect_refusal, names_in, on_machine, options, text_of, texts,
+  with_sample, write_sheet,
 }
 
 test "a wrong command line or layout exits with 2" with scenarios {
@@ -56,248 +54,6 @@ test "no file is lost, however --from and --into lie" with scenarios {
     before = texts("top").values()
     _ = run_command("--layout layout.json --from {from} --into {into} G1")
     expect Set.of(texts("top").values()).has_all(Set.of(before))
-  })
-}
-
-test "whatever fails, nothing is lost, and another run finishes the cut" with scenarios {
-  set_time_limit(120s)
-  with_sample(() => {
-    outcome = simulate(() => run_command(cut_sample))
-    if each(true, false) { power_loss() }
-    if outcome.exit_code == 0 { expect_finished() } else { expect_nothing_lost() }
-
-    expect run_command(cut_sample).exit_code == 0
-    power_loss()
-    expect_finished()
-  })
-}
-
-// Expects the second cut's folders to be whole, given what panel B held before it.
-fn expect_second_cut_whole(panel: Map<Text, Text>) {
-  published = texts("panels/G1-B")
-  expect published.size == 29 and not published.values().has("")
-  for path, text in panel {
-    homes = match path {
-      "aoi/scratch.png" => ["G1-B-1/{path}"]
-      "edge/burr.png" => ["offcuts/{path}"]
-      else => {
-        is_record = path == "route.log" or path.starts_with("cut-from/")
-        place = if is_record { path } else { "cut-from/G1-B/{path}" }
-        ["G1-B-1/{place}", "offcuts/{place}"]
-      }
-    }
-
-    for home in homes { expect published.get(home) == text }
-  }
-}
-
-// Most of a panel's files have other names already, so a count of links says little here.
-test "whatever fails in a later cut, nothing is lost, and the other panels are left alone"
-    with scenarios {
-  set_time_limit(120s)
-  with_sample(() => {
-    prepare_second_cut()
-    panel = texts("panels/G1/G1-B")
-    others = (texts("panels/G1/G1-A"), texts("panels/G1/offcuts"))
-
-    outcome = simulate(() => run_command(cut_panel))
-    if each(true, false) { power_loss() }
-    if outcome.exit_code == 0 { expect names_in("panels/G1") == ["G1-A", "offcuts"] }
-    is_published = names_in("panels").has("G1-B")
-    if is_published {
-      expect_second_cut_whole(panel)
-    } else {
-      expect texts("panels/G1/G1-B") == panel
-    }
-
-    expect run_command(cut_panel).exit_code == 0
-    power_loss()
-    expect_second_cut_whole(panel)
-    expect names_in("panels") == ["G1", "G1-B"] and names_in("panels/G1") == ["G1-A", "offcuts"]
-    expect (texts("panels/G1/G1-A"), texts("panels/G1/offcuts")) == others
-  })
-}
-
-test "of three runs at once, just one cuts the sheet" with scenarios {
-  set_time_limit(120s)
-  with_sample(() => {
-    outcomes = simulate(only: [], () => tasks.map_index(3, _ => run_command(cut_sample)))
-    expect outcomes.all(outcome => outcome.exit_code == 0)
-    expect outcomes.map(outcome => outcome.stdout).sorted()
-      == [sample_report, already_cut, already_cut]
-    expect_finished()
-  })
-}
-
-test "two runs can't cut one sheet into different places" with scenarios {
-  set_time_limit(120s)
-  with_sample(() => {
-    on_machine(() => io.make_folders("other"))
-    outcome = cut_with_pause(() => { _ = run_command(cut_sample.replace("panels", "other")) })
-    expect names_in("panels") + names_in("other") == ["G1"] and names_in("sheets").is_empty()
-    expect outcome.exit_code == if names_in("panels") == ["G1"] { 0 } else { 1 }
-  })
-}
-
-test "a file that a station adds or replaces at any moment is kept" with scenarios {
-  set_time_limit(120s)
-  with_sample(() => {
-    name = each("late.log", "route.log")
-    _ = cut_with_pause(() => on_machine(() => {
-      io.make_folders("sheets/G1")
-      io.save("sheets/G1/{name}", "late")
-    }))
-
-    expect text_of(
-      if names_in("sheets").has("G1") { "sheets/G1/{name}" } else { "panels/G1/G1-A/{name}" }
-    ) == "late"
-  })
-}
-
-// What a station may still do to the sample while it's being cut.
-type LateChange = new_log | replaced_log | new_picture | new_inspection
-
-// Returns each file that the change saves, with its text. It saves them in this order.
-fn LateChange.files(self) -> List<(Text, Text)> {
-  match self {
-    :new_log => [("late.log", "late")]
-    :replaced_log => [("route.log", "late")]
-    :new_picture => [
-      ("aoi/late.png", "late"),
-      ("aoi/defects.csv", samples.usual.table + "late.png,0,60,20,1\n"),
-    ]
-    :new_inspection => [
-      ("edge/late.png", "late"),
-      ("edge/defects.csv", header + "late.png,60,40,1,20\n"),
-      ("edge/station.json", station_json()),
-    ]
-  }
-}
-
-fn LateChange.make(self) {
-  io.make_folders("sheets/G1")
-  sheet = io.Folder.open_to_edit("sheets/G1")
-  for (path, text) in @files() {
-    if path.cut('/') is (folder, some(_)) { sheet.make_folders(folder) }
-    sheet.save(path, text)
-  }
-}
-
-// Expects the panels to be as they'd be if the change had come before the cut.
-fn LateChange.expect_in_panels(self) {
-  match self {
-    :new_log | :replaced_log => for folder in names_in("panels/G1") {
-      expect text_of("panels/G1/{folder}/{@files()[0].0}") == "late"
-    }
-    :new_picture | :new_inspection => {
-      prefix = if self is :new_picture { "aoi" } else { "edge" }
-      expect text_of("panels/G1/G1-B/{prefix}/defects.csv").ends_with("late.png,9,40,1,20\n")
-      expect inodes("panels/G1").keys().filter(path => path.ends_with("late.png"))
-        == ["G1-B/{prefix}/late.png"]
-    }
-  }
-}
-
-test "a late change reaches the panels, or else stays in the sheet" with scenarios {
-  set_time_limit(120s)
-  with_sample(() => {
-    change = each(LateChange.all)
-    _ = cut_with_pause(() => on_machine(() => change.make()))
-
-    // Whatever the first run left behind, the next one mustn't clear it away.
-    outcome = run_command(cut_sample)
-    expect outcome.exit_code == if names_in("sheets").is_empty() { 0 } else { 1 }
-    if outcome.exit_code == 0 {
-      change.expect_in_panels()
-    } else {
-      for (path, text) in change.files() { expect text_of("sheets/G1/{path}") == text }
-    }
-  })
-}
-
-// Returns the rows that panel B has if the edit came before the cut.
-table rows_on_b(change: InPlaceEdit) -> Str {
-  :added_row    => "scratch.png,-6,5,10,1\n,9,40,1,20\n"
-  :moved_defect => "dust.png,29,20,3,2\nscratch.png,-6,5,10,1\n"
-  :other_pose   => "dust.png,36,20,3,2\nscratch.png,-6,5,10,1\n"
-}
-
-fn expect_not_ignored(change: InPlaceEdit) {
-  outcome = run_command(cut_sample)
-  expect outcome.exit_code == if names_in("sheets").is_empty() { 0 } else { 1 }
-  if outcome.exit_code == 0 {
-    expect text_of("panels/G1/G1-B/aoi/defects.csv") == header + rows_on_b(change)
-  } else {
-    expect text_of("sheets/G1/{change.path}") == change.text
-  }
-}
-
-test "an edit in place reaches the panels, or else stays in the sheet" with scenarios {
-  set_time_limit(120s)
-  with_sample(() => {
-    change = each(InPlaceEdit.all)
-    _ = cut_with_pause(() => on_machine(() => change.make()))
-    expect_not_ignored(change)
-  })
-}
-
-// A station that saves by renaming leaves files whose inodes were already linked, as plain records.
-test "an inspection that's renamed into place at any moment isn't taken for records"
-    with scenarios {
-  set_time_limit(120s)
-  with_sample(() => {
-    write_file("sheets/G1/station.tmp", station_json())
-    write_file("sheets/G1/defects.tmp", header + ",60,40,1,20\n")
-    _ = cut_with_pause(() => on_machine(() => {
-      if io.exists("sheets/G1/station.tmp") and io.exists("sheets/G1/defects.tmp") {
-        io.rename("sheets/G1/station.tmp", "sheets/G1/station.json")
-        io.rename("sheets/G1/defects.tmp", "sheets/G1/defects.csv")
-        io.save("renamed", "")
-      }
-    }))
-
-    outcome = run_command(cut_sample)
-    if not names_in(".").has("renamed") {
-      expect outcome.exit_code == 0
-    } else if outcome.exit_code == 0 {
-      expect text_of("panels/G1/G1-B/defects.csv") == header + ",9,40,1,20\n"
-    } else {
-      expect outcome.exit_code == 1
-        and ["defects.csv", "station.json"].all(name => names_in("sheets/G1").has(name))
-    }
-  })
-}
-
-test "whatever fails, another run finishes the cut of a sheet that has a format" with scenarios {
-  set_time_limit(120s)
-  with_formatted_sample(plain => {
-    _ = simulate(() => run_command(cut_sample))
-    if each(true, false) { power_loss() }
-
-    expect run_command(cut_sample).exit_code == 0
-    expect names_in("sheets").is_empty() and texts("panels", outside: history) == plain
-    expect text_of("panels/G1/offcuts/cut-from/G1/aoi/defects.csv") == sample_table
-  })
-}
-
-test "whatever fails, a broken panel gets no folder, and the same command finishes the cut"
-    with scenarios {
-  set_time_limit(120s)
-  with_sample(() => {
-    command = broken_flags(each("G1-A", "G1-A G1-B").words().list()) + cut_sample
-    expect run_command(command.replace("panels", "calm")).exit_code == 0
-    write_sheet("sheets/G1")
-
-    _ = simulate(() => run_command(command))
-    if each(true, false) { power_loss() }
-    expect not entries_in("panels").any(entry => entry.name.contains("G1-A"))
-    everything =
-      texts("sheets", outside: drafts).values() + texts("panels", outside: drafts).values()
-    for (_, text) in samples.usual.files() { expect everything.has(text) }
-
-    expect run_command(command).exit_code == 0
-    power_loss()
-    expect names_in("sheets").is_empty() and texts("panels") == texts("calm")
   })
 }
 
