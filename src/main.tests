@@ -20,14 +20,17 @@ test "a wrong command line or layout exits with 2" with scenarios {
 
     expect_refusal(`--share "" ` + cut_sample, "can't be empty", exit_code: 2)
 
-    write_file("layout.json", samples.usual.layout.replace("51", "48"))
+    by_a_corner = layout_json(100, 60, [piece("A", 0, 0, 49, 50), piece("B", 48, 49, 10, 10)])
+    write_file("layout.json", each(samples.usual.layout.replace("51", "48"), by_a_corner))
     expect_refusal(cut_sample, "panels A and B overlap", exit_code: 2)
   })
 }
 
 test "a sheet can't be its own new home" with scenarios {
   with_sample(() => {
-    for into in ["sheets", "panels/../sheets/", "sheets/G1", "sheets/G1/aoi/new"] {
+    for into in [
+      "sheets", "panels/../sheets/", "sheets/G1", "sheets/G1/panels", "sheets/G1/aoi/new",
+    ] {
       expect_refusal("--layout layout.json --from sheets --into {into} G1", "apart", exit_code: 2)
     }
 

@@ -2,14 +2,15 @@
 import file_details
 import io
 import system { FakeDisk }
-import ./sample_json { glass_json, layout_json, piece, station_json }
+import ./sample_json { glass_json, layout_json, panels_member, piece, station_json }
 
 pub const header: Text = "picture,x,y,width,height\n"
 
-// A sheet that has one inspection, in aoi/, and a layout to cut it by.
+// A sheet that has at most one inspection, and a layout to cut it by.
 pub data Sample {
   layout: Text,
   glass: Text,
+  prefix: Text? = "aoi/",  // where the inspection is, or none to leave it out
   station: Text,
   table: Text,
   pictures: List<Text> = [],  // beside the table
@@ -18,12 +19,14 @@ pub data Sample {
 
 // Returns the path and the text of each file in the sheet. A picture or a record holds its name.
 pub fn Sample.files(self) -> List<(Text, Text)> {
-  descriptions: List<(Text, Text)> = [
-    ("glass.json", @glass),
-    ("aoi/station.json", @station),
-    ("aoi/defects.csv", @table),
-  ]
-  descriptions + @pictures.map(name => ("aoi/{name}", name)) + @records.map(name => (name, name))
+  var files: List<(Text, Text)> = [("glass.json", @glass)]
+  if @prefix is some(prefix) {
+    files.push(("{prefix}station.json", @station))
+    files.push(("{prefix}defects.csv", @table))
+    for name in @pictures { files.push((prefix + name, name)) }
+  }
+
+  files + @records.map(name => (name, name))
 }
 
 // Returns a sheet that was held upright and found clean, with a layout of these pieces.
@@ -57,6 +60,15 @@ pub const plain = Sample {
   table: header + "a.png,10,10,2,2\nb.png,60,10,2,2\n",
   pictures: ["a.png", "b.png"],
 }
+
+// This one is clean, and its upside-down right half is cut again.
+pub const nested = blank(100, 60, [
+  piece("A", 0, 0, 49, 50),
+  piece("B", 51, 0, 49, 50, [
+    `"rotation":180`,
+    panels_member([piece("1", 0, 0, 20, 50), piece("2", 25, 0, 24, 50)]),
+  ]),
+])
 
 const example_layout: Str = embed "../example/layout.json"
 const example_glass: Str = embed "../example/sheets/G1/glass.json"

@@ -66,6 +66,33 @@ test "a symbolic link is refused" {
   expect complaint() == `"sheets/G1/latest": it isn't a regular file or a folder`
 }
 
+// These are in the order that they're noticed. Each is a file, its bytes and part of the complaint.
+const mistakes: List<(Text, List<u8>, Text)> = [
+  ("z/DEFECTS.CSV", [], `z/DEFECTS.CSV": its name has to be in lowercase`),
+  ("a/station.json", [0xff], `a/station.json": it isn't UTF-8`),
+  ("b/defects.csv", [0xff], `b/defects.csv": it doesn't end in a line break`),
+  ("glass.json", concat([`{"width": 100}`]), `glass.json": "height": is needed`),
+  ("c/station.json", concat([`{"tableFormat": 1}`]), `c/station.json": the member tableFormat`),
+  ("c/defects.csv", concat(["\"a\nb\"\n"]), `c/defects.csv": line 1: a cell can't hold`),
+  ("d/station.json", concat([`{"rotation": 0}`]), `d/station.json": "flipped": is needed`),
+  ("e/station.json", concat([`{"tableFormat": 1}`]), `e/station.json": the member tableFormat`),
+  ("f/defects.csv", concat([samples.header, "gone.png,0,0,1,1\n"]), `f/gone.png": it's listed`),
+  ("a/stray.png", [], `a/stray.png": no row names`),
+]
+
+test "a sheet that has several mistakes is refused for the first" {
+  for prefix in "abcdef".chars {
+    Fs.write_file("sheets/G1/{prefix}/station.json", station_json())
+    Fs.write_file("sheets/G1/{prefix}/defects.csv", samples.header)
+  }
+
+  sheet = io.Folder.open_to_edit("sheets/G1")
+  sheet.make_folders("z")
+  made = mistakes[each(0..mistakes.size)..]
+  for (path, bytes, _) in made { sheet.save(path, bytes) }
+  expect complaint().contains(made[0].2)
+}
+
 test "a description that's rewritten at the same size and time counts as a change" {
   (name, text) = each(
     ("aoi/defects.csv", samples.usual.table.replace("38,10", "38,80")),

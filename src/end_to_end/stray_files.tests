@@ -3,7 +3,7 @@ import io
 import sim
 import server/scenarios { run_command, write_file }
 import ../sample_json { glass_json, layout_json, piece, station_json }
-import ../samples { header }
+import ../samples { Sample, header }
 import ./helpers {
   cut_sample, entries_in, expect_refusal, history, inodes, names_in, on_machine, options,
   run_with_preview, text_of, with_sample, write_sheet,
@@ -220,5 +220,24 @@ test "a glass.json in a subfolder is refused in any letter case" (
       place.prefix + (if has_stem { "old-" } else { "" }) + with_capitals("glass.json", capitals)
     write_file("sheets/G1/{path}", glass_json(100, 60))
     expect_cut_unless(if has_stem or place is :top or place.is_ignored { [] } else { [path] })
+  })
+}
+
+test "nothing in the sheet's own cut-from is refused" with scenarios {
+  with_sample(Sample { ..samples.nested, prefix: none }, () => {
+    old_sheet = "sheets/G1/cut-from/G0"
+    write_file("{old_sheet}/glass.json", glass_json(100, 60))
+    write_file("{old_sheet}/aoi/defects.csv", header + ",1,1,1,\"1\n1\"")
+    write_file("{old_sheet}/aoi/STATION.JSON", station_json())
+    write_file("{old_sheet}/old.png", "old")
+
+    outcome = run_command(cut_sample)
+    expect outcome.exit_code == 0
+    expect outcome.stdout.lines() == [
+      "G1/G1-A: 0 defects, 0 pictures, 5 shared records",
+      "G1/G1-B-1: 0 defects, 0 pictures, 5 shared records",
+      "G1/G1-B-2: 0 defects, 0 pictures, 5 shared records",
+      "G1/offcuts: 0 defects, 0 pictures, 5 shared records",
+    ]
   })
 }

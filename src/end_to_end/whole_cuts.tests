@@ -2,11 +2,12 @@
 import file_details
 import io
 import server/scenarios { CommandResult, main_host, run_command, write_file }
-import ../sample_json { glass_json }
-import ../samples { header }
+import ../geometry { Pose }
+import ../sample_json { glass_json, station_json }
+import ../samples { Sample, header }
 import ./helpers {
-  cut_panel, cut_sample, expect_refusal, inodes, names_in, on_machine, options, prepare_second_cut,
-  sample_report, text_of, with_sample, write_sheet,
+  cut_panel, cut_sample, entries_in, expect_refusal, inodes, names_in, on_machine, options,
+  prepare_second_cut, sample_report, text_of, with_sample, write_sheet,
 }
 
 test "a sheet is cut into panels that share its files" with scenarios {
@@ -33,6 +34,40 @@ test "a folder of one defect's pictures only goes where they do" with scenarios 
     expect run_command(cut_sample).exit_code == 0
     expect names_in("panels/G1/G1-A/aoi/0004") == ["top.png"]
     expect names_in("panels/G1/G1-B/aoi") == ["defects.csv", "scratch.png", "station.json"]
+  })
+}
+
+test "a turned and flipped inspection at the top of a sheet is divided by two cuts, just once"
+    with scenarios {
+  sample = Sample {
+    ..samples.nested,
+    prefix: "",
+    station: station_json(Pose { rotation: 270, flipped: true }),
+    table: header + "p.png,10,10,2,2\np.png,5,90,2,3\nq.png,10,75,4,5\nclose/r.raw,48,60,6,2\n",
+    pictures: ["p.png", "q.png", "close/r.raw"],
+  }
+
+  with_sample(sample, has_into: false, () => {
+    outcome = run_command(cut_sample)
+    expect outcome.exit_code == 0
+      and outcome.stdout.lines() == [
+        "G1/G1-A: 1 defect, 1 picture, 3 shared records",
+        "G1/G1-B-1: 1 defect, 1 picture, 3 shared records",
+        "G1/G1-B-2: 1 defect, 1 picture, 3 shared records",
+        "G1/offcuts: 1 defect, 1 picture, 3 shared records",
+      ]
+    expect text_of("panels/G1/G1-B-1/defects.csv") == header + "p.png,7,43,3,2\n"
+
+    write_file("sheets/G1/late.log", "late")
+    expect_refusal(cut_sample, `"sheets/G1/late.log": it has no new home`)
+    write_file("sheets/G1/glass.json", sample.glass)
+    expect_refusal(cut_sample, "it doesn't match this sheet and layout")
+  })
+}
+
+test "a dry run refuses a listed picture that's missing" with scenarios {
+  with_sample(Sample { ..samples.nested, table: header + "gone.png,10,10,2,2\n" }, () => {
+    expect_refusal("-n {cut_sample}", `"sheets/G1/aoi/gone.png": it's listed as a picture`)
   })
 }
 
@@ -104,6 +139,23 @@ test "one sheet's trouble doesn't stop the next" with scenarios {
     outcome = run_command("{options} G0 G1")
     expect outcome.stderr == "cutsheet: G0: \"sheets/G0\": no such file or folder\n"
     expect outcome.exit_code == 1 and names_in("panels") == ["G1"]
+  })
+}
+
+test "a sheet whose width and height are swapped doesn't stop the next" with scenarios {
+  uninspected = Sample { ..samples.nested, prefix: none }
+  with_sample(Sample { ..uninspected, glass: glass_json(60, 100) }, () => {
+    write_sheet("sheets/G2", uninspected)
+    before = entries_in("sheets/G1")
+    outcome = run_command("{options} G1 G2")
+    expect outcome.exit_code == 1 and outcome.stderr.contains("G1/glass.json")
+    expect outcome.stdout.lines() == [
+      "G2/G2-A: 0 defects, 0 pictures, 1 shared record",
+      "G2/G2-B-1: 0 defects, 0 pictures, 1 shared record",
+      "G2/G2-B-2: 0 defects, 0 pictures, 1 shared record",
+      "G2/offcuts: 0 defects, 0 pictures, 1 shared record",
+    ]
+    expect entries_in("sheets/G1") == before
   })
 }
 
