@@ -5,7 +5,9 @@ import ./layouts { Layout }
 import ./plans { Plan }
 import ./publishing
 import ./retiring
-import ./sheets { Descriptions, Ending, Sheet, glass_file, list_tree, refusal }
+import ./sheets { Descriptions, Ending, Sheet, glass_file }
+import ./refusals
+import ./trees
 
 pub type Outcome = cut(Plan) | already_cut
 
@@ -96,7 +98,7 @@ pub fn cut(
   // This keeps out a run with another `into`, and lets a station hold the sheet.
   source = from.subfolder(name)
   _hold = source.lock(wait: 0s) catch io.Error { reason: :busy, .. } {
-    fail refusal(from, name, "another program has it locked")
+    fail refusals.refusal(from, name, "another program has it locked")
   }
 
   // A sheet that no station has written to has no glass.json either.
@@ -138,7 +140,7 @@ fn recover_descriptions(
   published: io.Folder,
   name: Str,
 ) -> Map<Text, Text> {
-  left = list_tree(source)
+  left = trees.list_tree(source)
   if not left.any(entry => sheets.describes_inspection(entry) or entry.name == retiring.aside) {
     return Map()
   }
@@ -146,7 +148,7 @@ fn recover_descriptions(
   history = published.subfolder("{plans.offcuts}/{plans.history_of(name)}")
 
   // An earlier version may have cut by what's now refused, and it's too late to refuse its cut.
-  descriptions = Descriptions.read(history, list_tree(history), is_strict: false)
+  descriptions = Descriptions.read(history, trees.list_tree(history), is_strict: false)
   publishing.check_descriptions(plans.new_folders(name, descriptions, layout.panels), published)
   descriptions.texts
 }
@@ -164,7 +166,11 @@ fn plan_for(sheet: Sheet, layout: Layout, source: io.Folder) -> Plan {
 
   extent = sheet.descriptions.extent
   if extent != layout.extent {
-    fail refusal(source, glass_file, "it's {extent}, but the layout is for {layout.extent}")
+    fail refusals.refusal(
+      source,
+      glass_file,
+      "it's {extent}, but the layout is for {layout.extent}",
+    )
   }
 
   Plan(sheet, layout.panels)

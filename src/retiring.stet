@@ -5,7 +5,9 @@ import file_details
 import io
 import unix { FileControl }
 import ./plans { history_of }
-import ./sheets { being_written, changed, glass_file, list_tree, parents_of, refusal }
+import ./sheets { glass_file }
+import ./refusals
+import ./trees
 
 // A file's device and inode, which all of its hard links share.
 type Identity = (Int, Int)
@@ -21,7 +23,7 @@ pub const aside = ".cutsheet-removing"
 pub fn check_allowed(source: io.Folder, entries: [io.Entry], from: io.Folder) {
   check_writable(from)
   check_writable(source)
-  for path in parents_of(entries.map(entry => entry.name)) {
+  for path in trees.parents_of(entries.map(entry => entry.name)) {
     check_writable(source.subfolder(path))
   }
 }
@@ -59,7 +61,7 @@ pub fn retire(
 
   // **A sheet stays whole** unless every one of its files can go.
   claim before remove_file {
-    any list_tree(folder) returned entries {
+    any trees.list_tree(folder) returned entries {
       folder.name == source.name and every entry in entries {
         entry.stat.kind is :folder or reason_to_stay(path: entry.name) returned none
       }
@@ -80,13 +82,13 @@ pub fn retire(
   ]
 
   homes = durable_homes(into, name)
-  entries = list_tree(source)
+  entries = trees.list_tree(source)
   files = entries.filter(entry => entry.stat.kind is not :folder).map(entry => entry.name)
   for at, path in files {
     invariant every checked in files[..at] { reason_to_stay(path: checked) returned none }
 
     if reason_to_stay(source, path, path, homes, cut_by.get(path)) is some(reason) {
-      fail refusal(source, path, reason)
+      fail refusals.refusal(source, path, reason)
     }
   }
 
@@ -95,7 +97,7 @@ pub fn retire(
   // A table that was out of the sheet when `cut_by` was recovered may have come back edited.
   for entry in entries {
     if sheets.describes_inspection(entry) and not cut_by.has(entry.name) {
-      fail refusal(source, entry.name, changed)
+      fail refusals.refusal(source, entry.name, refusals.changed)
     }
   }
 
@@ -118,7 +120,11 @@ pub fn retire(
   }
 
   if not from.remove_folder_if_empty(name) {
-    fail refusal(from, name, "something arrived while it was being retired, and is still there")
+    fail refusals.refusal(
+      from,
+      name,
+      "something arrived while it was being retired, and is still there",
+    )
   }
 }
 
@@ -126,7 +132,7 @@ pub fn retire(
 fn durable_homes(into: io.Folder, name: Str) -> Set<Home> {
   // They're listed first, so that the syncs cover them all, and the folder's own name.
   claim if succeeds {
-    after list_tree returned _ {
+    after trees.list_tree returned _ {
       (any io.Folder.sync_tree(parent, path) returned _ {
         parent.name == into.name and path == name
       }) and any io.Folder.sync(parent, path) returned _ { parent.name == into.name and path == "" }
@@ -135,7 +141,7 @@ fn durable_homes(into: io.Folder, name: Str) -> Set<Home> {
 
   claim if succeeds {
     any io.Folder.subfolder(parent, path) returned published {
-      parent.name == into.name and path == name and any list_tree(folder) returned entries {
+      parent.name == into.name and path == name and any trees.list_tree(folder) returned entries {
         folder.name == published.name and every home in result {
           any entry in entries { is_home(entry, home, name) }
         }
@@ -143,7 +149,7 @@ fn durable_homes(into: io.Folder, name: Str) -> Set<Home> {
     }
   }
 
-  entries = list_tree(into.subfolder(name))
+  entries = trees.list_tree(into.subfolder(name))
   into.sync_tree(name)
   into.sync()
 
@@ -216,8 +222,8 @@ fn reason_to_stay(
 
   if not has_home(source, path, original, homes) { return "it has no new home" }
   text = try cut_by
-  if source.is_open_for_writing(path) == true { return being_written }
-  if source.read(path) != text.bytes { changed } else { none }
+  if source.is_open_for_writing(path) == true { return refusals.being_written }
+  if source.read(path) != text.bytes { refusals.changed } else { none }
 }
 
 // A station could replace or edit the file between a check and a removal, so it's renamed first.
@@ -241,7 +247,7 @@ fn remove_aside(source: io.Folder, path: Str, homes: Set<Home>, cut_by: Map<Text
 
   if reason_to_stay(source, aside, path, homes, cut_by.get(path)) is some(reason) {
     source.rename_new(aside, path)
-    fail refusal(source, path, reason)
+    fail refusals.refusal(source, path, reason)
   }
 
   source.remove(aside, durable: false)

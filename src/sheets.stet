@@ -1,10 +1,11 @@
 // Reads a sheet's folder, and sorts its files into descriptions, pictures and shared records.
-import error
 import io
 import json { Json }
 import ./geometry { Extent, Length, Placement, Pose, Rotation }
 import ./inspections { Inspection, check_one_line_per_row, has_one_line_per_row, is_picture_of }
 import ./table_formats { TableFormat, check_spelling }
+import ./refusals
+import ./trees
 
 pub const glass_file = "glass.json"
 pub const station_file = "station.json"
@@ -20,9 +21,6 @@ const picture_suffixes: List<Text> = [
 
 // The end of a path, by which the user asks to share a picture that no row names.
 pub type Ending = Text where not it.is_empty(), "can't be empty"
-
-pub const being_written: LogLine = "another program has it open for writing"
-pub const changed: LogLine = "it changed while it was being cut"
 
 pub data GlassFile { width: Length, height: Length }
 pub GlassFile is Json
@@ -104,24 +102,6 @@ fn file_name(path: Str) -> Str { path.cut_last('/').1 else path }
 
 pub fn is_history(path: Str) -> Bool { path.starts_with("{history_folder}/") }
 
-// Lists everything below a folder, sorted by path.
-pub fn list_tree(folder: io.Folder) -> List<io.Entry> { folder.walk(enter: _ => true) }
-
-// Returns the subfolders that directly hold these paths.
-pub fn parents_of(paths: [Text]) -> Set<Text> {
-  var parents = Set<Text>()
-  for path in paths {
-    if path.cut_last('/') is (parent, some(_)) { parents.add(parent) }
-  }
-
-  parents
-}
-
-// Returns a failure that's about one path in a folder.
-pub fn refusal(folder: io.Folder, path: Str, reason: LogLine) -> error.Error {
-  error.other("{folder.name_of(path)}: {reason}")
-}
-
 pub fn Sheet.read(folder: io.Folder, name: Str, share: [Ending]) -> Sheet {
   claim if succeeds { result.name == name }
   claim if succeeds {
@@ -129,17 +109,17 @@ pub fn Sheet.read(folder: io.Folder, name: Str, share: [Ending]) -> Sheet {
   }
 
   claim if succeeds {
-    any list_tree(listed) returned entries {
+    any trees.list_tree(listed) returned entries {
       listed.name == folder.name and entries == result.entries
     }
   }
 
-  entries = list_tree(folder)
+  entries = trees.list_tree(folder)
   files = regular_files(folder, entries)
 
   // This comes first, since a misnamed inspection or another sheet's may not even be readable.
   for path in files {
-    if name_problem(path) is some(reason) { fail refusal(folder, path, reason) }
+    if name_problem(path) is some(reason) { fail refusals.refusal(folder, path, reason) }
   }
 
   descriptions = Descriptions.read(folder, entries)
@@ -147,13 +127,17 @@ pub fn Sheet.read(folder: io.Folder, name: Str, share: [Ending]) -> Sheet {
   pictures = descriptions.pictures()
   for picture in pictures {
     if not files.has(picture) or descriptions.texts.has(picture) {
-      fail refusal(folder, picture, "it's listed as a picture, but there's no such picture")
+      fail refusals.refusal(
+        folder,
+        picture,
+        "it's listed as a picture, but there's no such picture",
+      )
     }
   }
 
   records = files.keys().filter(path => not descriptions.texts.has(path) and not pictures.has(path))
   if records.first_where(path => is_stray_picture(path, share)) is some(path) {
-    fail refusal(folder, path, "no row names this picture, and no --share matches it")
+    fail refusals.refusal(folder, path, "no row names this picture, and no --share matches it")
   }
 
   Sheet { name, entries, descriptions, records }
@@ -259,7 +243,7 @@ fn read_description(folder: io.Folder, path: Str, is_strict: Bool) -> Text {
 
   // This goes by the bytes, since a table may be cut short in the middle of a character.
   if is_strict and path.ends_with(defects_file) and not bytes.ends_with("\n") {
-    fail refusal(folder, path, "it doesn't end in a line break, so it may be cut short")
+    fail refusals.refusal(folder, path, "it doesn't end in a line break, so it may be cut short")
   }
 
   bytes.into_text() else fail folder.error(path, :not_utf8)
@@ -270,14 +254,14 @@ pub fn Sheet.check_settled(self, folder: io.Folder) {
   for entry in @entries {
     // Linux only tells a file's owner or root, and only on a local disk.
     if folder.is_open_for_writing(entry.name) == true {
-      fail refusal(folder, entry.name, being_written)
+      fail refusals.refusal(folder, entry.name, refusals.being_written)
     }
   }
 
   // A rewrite can keep a file's size and time, so the descriptions are read again too.
-  if list_tree(folder) != @entries { fail refusal(folder, "", changed) }
+  if trees.list_tree(folder) != @entries { fail refusals.refusal(folder, "", refusals.changed) }
   for path, text in @descriptions.texts {
-    if folder.read(path) != text.bytes { fail refusal(folder, path, changed) }
+    if folder.read(path) != text.bytes { fail refusals.refusal(folder, path, refusals.changed) }
   }
 }
 
@@ -298,7 +282,7 @@ fn regular_files(folder: io.Folder, entries: [io.Entry]) -> Set<Text> {
     match entry.stat.kind {
       :file => files.add(entry.name)
       :folder => {}
-      else => fail refusal(folder, entry.name, "it isn't a regular file or a folder")
+      else => fail refusals.refusal(folder, entry.name, "it isn't a regular file or a folder")
     }
   }
 
@@ -343,7 +327,7 @@ fn parse_inspection(
   claim if succeeds { is_parsed_from(result, texts, prefix, extent) }
 
   station = parse_as(folder, texts, prefix + station_file, text => json.decode<StationFile>(text))
-  format = station.format() catch e { fail refusal(folder, prefix + station_file, "{e}") }
+  format = station.format() catch e { fail refusals.refusal(folder, prefix + station_file, "{e}") }
   held = Placement.at_origin(extent, Pose { rotation: station.rotation, flipped: station.flipped })
   parse_as(folder, texts, prefix + defects_file, text => Inspection.parse(text, held, format))
 }
@@ -356,5 +340,5 @@ fn parse_as<T: Owned, E: Shown>(
   parse: fn(Str) -> T fails E,
 ) -> T {
   text = texts.get(path) else fail folder.error(path, :missing)
-  parse(text) catch e { fail refusal(folder, path, "{e}") }
+  parse(text) catch e { fail refusals.refusal(folder, path, "{e}") }
 }
