@@ -1,13 +1,14 @@
 // The steps of cutting one sheet, in order.
 import io
 import unix { FileControl }
+import ./file_names { Ending, describes_inspection, glass_file, history_of, may_be_shared }
 import ./layouts { Layout }
 import ./plans { Plan }
 import ./publishing
+import ./refusals { refusal }
 import ./retiring
-import ./sheets { Descriptions, Ending, Sheet, glass_file }
-import ./refusals
-import ./trees
+import ./sheets { Descriptions, Sheet }
+import ./trees { list_tree }
 
 pub type Outcome = cut(Plan) | already_cut
 
@@ -22,7 +23,7 @@ pub fn cut(
 ) -> Outcome {
   // **No picture goes astray.** A folder gets one for its own defects, or because it was asked for.
   claim before publishing.publish(plan) {
-    every link in plan.shared { sheets.may_be_shared(link.to, share) }
+    every link in plan.shared { may_be_shared(link.to, share) }
   }
 
   // **Only the layout's panels get folders,** along with the offcuts.
@@ -98,7 +99,7 @@ pub fn cut(
   // This keeps out a run with another `into`, and lets a station hold the sheet.
   source = from.subfolder(name)
   _hold = source.lock(wait: 0s) catch io.Error { reason: :busy, .. } {
-    fail refusals.refusal(from, name, "another program has it locked")
+    fail refusal(from, name, "another program has it locked")
   }
 
   // A sheet that no station has written to has no glass.json either.
@@ -127,7 +128,7 @@ pub fn cut(
 
 // Whether a panel or the offcuts of this sheet are in the folder. The rest may have moved on.
 fn has_part_of(name: Str, folder: io.Folder) -> Bool {
-  original = "{plans.history_of(name)}/{glass_file}"
+  original = "{history_of(name)}/{glass_file}"
   folder.list().any(part => part.stat.kind is :folder and folder.exists("{part.name}/{original}"))
 }
 
@@ -140,15 +141,15 @@ fn recover_descriptions(
   published: io.Folder,
   name: Str,
 ) -> Map<Text, Text> {
-  left = trees.list_tree(source)
-  if not left.any(entry => sheets.describes_inspection(entry) or entry.name == retiring.aside) {
+  left = list_tree(source)
+  if not left.any(entry => describes_inspection(entry) or entry.name == retiring.aside) {
     return Map()
   }
 
-  history = published.subfolder("{plans.offcuts}/{plans.history_of(name)}")
+  history = published.subfolder("{plans.offcuts}/{history_of(name)}")
 
   // An earlier version may have cut by what's now refused, and it's too late to refuse its cut.
-  descriptions = Descriptions.read(history, trees.list_tree(history), is_strict: false)
+  descriptions = Descriptions.read(history, list_tree(history), is_strict: false)
   publishing.check_descriptions(plans.new_folders(name, descriptions, layout.panels), published)
   descriptions.texts
 }
@@ -166,11 +167,7 @@ fn plan_for(sheet: Sheet, layout: Layout, source: io.Folder) -> Plan {
 
   extent = sheet.descriptions.extent
   if extent != layout.extent {
-    fail refusals.refusal(
-      source,
-      glass_file,
-      "it's {extent}, but the layout is for {layout.extent}",
-    )
+    fail refusal(source, glass_file, "it's {extent}, but the layout is for {layout.extent}")
   }
 
   Plan(sheet, layout.panels)

@@ -9,7 +9,6 @@ import ./breakage { BrokenPanels }
 import ./geometry { Pose }
 import ./sample_json { glass_json, layout_json, panels_member, piece, pose_members, station_json }
 import ./sheets { GlassFile }
-import ./trees
 
 with Fs, Disk, FileInfo, FileControl = FakeDisk.new()
 
@@ -97,7 +96,7 @@ fn Glass.part(self, name: Str, grid: Grid, keep: fn(Flaw) -> Bool) -> Glass {
 }
 
 fn inodes_in(folder: io.Folder) -> Map<Text, Int> {
-  files = trees.list_tree(folder).filter(entry => entry.stat.kind is :file)
+  files = list_tree(folder).filter(entry => entry.stat.kind is :file)
   Map.of(files, entry => (entry.name, entry.stat.inode))
 }
 
@@ -131,8 +130,7 @@ fn expect_glass(folder: io.Folder, glass: Glass, is_panel: Bool, originals: Map<
   for path in linked { expect found.get(path) == originals.get(path) }
 
   // The sheet's empty folders are kept, and the cut makes no more of them.
-  folders =
-    trees.list_tree(folder).filter(entry => entry.stat.kind is :folder).map(entry => entry.name)
+  folders = list_tree(folder).filter(entry => entry.stat.kind is :folder).map(entry => entry.name)
   expect folders.filter(path => folder.list_names(path).is_empty()) == glass.empty_folders.sorted()
 }
 
@@ -356,7 +354,7 @@ fn in_any_format(edit rng: Rng, plain: Str, view: Grid) -> (Text, Text) {
 // Gives the folder and all that's in it any mode that lets it be cut. Returns those by their paths.
 fn set_any_modes(edit rng: Rng, folder: io.Folder) -> Map<Text, Int> {
   var modes: Map<Text, Int> = Map.of_pairs([("", 0o700 | rng.below(0o10000))])
-  for entry in trees.list_tree(folder) {
+  for entry in list_tree(folder) {
     needed = if entry.stat.kind is :folder { 0o700 } else { 0o400 }
     modes[entry.name] = needed | rng.below(0o10000)
   }
@@ -370,7 +368,7 @@ fn set_any_modes(edit rng: Rng, folder: io.Folder) -> Map<Text, Int> {
 // Expects just the right mode on all that was cut from the sheet `name`, which had these `modes`.
 fn expect_modes(published: io.Folder, name: Str, modes: Map<Text, Int>, umask: Int) {
   expect file_details.metadata_of(published).mode == 0o777 & ~umask & (0o700 | modes[""])
-  for entry in trees.list_tree(published) {
+  for entry in list_tree(published) {
     path = entry.name.cut('/').1 else ""
     is_for_sheet = path == "cut-from/{name}" or (path == "cut-from" and not modes.has(path))
     original = modes[if is_for_sheet { "" } else { path.trim_prefix("cut-from/{name}/") }]

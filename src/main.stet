@@ -6,10 +6,10 @@ import io
 import system
 import ./breakage { BrokenPanels, full_name }
 import ./cutting { Outcome }
+import ./file_names { Ending }
 import ./layouts { Layout, Panel }
 import ./plans { Plan, folder_name, offcuts }
 import ./publishing { draft_of }
-import ./sheets { Ending }
 
 // Divides each glass sheet's inspection folder into folders for the panels that are cut from it.
 data Options {

@@ -4,12 +4,12 @@ import file_details
 import json
 import shlex
 import server/scenarios { CommandResult, run_command, write_file }
-import ./sample_json { layout_json, piece }
-import ./samples
 import ./end_to_end/helpers {
   cut_sample, example_report, expect_refusal, names_in, on_machine, options, text_of, texts,
   with_sample, write_sheet,
 }
+import ./sample_json { layout_json, piece }
+import ./samples
 
 test "a wrong command line or layout exits with 2" with scenarios {
   with_sample(() => {

@@ -2,14 +2,14 @@
 import json { Json }
 import system
 import ./dividing { spoils }
+import ./file_names {
+  defects_file, glass_file, history_folder, history_of, is_history, station_file,
+}
 import ./geometry { Length, Placement }
 import ./inspections { Defect, Inspection, is_picture_of }
 import ./layouts { Panel }
-import ./sheets {
-  Descriptions, Sheet, StationFile, defects_file, glass_file, history_folder, is_history,
-  is_picture, station_file,
-}
-import ./trees
+import ./sheets { Descriptions, Sheet, StationFile, is_picture }
+import ./trees { parents_of }
 
 // A hard link, from a path in the sheet's folder to one in a new folder.
 pub data Link { from: Text, to: Text }
@@ -51,9 +51,6 @@ pub fn folder_name(sheet_name: Str, panel: Panel) -> Text {
   "{sheet_name}-{system.decode_file_name(panel.name)}"
 }
 
-// Returns the folder, in each new one, that keeps the descriptions of the sheet with this name.
-pub fn history_of(sheet_name: Str) -> Text { "{history_folder}/{sheet_name}" }
-
 pub fn Plan.new(sheet: Sheet, panels: [Panel]) -> Plan {
   // **Every file has a home.** It's linked into every folder, or is a picture of at least one.
   claim every entry in sheet.entries {
@@ -84,7 +81,7 @@ pub fn Plan.new(sheet: Sheet, panels: [Panel]) -> Plan {
   shared = sheet.records.map(path => Link { from: path, to: path })
     + sheet.descriptions.texts.keys().map(path => Link { from: path, to: "{history}/{path}" })
 
-  parents = trees.parents_of(sheet.entries.map(entry => entry.name))
+  parents = parents_of(sheet.entries.map(entry => entry.name))
   empty_folders = sheet.entries
     .filter(entry => entry.stat.kind is :folder and not parents.has(entry.name))
     .map(entry => entry.name)
@@ -98,7 +95,7 @@ fn history_originals(sheet: Sheet) -> Map<Text, Originals> {
   history = history_of(sheet.name)
   var originals = Map<Text, Originals>()
   for path in [history_folder, history] { originals[path] = [whole_sheet] }
-  for path in with_ancestors(trees.parents_of(sheet.descriptions.texts.keys()).keys()) {
+  for path in with_ancestors(parents_of(sheet.descriptions.texts.keys()).keys()) {
     originals["{history}/{path}"] = [path]
   }
 
@@ -120,7 +117,7 @@ pub fn Plan.originals_of(self, subfolder: Str) -> Originals {
 // Returns every subfolder to make in a new folder, with each after the one that holds it. It
 // doesn't get all of the sheet's, since a station may make one for each defect.
 pub fn Plan.subfolders(self, folder: NewFolder) -> List<Text> {
-  with_ancestors(@empty_folders + trees.parents_of(@files(folder)).keys())
+  with_ancestors(@empty_folders + parents_of(@files(folder)).keys())
 }
 
 // Returns these folders and all that are above them, with each after the one that holds it.

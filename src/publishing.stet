@@ -4,9 +4,8 @@ import io
 import system
 import unix { FileControl }
 import ./plans { Link, NewFolder, Originals, Plan, whole_sheet }
-import ./sheets
-import ./refusals
-import ./trees
+import ./refusals { refusal }
+import ./trees { list_tree }
 
 const mismatch: LogLine = "it doesn't match this sheet and layout"
 
@@ -181,17 +180,17 @@ pub fn check_published(plan: Plan, source: io.Folder, published: io.Folder) {
   }
 
   if Set.of(published.list_names()) != Set.of(plan.folders.map(folder => folder.name)) {
-    fail refusals.refusal(published, "", mismatch)
+    fail refusal(published, "", mismatch)
   }
 
   for folder in plan.folders {
     target = published.subfolder(folder.name)
     for path in plan.subfolders(folder) {
-      if not target.exists(path) { fail refusals.refusal(target, path, mismatch) }
+      if not target.exists(path) { fail refusal(target, path, mismatch) }
     }
 
     for link in plan.links(folder) {
-      if not is_linked(link, source, target) { fail refusals.refusal(target, link.to, mismatch) }
+      if not is_linked(link, source, target) { fail refusal(target, link.to, mismatch) }
     }
 
     // A record or an inspection that the sheet has lost is still in every new folder. Stations may
@@ -204,9 +203,9 @@ pub fn check_published(plan: Plan, source: io.Folder, published: io.Folder) {
 
 fn check_no_other_file(plan: Plan, folder: NewFolder, target: io.Folder) {
   planned = Set.of(plan.files(folder))
-  for entry in trees.list_tree(target) {
+  for entry in list_tree(target) {
     if entry.stat.kind is not :folder and not planned.has(entry.name) {
-      fail refusals.refusal(target, entry.name, mismatch)
+      fail refusal(target, entry.name, mismatch)
     }
   }
 }
@@ -217,7 +216,7 @@ pub fn check_descriptions(folders: [NewFolder], published: io.Folder) {
   for folder in folders {
     target = published.subfolder(folder.name)
     for path, text in folder.descriptions {
-      if target.read(path) != text.bytes { fail refusals.refusal(target, path, mismatch) }
+      if target.read(path) != text.bytes { fail refusal(target, path, mismatch) }
     }
   }
 }

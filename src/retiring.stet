@@ -4,10 +4,9 @@
 import file_details
 import io
 import unix { FileControl }
-import ./plans { history_of }
-import ./sheets { glass_file }
-import ./refusals
-import ./trees
+import ./file_names { describes_inspection, glass_file, history_of }
+import ./refusals { being_written, changed, refusal }
+import ./trees { list_tree, parents_of }
 
 // A file's device and inode, which all of its hard links share.
 type Identity = (Int, Int)
@@ -23,7 +22,7 @@ pub const aside = ".cutsheet-removing"
 pub fn check_allowed(source: io.Folder, entries: [io.Entry], from: io.Folder) {
   check_writable(from)
   check_writable(source)
-  for path in trees.parents_of(entries.map(entry => entry.name)) {
+  for path in parents_of(entries.map(entry => entry.name)) {
     check_writable(source.subfolder(path))
   }
 }
@@ -61,7 +60,7 @@ pub fn retire(
 
   // **A sheet stays whole** unless every one of its files can go.
   claim before remove_file {
-    any trees.list_tree(folder) returned entries {
+    any list_tree(folder) returned entries {
       folder.name == source.name and every entry in entries {
         entry.stat.kind is :folder or reason_to_stay(path: entry.name) returned none
       }
@@ -82,13 +81,13 @@ pub fn retire(
   ]
 
   homes = durable_homes(into, name)
-  entries = trees.list_tree(source)
+  entries = list_tree(source)
   files = entries.filter(entry => entry.stat.kind is not :folder).map(entry => entry.name)
   for at, path in files {
     invariant every checked in files[..at] { reason_to_stay(path: checked) returned none }
 
     if reason_to_stay(source, path, path, homes, cut_by.get(path)) is some(reason) {
-      fail refusals.refusal(source, path, reason)
+      fail refusal(source, path, reason)
     }
   }
 
@@ -96,8 +95,8 @@ pub fn retire(
 
   // A table that was out of the sheet when `cut_by` was recovered may have come back edited.
   for entry in entries {
-    if sheets.describes_inspection(entry) and not cut_by.has(entry.name) {
-      fail refusals.refusal(source, entry.name, refusals.changed)
+    if describes_inspection(entry) and not cut_by.has(entry.name) {
+      fail refusal(source, entry.name, changed)
     }
   }
 
@@ -120,11 +119,7 @@ pub fn retire(
   }
 
   if not from.remove_folder_if_empty(name) {
-    fail refusals.refusal(
-      from,
-      name,
-      "something arrived while it was being retired, and is still there",
-    )
+    fail refusal(from, name, "something arrived while it was being retired, and is still there")
   }
 }
 
@@ -132,7 +127,7 @@ pub fn retire(
 fn durable_homes(into: io.Folder, name: Str) -> Set<Home> {
   // They're listed first, so that the syncs cover them all, and the folder's own name.
   claim if succeeds {
-    after trees.list_tree returned _ {
+    after list_tree returned _ {
       (any io.Folder.sync_tree(parent, path) returned _ {
         parent.name == into.name and path == name
       }) and any io.Folder.sync(parent, path) returned _ { parent.name == into.name and path == "" }
@@ -141,7 +136,7 @@ fn durable_homes(into: io.Folder, name: Str) -> Set<Home> {
 
   claim if succeeds {
     any io.Folder.subfolder(parent, path) returned published {
-      parent.name == into.name and path == name and any trees.list_tree(folder) returned entries {
+      parent.name == into.name and path == name and any list_tree(folder) returned entries {
         folder.name == published.name and every home in result {
           any entry in entries { is_home(entry, home, name) }
         }
@@ -149,7 +144,7 @@ fn durable_homes(into: io.Folder, name: Str) -> Set<Home> {
     }
   }
 
-  entries = trees.list_tree(into.subfolder(name))
+  entries = list_tree(into.subfolder(name))
   into.sync_tree(name)
   into.sync()
 
@@ -222,8 +217,8 @@ fn reason_to_stay(
 
   if not has_home(source, path, original, homes) { return "it has no new home" }
   text = try cut_by
-  if source.is_open_for_writing(path) == true { return refusals.being_written }
-  if source.read(path) != text.bytes { refusals.changed } else { none }
+  if source.is_open_for_writing(path) == true { return being_written }
+  if source.read(path) != text.bytes { changed } else { none }
 }
 
 // A station could replace or edit the file between a check and a removal, so it's renamed first.
@@ -247,7 +242,7 @@ fn remove_aside(source: io.Folder, path: Str, homes: Set<Home>, cut_by: Map<Text
 
   if reason_to_stay(source, aside, path, homes, cut_by.get(path)) is some(reason) {
     source.rename_new(aside, path)
-    fail refusals.refusal(source, path, reason)
+    fail refusal(source, path, reason)
   }
 
   source.remove(aside, durable: false)

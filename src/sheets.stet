@@ -1,26 +1,16 @@
 // Reads a sheet's folder, and sorts its files into descriptions, pictures and shared records.
 import io
 import json { Json }
+import ./file_names {
+  Ending, defects_file, describes_inspection, describes_other_glass, glass_file,
+  has_inspection_name, inspection_prefix, is_history, is_stray_picture, may_be_shared, name_problem,
+  station_file,
+}
 import ./geometry { Extent, Length, Placement, Pose, Rotation }
 import ./inspections { Inspection, check_one_line_per_row, has_one_line_per_row, is_picture_of }
+import ./refusals { being_written, changed, refusal }
 import ./table_formats { TableFormat, check_spelling }
-import ./refusals
-import ./trees
-
-pub const glass_file = "glass.json"
-pub const station_file = "station.json"
-pub const defects_file = "defects.csv"
-
-// A panel keeps the descriptions of the glass that it came from in this folder. They're in other
-// coordinates, so a later cut treats them as plain records.
-pub const history_folder = "cut-from"
-
-const picture_suffixes: List<Text> = [
-  ".png", ".jpg", ".jpeg", ".bmp", ".gif", ".tif", ".tiff", ".pbm", ".pgm", ".ppm",
-]
-
-// The end of a path, by which the user asks to share a picture that no row names.
-pub type Ending = Text where not it.is_empty(), "can't be empty"
+import ./trees { list_tree }
 
 pub data GlassFile { width: Length, height: Length }
 pub GlassFile is Json
@@ -77,31 +67,6 @@ pub spec fn is_picture(path: Str, descriptions: Descriptions) -> Bool {
   }
 }
 
-// Whether a file with this path may go to every panel, given the endings that the user shares.
-pub spec fn may_be_shared(path: Str, share: [Ending]) -> Bool {
-  is_history(path) or not has_picture_name(path) or any ending in share { path.ends_with(ending) }
-}
-
-fn has_picture_name(path: Str) -> Bool {
-  lower = path.lower_ascii()
-  picture_suffixes.any(suffix => lower.ends_with(suffix))
-}
-
-// Whether the file has the name of one of an inspection's, in any letter case.
-fn has_inspection_name(path: Str) -> Bool {
-  name = file_name(path)
-  name.equals_no_case_ascii(station_file) or name.equals_no_case_ascii(defects_file)
-}
-
-// Whether the file is a glass.json in a subfolder, in any letter case.
-fn describes_other_glass(path: Str) -> Bool {
-  path.has('/') and file_name(path).equals_no_case_ascii(glass_file)
-}
-
-fn file_name(path: Str) -> Str { path.cut_last('/').1 else path }
-
-pub fn is_history(path: Str) -> Bool { path.starts_with("{history_folder}/") }
-
 pub fn Sheet.read(folder: io.Folder, name: Str, share: [Ending]) -> Sheet {
   claim if succeeds { result.name == name }
   claim if succeeds {
@@ -109,17 +74,17 @@ pub fn Sheet.read(folder: io.Folder, name: Str, share: [Ending]) -> Sheet {
   }
 
   claim if succeeds {
-    any trees.list_tree(listed) returned entries {
+    any list_tree(listed) returned entries {
       listed.name == folder.name and entries == result.entries
     }
   }
 
-  entries = trees.list_tree(folder)
+  entries = list_tree(folder)
   files = regular_files(folder, entries)
 
   // This comes first, since a misnamed inspection or another sheet's may not even be readable.
   for path in files {
-    if name_problem(path) is some(reason) { fail refusals.refusal(folder, path, reason) }
+    if name_problem(path) is some(reason) { fail refusal(folder, path, reason) }
   }
 
   descriptions = Descriptions.read(folder, entries)
@@ -127,38 +92,16 @@ pub fn Sheet.read(folder: io.Folder, name: Str, share: [Ending]) -> Sheet {
   pictures = descriptions.pictures()
   for picture in pictures {
     if not files.has(picture) or descriptions.texts.has(picture) {
-      fail refusals.refusal(
-        folder,
-        picture,
-        "it's listed as a picture, but there's no such picture",
-      )
+      fail refusal(folder, picture, "it's listed as a picture, but there's no such picture")
     }
   }
 
   records = files.keys().filter(path => not descriptions.texts.has(path) and not pictures.has(path))
   if records.first_where(path => is_stray_picture(path, share)) is some(path) {
-    fail refusals.refusal(folder, path, "no row names this picture, and no --share matches it")
+    fail refusal(folder, path, "no row names this picture, and no --share matches it")
   }
 
   Sheet { name, entries, descriptions, records }
-}
-
-// Returns why a sheet can't have a file with this path, or none if it can.
-fn name_problem(path: Str) -> LogLine? {
-  if is_history(path) { return none }
-  if describes_other_glass(path) { return "another sheet can't be inside this one" }
-  if has_inspection_name(path) and inspection_prefix(path) is none {
-    return "its name has to be in lowercase"
-  }
-
-  none
-}
-
-// Whether a file that no row names may be the picture of a defect whose row was lost.
-fn is_stray_picture(path: Str, share: [Ending]) -> Bool {
-  has_picture_name(path)
-    and not is_history(path)
-    and not share.any(ending => path.ends_with(ending))
 }
 
 fn Descriptions.pictures(self) -> Set<Text> {
@@ -243,7 +186,7 @@ fn read_description(folder: io.Folder, path: Str, is_strict: Bool) -> Text {
 
   // This goes by the bytes, since a table may be cut short in the middle of a character.
   if is_strict and path.ends_with(defects_file) and not bytes.ends_with("\n") {
-    fail refusals.refusal(folder, path, "it doesn't end in a line break, so it may be cut short")
+    fail refusal(folder, path, "it doesn't end in a line break, so it may be cut short")
   }
 
   bytes.into_text() else fail folder.error(path, :not_utf8)
@@ -254,14 +197,14 @@ pub fn Sheet.check_settled(self, folder: io.Folder) {
   for entry in @entries {
     // Linux only tells a file's owner or root, and only on a local disk.
     if folder.is_open_for_writing(entry.name) == true {
-      fail refusals.refusal(folder, entry.name, refusals.being_written)
+      fail refusal(folder, entry.name, being_written)
     }
   }
 
   // A rewrite can keep a file's size and time, so the descriptions are read again too.
-  if trees.list_tree(folder) != @entries { fail refusals.refusal(folder, "", refusals.changed) }
+  if list_tree(folder) != @entries { fail refusal(folder, "", changed) }
   for path, text in @descriptions.texts {
-    if folder.read(path) != text.bytes { fail refusals.refusal(folder, path, refusals.changed) }
+    if folder.read(path) != text.bytes { fail refusal(folder, path, changed) }
   }
 }
 
@@ -282,22 +225,11 @@ fn regular_files(folder: io.Folder, entries: [io.Entry]) -> Set<Text> {
     match entry.stat.kind {
       :file => files.add(entry.name)
       :folder => {}
-      else => fail refusals.refusal(folder, entry.name, "it isn't a regular file or a folder")
+      else => fail refusal(folder, entry.name, "it isn't a regular file or a folder")
     }
   }
 
   files
-}
-
-pub fn describes_inspection(entry: io.Entry) -> Bool {
-  entry.stat.kind is :file and inspection_prefix(entry.name) is not none
-}
-
-// If this file makes its folder an inspection, returns the path up to the file's name.
-fn inspection_prefix(path: Str) -> Str? {
-  if is_history(path) { return none }
-  prefix = try (path.strip_suffix(station_file) else path.strip_suffix(defects_file))
-  if prefix.is_empty() or prefix.ends_with("/") { prefix } else { none }
 }
 
 spec fn is_parsed_from(
@@ -327,7 +259,7 @@ fn parse_inspection(
   claim if succeeds { is_parsed_from(result, texts, prefix, extent) }
 
   station = parse_as(folder, texts, prefix + station_file, text => json.decode<StationFile>(text))
-  format = station.format() catch e { fail refusals.refusal(folder, prefix + station_file, "{e}") }
+  format = station.format() catch e { fail refusal(folder, prefix + station_file, "{e}") }
   held = Placement.at_origin(extent, Pose { rotation: station.rotation, flipped: station.flipped })
   parse_as(folder, texts, prefix + defects_file, text => Inspection.parse(text, held, format))
 }
@@ -340,5 +272,5 @@ fn parse_as<T: Owned, E: Shown>(
   parse: fn(Str) -> T fails E,
 ) -> T {
   text = texts.get(path) else fail folder.error(path, :missing)
-  parse(text) catch e { fail refusals.refusal(folder, path, "{e}") }
+  parse(text) catch e { fail refusal(folder, path, "{e}") }
 }

@@ -2,7 +2,6 @@ import file_details
 import ./inspections { Defect }
 import ./sample_json { station_json }
 import ./samples
-import ./trees
 
 with Fs, Disk, FileInfo, FileControl = samples.disk()
 
@@ -105,7 +104,7 @@ test "a description that's rewritten at the same size and time counts as a chang
   expect sheet.check_settled(folder) succeeds
 
   samples.overwrite(folder, name, text)
-  expect trees.list_tree(folder) == sheet.entries
+  expect list_tree(folder) == sheet.entries
   expect sheet.check_settled(folder) fails _
 }
 

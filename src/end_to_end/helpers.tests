@@ -6,7 +6,7 @@ import server/scenarios { CommandResult, main_host, run_command, write_file }
 import ../main
 import ../sample_json { layout_json, piece }
 import ../samples { Sample, header }
-import ../trees
+import ../trees { list_tree }
 
 // Setting up a sheet, and the commands that cut it.
 
@@ -85,7 +85,7 @@ pub fn text_of(path: Str) -> Text {
 }
 
 pub fn entries_in(folder: Path) -> List<io.Entry> {
-  on_machine(() => trees.list_tree(io.Folder.open_to_read(folder)))
+  on_machine(() => list_tree(io.Folder.open_to_read(folder)))
 }
 
 // Returns the inode of each file below the folder, by its path.
