@@ -1,13 +1,14 @@
 // The steps of cutting one sheet, in order.
 import io
 import unix { FileControl }
+import ./descriptions { Descriptions }
 import ./file_names { Ending, describes_inspection, glass_file, history_of, may_be_shared }
 import ./layouts { Layout }
 import ./plans { Plan }
 import ./publishing
 import ./refusals { refusal }
 import ./retiring
-import ./sheets { Descriptions, Sheet }
+import ./sheets { Sheet }
 import ./trees { list_tree }
 
 pub type Outcome = cut(Plan) | already_cut

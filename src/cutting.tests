@@ -6,9 +6,9 @@ import json
 import random { Rng }
 import system { FakeDisk }
 import ./breakage { BrokenPanels }
+import ./descriptions { GlassFile }
 import ./geometry { Pose }
 import ./sample_json { glass_json, layout_json, panels_member, piece, pose_members, station_json }
-import ./sheets { GlassFile }
 
 with Fs, Disk, FileInfo, FileControl = FakeDisk.new()
 

@@ -1,6 +1,7 @@
 // Works out what each new folder will hold, without touching the disk.
 import json { Json }
 import system
+import ./descriptions { Descriptions, StationFile, is_picture }
 import ./dividing { spoils }
 import ./file_names {
   defects_file, glass_file, history_folder, history_of, is_history, station_file,
@@ -8,7 +9,7 @@ import ./file_names {
 import ./geometry { Length, Placement }
 import ./inspections { Defect, Inspection, is_picture_of }
 import ./layouts { Panel }
-import ./sheets { Descriptions, Sheet, StationFile, is_picture }
+import ./sheets { Sheet }
 import ./trees { parents_of }
 
 // A hard link, from a path in the sheet's folder to one in a new folder.
