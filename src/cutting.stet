@@ -1,7 +1,6 @@
 // The steps of cutting one sheet, in order.
 import io
 import unix { FileControl }
-import ./descriptions { Descriptions }
 import ./file_names { Ending, describes_inspection, glass_file, history_of, may_be_shared }
 import ./layouts { Layout }
 import ./plans { Plan }
@@ -148,9 +147,7 @@ fn recover_descriptions(
   }
 
   history = published.subfolder("{plans.offcuts}/{history_of(name)}")
-
-  // An earlier version may have cut by what's now refused, and it's too late to refuse its cut.
-  descriptions = Descriptions.read(history, list_tree(history), is_strict: false)
+  descriptions = sheets.read_history(history)
   publishing.check_descriptions(plans.new_folders(name, descriptions, layout.panels), published)
   descriptions.texts
 }

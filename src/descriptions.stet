@@ -6,9 +6,9 @@ import ./file_names {
   defects_file, describes_inspection, glass_file, inspection_prefix, station_file,
 }
 import ./geometry { Extent, Length, Placement, Pose, Rotation }
-import ./inspections { Inspection, check_one_line_per_row, has_one_line_per_row, is_picture_of }
+import ./inspections { Inspection, is_picture_of }
 import ./refusals { refusal }
-import ./table_formats { TableFormat, check_spelling }
+import ./table_formats { TableFormat }
 
 pub data GlassFile { width: Length, height: Length }
 pub GlassFile is Json
@@ -42,12 +42,15 @@ pub fn Descriptions.pictures(self) -> Set<Text> {
   pictures
 }
 
-// Reads the descriptions that are among these entries of the folder's. Unless `is_strict`, it also
-// accepts those that an earlier version would have cut by.
-pub fn Descriptions.read(
+// Reads the descriptions that are among these entries of the folder's, and only fails by itself if
+// one can't be understood. The caller's own checks come just before the steps that they could
+// explain the failure of: `check_bytes` gets an inspection's file and its bytes before they're
+// decoded, and `check_texts` gets all of the texts and an inspection's prefix before it's parsed.
+pub fn Descriptions.read<E>(
   folder: io.Folder,
   entries: [io.Entry],
-  is_strict: Bool = true,
+  check_bytes: fn(Str, [u8]) fails E,
+  check_texts: fn(Map<Text, Text>, Str) fails E,
 ) -> Descriptions {
   // **No inspection is left out,** and each is read with its own station's pose and format.
   claim if succeeds {
@@ -64,18 +67,6 @@ pub fn Descriptions.read(
     }
   }
 
-  claim if succeeds and is_strict {
-    every path, text in result.texts {
-      if path.ends_with(defects_file) { text.ends_with("\n") }
-    }
-  }
-
-  claim if succeeds and is_strict {
-    every prefix, _ in result.inspections {
-      result.texts.get(prefix + defects_file) is some(table) and has_one_line_per_row(table)
-    }
-  }
-
   var texts = Map<Text, Text>()
   texts[glass_file] = folder.read_text(glass_file)
   for at, entry in entries {
@@ -84,7 +75,9 @@ pub fn Descriptions.read(
     }
 
     if describes_inspection(entry) {
-      texts[entry.name] = read_description(folder, entry.name, is_strict)
+      bytes = folder.read(entry.name)
+      check_bytes(entry.name, bytes)
+      texts[entry.name] = bytes.into_text() else fail folder.error(entry.name, :not_utf8)
     }
   }
 
@@ -98,28 +91,12 @@ pub fn Descriptions.read(
     }
 
     if inspection_prefix(path) is some(prefix) and not inspections.has(prefix) {
-      // These come first, since the table may not even be readable if it fails one of them.
-      if is_strict {
-        parse_as(folder, texts, prefix + station_file, check_spelling)
-        parse_as(folder, texts, prefix + defects_file, check_one_line_per_row)
-      }
-
+      check_texts(texts, prefix)
       inspections[prefix] = parse_inspection(folder, texts, prefix, extent)
     }
   }
 
   Descriptions { texts, extent, inspections }
-}
-
-fn read_description(folder: io.Folder, path: Str, is_strict: Bool) -> Text {
-  bytes = folder.read(path)
-
-  // This goes by the bytes, since a table may be cut short in the middle of a character.
-  if is_strict and path.ends_with(defects_file) and not bytes.ends_with("\n") {
-    fail refusal(folder, path, "it doesn't end in a line break, so it may be cut short")
-  }
-
-  bytes.into_text() else fail folder.error(path, :not_utf8)
 }
 
 spec fn is_parsed_from(
@@ -155,7 +132,7 @@ fn parse_inspection(
 }
 
 // Parses one of the texts that were read from the folder, and names its file in any failure.
-fn parse_as<T: Owned, E: Shown>(
+pub fn parse_as<T: Owned, E: Shown>(
   folder: io.Folder,
   texts: Map<Text, Text>,
   path: Str,

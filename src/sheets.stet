@@ -1,12 +1,16 @@
 // Reads a sheet's folder, and sorts its files into descriptions, pictures and shared records.
+//
+// A whole sheet has to pass every check in `Sheet.read`. A half-retired one is past refusing, so
+// `read_history` makes none of them.
 import io
-import ./descriptions { Descriptions, is_picture }
+import ./descriptions { Descriptions, is_picture, parse_as }
 import ./file_names {
   Ending, defects_file, describes_other_glass, has_inspection_name, is_history, is_stray_picture,
-  may_be_shared, name_problem,
+  may_be_shared, name_problem, station_file,
 }
-import ./inspections { has_one_line_per_row }
+import ./inspections { check_one_line_per_row, has_one_line_per_row }
 import ./refusals { being_written, changed, refusal }
+import ./table_formats { check_spelling }
 import ./trees { list_tree }
 
 // All paths are relative to the sheet's folder.
@@ -60,7 +64,10 @@ pub fn Sheet.read(folder: io.Folder, name: Str, share: [Ending]) -> Sheet {
     if name_problem(path) is some(reason) { fail refusal(folder, path, reason) }
   }
 
-  descriptions = Descriptions.read(folder, entries)
+  descriptions = read_checked(folder, entries)
+  prove every path in files {
+    is_history(path) or not has_inspection_name(path) or descriptions.texts.has(path)
+  }
 
   pictures = descriptions.pictures()
   for picture in pictures {
@@ -75,6 +82,48 @@ pub fn Sheet.read(folder: io.Folder, name: Str, share: [Ending]) -> Sheet {
   }
 
   Sheet { name, entries, descriptions, records }
+}
+
+// Reads a whole sheet's descriptions. It also refuses three things that can be understood, but may
+// hide a defect: a table that's cut short, a misspelled table_format, and a line break in a cell.
+fn read_checked(folder: io.Folder, entries: [io.Entry]) -> Descriptions {
+  claim if succeeds {
+    every path, text in result.texts {
+      if path.ends_with(defects_file) { text.ends_with("\n") }
+    }
+  }
+
+  claim if succeeds {
+    every prefix, _ in result.inspections {
+      result.texts.get(prefix + defects_file) is some(table) and has_one_line_per_row(table)
+    }
+  }
+
+  Descriptions.read(
+    folder,
+    entries,
+    check_bytes: (path, bytes) => {
+      // This goes by the bytes, since a table may be cut short in the middle of a character.
+      if path.ends_with(defects_file) and not bytes.ends_with("\n") {
+        fail refusal(folder, path, "it doesn't end in a line break, so it may be cut short")
+      }
+    },
+    check_texts: (texts, prefix) => {
+      parse_as(folder, texts, prefix + station_file, check_spelling)
+      parse_as(folder, texts, prefix + defects_file, check_one_line_per_row)
+    },
+  )
+}
+
+// Reads the descriptions that a half-retired sheet was cut by, from a new folder's history of it.
+// An earlier version may have cut by what's now refused, and that cut still has to be finished.
+pub fn read_history(history: io.Folder) -> Descriptions {
+  Descriptions.read(
+    history,
+    list_tree(history),
+    check_bytes: (_, _) => {},
+    check_texts: (_, _) => {},
+  )
 }
 
 // Fails if a station is still at work in the folder, or has changed it since it was read.
