@@ -12,6 +12,16 @@ import ./trees { list_tree }
 
 pub type Outcome = cut(Plan) | already_cut
 
+// How far earlier runs got with a sheet. A cut takes it through these stages in order.
+type Stage =
+  | uncut(HeldSheet)                               // It has no folder in `into`.
+  | published(HeldSheet)                           // It has one, and retiring hasn't begun.
+  | half_retired(HeldSheet, published: io.Folder)  // It has lost its glass.json to retiring.
+  | gone                                           // Only what was cut from it is left.
+
+// A sheet's folder. Its lock keeps out a run with another `into`, and a station can take it too.
+type HeldSheet { folder: io.Folder, lock: io.Lock }
+
 // Cuts the sheet whose folder is `name` in `from`. The new folders go under that name in `into`.
 // It picks up wherever an earlier run stopped, which it can tell from those two folders alone.
 pub fn cut(
@@ -90,40 +100,63 @@ pub fn cut(
 
   // Runs take turns at `into`, since each clears away the draft that it finds there.
   _turn = into.lock()
-  is_published = into.stat(name) is some(found) and found.kind is :folder
-  if is_published and not from.exists(name) and has_part_of(name, into.subfolder(name)) {
-    from.sync()  // The run that removed the sheet may have been killed before it could do this.
-    return :already_cut
+  stage = find_stage(from, into, name)
+  match stage {
+    :uncut(held) | :published(held) => {
+      source = held.folder
+      sheet = Sheet.read(source, name, share)
+      plan = plan_for(sheet, layout, source)
+      retiring.check_allowed(source, sheet.entries, from)
+      if stage is :uncut(_) {
+        publishing.publish(plan, source, into, name, () => sheet.check_settled(source))
+      } else {
+        publishing.check_published(plan, source, into.subfolder(name))
+      }
+
+      sheet.check_settled(source)
+
+      // With a copy, the rest of the sheet is freed before retiring lists everything again.
+      cut_by = copy sheet.descriptions.texts
+      retiring.retire(source, from, into, name, cut_by)
+      :cut(plan)
+    }
+    :half_retired(held, published) => {
+      cut_by = recover_descriptions(layout, held.folder, published, name)
+      retiring.retire(held.folder, from, into, name, cut_by)
+      :already_cut
+    }
+    :gone => {
+      from.sync()  // The run that removed the sheet may have been killed before it could do this.
+      :already_cut
+    }
+  }
+}
+
+fn find_stage(from: io.Folder, into: io.Folder, name: Str) -> Stage {
+  has_folder = into.stat(name) is some(found) and found.kind is :folder
+  if not has_folder { return :uncut(hold(from, name)) }
+
+  remains = if from.exists(name) { hold(from, name) } else { none }
+  is_whole = remains is some(held) and held.folder.exists(glass_file)
+  if not is_whole {
+    published = into.subfolder(name)
+    if has_part_of(name, published) {
+      return if take remains is some(held) { :half_retired(held, published) } else { :gone }
+    }
   }
 
-  // This keeps out a run with another `into`, and lets a station hold the sheet.
-  source = from.subfolder(name)
-  _hold = source.lock(wait: 0s) catch io.Error { reason: :busy, .. } {
+  // A sheet that no station has written to lacks a glass.json too, but nothing was cut from it. It
+  // gets here along with the whole ones, and is refused when it's read.
+  :published(remains else fail from.error(name, :missing))
+}
+
+fn hold(from: io.Folder, name: Str) -> HeldSheet {
+  folder = from.subfolder(name)
+  lock = folder.lock(wait: 0s) catch io.Error { reason: :busy, .. } {
     fail refusal(from, name, "another program has it locked")
   }
 
-  // A sheet that no station has written to has no glass.json either.
-  if is_published and not source.exists(glass_file) and has_part_of(name, into.subfolder(name)) {
-    cut_by = recover_descriptions(layout, source, into.subfolder(name), name)
-    retiring.retire(source, from, into, name, cut_by)
-    return :already_cut
-  }
-
-  sheet = Sheet.read(source, name, share)
-  plan = plan_for(sheet, layout, source)
-  retiring.check_allowed(source, sheet.entries, from)
-  if is_published {
-    publishing.check_published(plan, source, into.subfolder(name))
-  } else {
-    publishing.publish(plan, source, into, name, () => sheet.check_settled(source))
-  }
-
-  sheet.check_settled(source)
-
-  // With a copy, the rest of the sheet is freed before retiring lists everything again.
-  cut_by = copy sheet.descriptions.texts
-  retiring.retire(source, from, into, name, cut_by)
-  :cut(plan)
+  HeldSheet { folder, lock }
 }
 
 // Whether a panel or the offcuts of this sheet are in the folder. The rest may have moved on.
