@@ -6,7 +6,7 @@ import ./layouts { Layout }
 import ./plans { Plan }
 import ./publishing
 import ./refusals { refusal }
-import ./retiring
+import ./retiring { CutBy }
 import ./sheets { Sheet }
 import ./trees { list_tree }
 
@@ -173,7 +173,7 @@ fn recover_descriptions(
   source: io.Folder,
   published: io.Folder,
   name: Str,
-) -> Map<Text, Text> {
+) -> CutBy {
   left = list_tree(source)
   if not left.any(entry => describes_inspection(entry) or entry.name == retiring.aside) {
     return Map()

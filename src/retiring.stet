@@ -1,6 +1,10 @@
 // Removes a sheet's folder once its files live elsewhere. No other module removes a sheet's files.
 //
 // It goes by what's on the disk and not by a plan, so a mistake in a plan can't lose a file.
+//
+// A file is renamed before it's removed, so it has two paths here. `path` is where it is now, and
+// `original` is where it belongs in the sheet. That's none if a crash left it set aside, since
+// nothing then says where it was.
 import file_details
 import io
 import unix { FileControl }
@@ -13,6 +17,9 @@ type Identity = (Int, Int)
 
 // A file that's in one of the new folders, and the path that it came from in the sheet.
 data Home { identity: Identity, original: Text }
+
+// The text that each description had when the panels were planned, by its original path.
+pub type CutBy = Map<Text, Text>
 
 // A file has this name in the sheet's folder for the moment before it's removed.
 pub const aside = ".cutsheet-removing"
@@ -35,14 +42,7 @@ fn check_writable(folder: io.Folder) {
 }
 
 // Removes `source`, which is `name` in `from`, if all of its files are below `name` in `into`.
-// `cut_by` has the text that each description had when the panels were planned, by its path.
-pub fn retire(
-  source: io.Folder,
-  from: io.Folder,
-  into: io.Folder,
-  name: Str,
-  cut_by: Map<Text, Text>,
-) {
+pub fn retire(source: io.Folder, from: io.Folder, into: io.Folder, name: Str, cut_by: CutBy) {
   // **Homes come first.** No file is removed until the new folders are synced, and then only right
   // after a check has found it a home.
   claim before io.Folder.remove { io.Folder.sync_tree(path: name) returned _ }
@@ -55,7 +55,7 @@ pub fn retire(
 
   // Only a file that an earlier run set aside is judged without its own path.
   claim before remove_aside(_, original) {
-    if original == aside { io.Folder.rename_new never called }
+    if original is none { io.Folder.rename_new never called }
   }
 
   // **A sheet stays whole** unless every one of its files can go.
@@ -86,7 +86,8 @@ pub fn retire(
   for at, path in files {
     invariant every checked in files[..at] { reason_to_stay(path: checked) returned none }
 
-    if reason_to_stay(source, path, path, homes, cut_by.get(path)) is some(reason) {
+    original = if path == aside { none } else { some(path[..]) }
+    if reason_to_stay(source, path, original, homes, cut_by) is some(reason) {
       fail refusal(source, path, reason)
     }
   }
@@ -101,7 +102,7 @@ pub fn retire(
   }
 
   // A crash may have left a file set aside.
-  if files.has(aside) { remove_aside(source, aside, homes, cut_by) }
+  if files.has(aside) { remove_aside(source, none, homes, cut_by) }
 
   // Without this file, what's left can never be mistaken for a whole sheet and cut again.
   if files.has(glass_file) { remove_file(source, glass_file, homes, cut_by) }
@@ -173,10 +174,9 @@ fn as_homes(entry: io.Entry, sheet_name: Str) -> List<Home> {
   homes
 }
 
-// Whether the file at `path` has a home for `original`, which is its path before it was set aside.
-fn has_home(source: io.Folder, path: Str, original: Str, homes: Set<Home>) -> Bool {
+fn has_home(source: io.Folder, path: Str, original: Str?, homes: Set<Home>) -> Bool {
   // **A home is the file itself, under the same path.** A copy won't do, and nor will a link that
-  // was made before a station renamed it. If a crash left it set aside, its path isn't known.
+  // was made before a station renamed it. If its original path isn't known, any will do.
   claim if succeeds {
     any file_details.metadata_in(folder, asked) returned some(file) {
       folder.name == source.name
@@ -184,65 +184,72 @@ fn has_home(source: io.Folder, path: Str, original: Str, homes: Set<Home>) -> Bo
         and result
           == (file.links >= 2 and any home in homes {
             home.identity == (file.device, file.inode)
-              and (home.original == original or original == aside)
+              and (original is none or home.original == original)
           })
     }
   }
 
   file = file_details.metadata_in(source, path) else fail source.error(path, :missing)
   identity = (file.device, file.inode)
-  is_listed = if original == aside {
-    homes.any(home => home.identity == identity)
-  } else {
-    homes.has(Home { identity, original })
+  is_listed = match original {
+    some(known) => homes.has(Home { identity, original: known })
+    none => homes.any(home => home.identity == identity)
   }
 
   // The count of links catches a file whose homes were removed after they were listed.
   is_listed and file.links > 1
 }
 
-// Returns why the file at `path` can't go, or none if it can. If it's a description, `cut_by` is
-// the text that the panels were planned from. A row that's been added since then is on no panel.
+// Returns why the file can't go, or none if it can.
 fn reason_to_stay(
   source: io.Folder,
   path: Str,
-  original: Str,
+  original: Str?,
   homes: Set<Home>,
-  cut_by: Str?,
+  cut_by: CutBy,
 ) -> LogLine? {
   claim if succeeds and result is none { has_home(_, path, original) returned true }
-  claim if succeeds and result is none and cut_by is some(text) {
+  claim if succeeds
+      and result is none
+      and original is some(known)
+      and cut_by.get(known) is some(text) {
     any io.Folder.read(_, asked) returned contents { asked == path and contents == text.bytes }
   }
 
   if not has_home(source, path, original, homes) { return "it has no new home" }
-  text = try cut_by
-  if source.is_open_for_writing(path) == true { return being_written }
-  if source.read(path) != text.bytes { changed } else { none }
+
+  // A description also has to be unchanged, since a row that's been added to it is on no panel.
+  if original is some(known) and cut_by.get(known) is some(text) {
+    if source.is_open_for_writing(path) == true { return being_written }
+    if source.read(path) != text.bytes { return changed }
+  }
+
+  none
 }
 
 // A station could replace or edit the file between a check and a removal, so it's renamed first.
-fn remove_file(source: io.Folder, path: Str, homes: Set<Home>, cut_by: Map<Text, Text>) {
-  // It's still judged by its own name, which says whether it's a description.
-  claim before remove_aside(_, original) {
-    original == path and io.Folder.rename_new(_, path, aside) returned _
+fn remove_file(source: io.Folder, original: Str, homes: Set<Home>, cut_by: CutBy) {
+  // It's still judged by its original path, which says whether it's a description.
+  claim before remove_aside(_, judged_as) {
+    judged_as == original and io.Folder.rename_new(_, original, aside) returned _
   }
 
-  source.rename_new(path, aside, durable: false)
-  remove_aside(source, path, homes, cut_by)
+  source.rename_new(original, aside, durable: false)
+  remove_aside(source, original, homes, cut_by)
 }
 
-// Removes the file that's set aside if it can go, and otherwise puts it back at `path`.
-fn remove_aside(source: io.Folder, path: Str, homes: Set<Home>, cut_by: Map<Text, Text>) {
+// Removes the file that's set aside if it can go, and otherwise leaves it where this run found it.
+fn remove_aside(source: io.Folder, original: Str?, homes: Set<Home>, cut_by: CutBy) {
   claim before io.Folder.remove(_, removed) {
-    any reason_to_stay(_, checked, original, _, text) returned none {
-      checked == removed and original == path and text == cut_by.get(path)
+    any reason_to_stay(_, checked, judged_as, _, texts) returned none {
+      checked == removed and judged_as == original and texts == cut_by
     }
   }
 
-  if reason_to_stay(source, aside, path, homes, cut_by.get(path)) is some(reason) {
-    source.rename_new(aside, path)
-    fail refusal(source, path, reason)
+  if reason_to_stay(source, aside, original, homes, cut_by) is some(reason) {
+    found_at = original else aside
+    source.rename_new(aside, found_at)
+    fail refusal(source, found_at, reason)
   }
 
   source.remove(aside, durable: false)

@@ -11,7 +11,7 @@ fn make_sheet(names: [Str]) {
   }
 }
 
-fn retire_sheet(cut_by: Map<Text, Text> = Map()) -> Text {
+fn retire_sheet(cut_by: CutBy = Map()) -> Text {
   from = io.Folder.open_to_edit("sheets")
   retire(from.subfolder("G1"), from, io.Folder.open_to_edit("panels"), "G1", cut_by) catch e {
     return "{e}"
@@ -43,12 +43,20 @@ test "a file whose home has gone since it was listed is put back" {
   expect io.list_names("sheets/G1") == ["z"]
 }
 
+test "a file that a crash set aside stays if its home has gone since it was listed" {
+  make_sheet([aside])
+  homes = durable_homes(io.Folder.open_to_edit("panels"), "G1")
+  io.remove("panels/G1/A/{aside}")
+  expect remove_aside(io.Folder.open_to_edit("sheets/G1"), none, homes, Map()) fails _
+  expect io.list_names("sheets/G1") == [aside]
+}
+
 test "a description that has changed, or still may, keeps the sheet whole" {
   make_sheet([glass_file, "z"])
   expect retire_sheet(Map.of_pairs([("z", "some bytes")]))
     == `"sheets/G1/z": it changed while it was being cut`
 
-  cut_by: Map<Text, Text> = Map.of_pairs([("z", "same bytes")])
+  cut_by: CutBy = Map.of_pairs([("z", "same bytes")])
   writer = io.open_to_write("sheets/G1/z")
   expect retire_sheet(cut_by) == `"sheets/G1/z": another program has it open for writing`
   expect io.list_names("sheets/G1") == [glass_file, "z"]
