@@ -1,9 +1,10 @@
 // Panels that broke at the cutter. Their glass is scrap, as if the layout had left them out.
+import ./folder_names { full_name }
 import ./layouts { Layout, Panel }
-import ./plans { Link, Plan, folder_name, new_folders }
+import ./plans { Link, Plan, new_folders }
 import ./sheets { Sheet }
 
-// Each name is written as the output has it, such as G1/G1-B-2.
+// Each name is a panel's `full_name`, such as G1/G1-B-2.
 pub type BrokenPanels { pub readonly names: Set<Text> }
 
 pub data NoSuchPanel { name: Text }
@@ -47,10 +48,12 @@ pub fn BrokenPanels.left_out_of(self, layout: Layout, sheet: Str) -> Layout {
       == (layout.panels.has(panel) and not @names.has(full_name(sheet, panel)))
   }
 
-  layout.with_only(panel => not @names.has(full_name(sheet, panel)))
+  layout.with_only(panel => not @includes(sheet, panel))
 }
 
-pub fn full_name(sheet: Str, panel: Panel) -> Text { "{sheet}/{folder_name(sheet, panel)}" }
+pub fn BrokenPanels.includes(self, sheet: Str, panel: Panel) -> Bool {
+  @names.has(full_name(sheet, panel))
+}
 
 // **Every other panel has the same files and the same rows,** whichever panels broke.
 pub proof fn others_are_unaffected(broken: BrokenPanels, layout: Layout, sheet: Sheet, at: Size) {

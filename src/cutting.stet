@@ -2,6 +2,7 @@
 import io
 import unix { FileControl }
 import ./file_names { Ending, describes_inspection, glass_file, history_of, may_be_shared }
+import ./folder_names { SheetName, folder_name, offcuts }
 import ./layouts { Layout }
 import ./plans { Plan }
 import ./publishing
@@ -28,7 +29,7 @@ pub fn cut(
   layout: Layout,
   from: io.Folder,
   into: io.Folder,
-  name: Str,
+  name: SheetName,
   share: [Ending],
 ) -> Outcome {
   // **No picture goes astray.** A folder gets one for its own defects, or because it was asked for.
@@ -39,8 +40,8 @@ pub fn cut(
   // **Only the layout's panels get folders,** along with the offcuts.
   claim before publishing.publish(plan) {
     every folder in plan.folders {
-      folder.name == plans.offcuts
-        or any panel in layout.panels { folder.name == plans.folder_name(name, panel) }
+      folder.name == offcuts
+        or any panel in layout.panels { folder.name == folder_name(name, panel) }
     }
   }
 
@@ -172,21 +173,21 @@ fn recover_descriptions(
   layout: Layout,
   source: io.Folder,
   published: io.Folder,
-  name: Str,
+  name: SheetName,
 ) -> CutBy {
   left = list_tree(source)
   if not left.any(entry => describes_inspection(entry) or entry.name == retiring.aside) {
     return Map()
   }
 
-  history = published.subfolder("{plans.offcuts}/{history_of(name)}")
+  history = published.subfolder("{offcuts}/{history_of(name)}")
   descriptions = sheets.read_history(history)
   publishing.check_descriptions(plans.new_folders(name, descriptions, layout.panels), published)
   descriptions.texts
 }
 
 // Returns what cutting the sheet would make.
-pub fn preview(layout: Layout, from: io.Folder, name: Str, share: [Ending]) -> Plan {
+pub fn preview(layout: Layout, from: io.Folder, name: SheetName, share: [Ending]) -> Plan {
   source = from.subfolder(name)
   plan_for(Sheet.read(source, name, share), layout, source)
 }

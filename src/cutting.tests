@@ -154,8 +154,8 @@ fn expect_parts(
     panels[folder] = panel
   }
 
-  offcuts = glass.part(name, glass.grid, flaw => not flaw.cells.any(cell => used.has(cell)))
-  expect_glass(published.subfolder("offcuts"), offcuts, false, originals)
+  scrap = glass.part(name, glass.grid, flaw => not flaw.cells.any(cell => used.has(cell)))
+  expect_glass(published.subfolder("offcuts"), scrap, false, originals)
   panels
 }
 

@@ -2,6 +2,7 @@
 import json { Json }
 import ./geometry { Cell, Coordinate, Extent, Length, Placement, Pose, Rect, Rotation, placed }
 
+// `name` is plain text from the layout. Its folder's name comes from `folder_name`.
 pub data Panel { name: Text, placement: Placement }
 
 // `panels` are the pieces that are left after the last cut, each placed on the whole sheet.

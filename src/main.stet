@@ -4,11 +4,12 @@ import cli
 import error
 import io
 import system
-import ./breakage { BrokenPanels, full_name }
+import ./breakage { BrokenPanels }
 import ./cutting { Outcome }
 import ./file_names { Ending }
+import ./folder_names { SheetName, folder_name, full_name, full_name_of_offcuts, offcuts }
 import ./layouts { Layout, Panel }
-import ./plans { Plan, folder_name, offcuts }
+import ./plans { Plan }
 import ./publishing { draft_of }
 
 // Divides each glass sheet's inspection folder into folders for the panels that are cut from it.
@@ -33,12 +34,6 @@ Options is cli.Cli {
 }
 
 type SheetNames = List<SheetName> where not it.is_empty()
-
-// Names that start with a dot are kept for drafts. A name also goes into JSON, which is UTF-8.
-type SheetName = Text
-  where layouts.is_folder_name(it) and not it.starts_with("."),
-    "must be a visible folder's name, not a path",
-    system.raw_name_bytes(it).utf8() is not none, "has to be UTF-8"
 
 pub fn main() -> u8 {
   options = cli.read<Options>("cutsheet", reject_repeats: true) catch e { return cli.report(e) }
@@ -80,7 +75,7 @@ fn run(options: Options) -> u8 {
   if not options.dry_run { return cut_all(layout, broken, options) }
 
   from = io.Folder.open_to_read(options.from.path())
-  for_each_sheet(options.sheets, layout, name => {
+  for_each_sheet(options.sheets, layout, broken, name => {
     :cut(cutting.preview(broken.left_out_of(layout, name), from, name, options.share))
   })
 }
@@ -94,7 +89,7 @@ fn cut_all(layout: Layout, broken: BrokenPanels, options: Options) -> u8 {
   // Even if the folder exists, this makes its name durable, which every new home depends on.
   io.make_folders(options.into.path())
   into = io.Folder.open_to_edit(options.into.path())
-  for_each_sheet(options.sheets, layout, name => {
+  for_each_sheet(options.sheets, layout, broken, name => {
     check_apart(options, name)
     cutting.cut(broken.left_out_of(layout, name), from, into, name, options.share)
   })
@@ -104,7 +99,8 @@ fn cut_all(layout: Layout, broken: BrokenPanels, options: Options) -> u8 {
 fn for_each_sheet<E: Shown>(
   names: [SheetName],
   layout: Layout,
-  handle: fn(Str) -> Outcome fails E,
+  broken: BrokenPanels,
+  handle: fn(SheetName) -> Outcome fails E,
 ) -> u8 {
   var exit_code: u8 = 0
   for name in names {
@@ -114,7 +110,7 @@ fn for_each_sheet<E: Shown>(
     }
 
     match outcome {
-      :cut(plan) => print_plan(name, layout, plan)
+      :cut(plan) => print_plan(name, layout, broken, plan)
       :already_cut => system.print_name("{name}: already cut")
     }
   }
@@ -143,7 +139,7 @@ fn is_link(path: Path) -> Bool {
 }
 
 // Prints a line for each of the whole layout's panels, and one for the offcuts.
-fn print_plan(name: Str, layout: Layout, plan: Plan) {
+fn print_plan(name: Str, layout: Layout, broken: BrokenPanels, plan: Plan) {
   records = plan.shared.size.with_noun("shared record", "shared records")
   contents = Map.of(plan.folders, folder => {
     defects = folder.defect_count.with_noun("defect", "defects")
@@ -151,8 +147,15 @@ fn print_plan(name: Str, layout: Layout, plan: Plan) {
     (folder.name, "{defects}, {pictures}, {records}")
   })
 
-  for part in layout.panels.map(panel => folder_name(name, panel)) + [offcuts] {
-    // Only a broken panel is left out of the plan.
-    system.print_name("{name}/{part}: {contents.get(part) else "broken"}")
+  for panel in layout.panels {
+    summary = if broken.includes(name, panel) {
+      "broken"
+    } else {
+      contents[folder_name(name, panel)]
+    }
+
+    system.print_name("{full_name(name, panel)}: {summary}")
   }
+
+  system.print_name("{full_name_of_offcuts(name)}: {contents[offcuts]}")
 }

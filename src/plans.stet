@@ -1,11 +1,11 @@
 // Works out what each new folder will hold, without touching the disk.
 import json { Json }
-import system
 import ./descriptions { Descriptions, StationFile, is_picture }
 import ./dividing { spoils }
 import ./file_names {
   defects_file, glass_file, history_folder, history_of, is_history, station_file,
 }
+import ./folder_names { SheetName, folder_name, offcuts, plain_text_of }
 import ./geometry { Length, Placement }
 import ./inspections { Defect, Inspection, is_picture_of }
 import ./layouts { Panel }
@@ -44,13 +44,6 @@ PanelGlassFile is Json
 // A new table is already upright and in whole units, however its station wrote it.
 const upright_station: Text =
   json.encode(StationFile { rotation: 0, flipped: false, table_format: none }) + "\n"
-
-pub const offcuts = "offcuts"
-
-// A sheet's name is in the form that file names have, with escapes. A panel's is plain text.
-pub fn folder_name(sheet_name: Str, panel: Panel) -> Text {
-  "{sheet_name}-{system.decode_file_name(panel.name)}"
-}
 
 pub fn Plan.new(sheet: Sheet, panels: [Panel]) -> Plan {
   // **Every file has a home.** It's linked into every folder, or is a picture of at least one.
@@ -150,7 +143,7 @@ pub fn Plan.links(self, folder: NewFolder) -> List<Link> {
 }
 
 // Plans a folder for each panel, and then one for the offcuts.
-pub fn new_folders(sheet_name: Str, sheet: Descriptions, panels: [Panel]) -> List<NewFolder> {
+pub fn new_folders(sheet_name: SheetName, sheet: Descriptions, panels: [Panel]) -> List<NewFolder> {
   claim result.size == panels.size + 1
   claim every at, panel in panels { result[at].name == folder_name(sheet_name, panel) }
   claim result[panels.size].name == offcuts
@@ -211,13 +204,11 @@ spec fn has_plain_station(folder: NewFolder, prefix: Str) -> Bool {
   folder.descriptions.get(prefix + station_file) == "\{\"rotation\":0,\"flipped\":false}\n"
 }
 
-fn panel_folder(sheet_name: Str, sheet: Descriptions, panel: Panel) -> NewFolder {
+fn panel_folder(sheet_name: SheetName, sheet: Descriptions, panel: Panel) -> NewFolder {
   (name, placement) = (folder_name(sheet_name, panel), panel.placement)
   var folder = new_folder(name, sheet, all => dividing.defects_on(placement, all))
   own = placement.own_extent()
-
-  // This undoes the name's escapes. It loses nothing, since main only accepts a name that's UTF-8.
-  cut_from = system.raw_name_bytes(sheet_name).utf8_lossy()
+  cut_from = plain_text_of(sheet_name)
   glass = PanelGlassFile { width: own.width, height: own.height, cut_from, placement }
   folder.descriptions[glass_file] = json.encode(glass) + "\n"
   folder

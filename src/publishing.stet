@@ -3,6 +3,7 @@ import file_details
 import io
 import system
 import unix { FileControl }
+import ./folder_names { offcuts }
 import ./plans { Link, NewFolder, Originals, Plan, whole_sheet }
 import ./refusals { refusal }
 import ./trees { list_tree }
@@ -195,7 +196,7 @@ pub fn check_published(plan: Plan, source: io.Folder, published: io.Folder) {
 
     // A record or an inspection that the sheet has lost is still in every new folder. Stations may
     // have added to the panels since, but not to the offcuts.
-    if folder.name == plans.offcuts { check_no_other_file(plan, folder, target) }
+    if folder.name == offcuts { check_no_other_file(plan, folder, target) }
   }
 
   check_descriptions(plan.folders, published)

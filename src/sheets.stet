@@ -8,6 +8,7 @@ import ./file_names {
   Ending, defects_file, describes_other_glass, has_inspection_name, is_history, is_stray_picture,
   may_be_shared, name_problem, station_file,
 }
+import ./folder_names { SheetName }
 import ./inspections { check_one_line_per_row, has_one_line_per_row }
 import ./refusals { being_written, changed, refusal }
 import ./table_formats { check_spelling }
@@ -15,7 +16,7 @@ import ./trees { list_tree }
 
 // All paths are relative to the sheet's folder.
 pub type Sheet {
-  pub readonly name: Text,
+  pub readonly name: SheetName,
   pub readonly entries: List<io.Entry>,  // everything that was in the folder when it was read
   pub readonly descriptions: Descriptions,
   pub readonly records: List<Text>,
@@ -44,7 +45,7 @@ pub type Sheet {
     entry.stat.kind is :folder or is_history(entry.name) or not describes_other_glass(entry.name)
   }
 
-pub fn Sheet.read(folder: io.Folder, name: Str, share: [Ending]) -> Sheet {
+pub fn Sheet.read(folder: io.Folder, name: SheetName, share: [Ending]) -> Sheet {
   claim if succeeds { result.name == name }
   claim if succeeds {
     every path in result.records { may_be_shared(path, share) }
