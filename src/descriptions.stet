@@ -14,13 +14,13 @@ pub data GlassFile { width: Length, height: Length }
 pub GlassFile is Json
 
 // The pose has no default, since a wrong guess would send pictures to the wrong panels. The format
-// is read by itself, since it can't have unknown members and the rest of the file can.
+// is read by itself, since an unknown member is a mistake there, and not in the rest of the file.
 pub data StationFile { rotation: Rotation, flipped: Bool, table_format: json.RawJson? }
 pub StationFile is Json
 
 fn StationFile.format(self) -> TableFormat? { TableFormat.parse((try @table_format).text()) }
 
-// What those files said when they were read.
+// What a sheet's descriptions said when they were read.
 pub type Descriptions {
   pub readonly texts: Map<Text, Text>,  // by path
   pub readonly extent: Extent,
@@ -42,10 +42,10 @@ pub fn Descriptions.pictures(self) -> Set<Text> {
   pictures
 }
 
-// Reads the descriptions that are among these entries of the folder's, and only fails by itself if
-// one can't be understood. The caller's own checks come just before the steps that they could
-// explain the failure of: `check_bytes` gets an inspection's file and its bytes before they're
-// decoded, and `check_texts` gets all of the texts and an inspection's prefix before it's parsed.
+// Reads the descriptions that are among these entries of the folder's, and fails if one can't be
+// understood. The caller's checks come first, since they may give the better reason:
+// - `check_bytes` gets the path and the bytes of each inspection's file, before they're decoded.
+// - `check_texts` gets all of the texts and each inspection's prefix, before that's parsed.
 pub fn Descriptions.read<E>(
   folder: io.Folder,
   entries: [io.Entry],

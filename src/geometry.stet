@@ -58,8 +58,6 @@ pub type Rotation = Int where it is 0 | 90 | 180 | 270, "must be 0, 90, 180 or 2
 // clockwise by `rotation` degrees.
 pub data Pose { rotation: Rotation, flipped: Bool }
 
-pub const upright = Pose { rotation: 0, flipped: false }
-
 // Returns the extent that a piece has after it's put in this pose, or taken out of it.
 fn Pose.turn(self, extent: Extent) -> Extent {
   if @rotation is 90 | 270 { Extent { width: extent.height, height: extent.width } } else { extent }

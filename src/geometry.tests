@@ -1,3 +1,5 @@
+pub const upright = Pose { rotation: 0, flipped: false }
+
 pub fn rect(x: Coordinate, y: Coordinate, width: Length, height: Length) -> Rect {
   Rect { x, y, width, height }
 }

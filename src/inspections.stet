@@ -133,8 +133,6 @@ pub fn Inspection.parse(text: Str, held: Placement, format: TableFormat?) -> Ins
 // `headings` don't fit those.
 fn find_details(headings: [Text], columns: Columns) -> List<Int> {
   used = columns.headings()
-
-  // An empty file is more likely to be unfinished than to mean that nothing was found.
   for name in used {
     if not headings.has(name) { fail TableError.missing_column(name) }
 

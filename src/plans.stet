@@ -61,7 +61,7 @@ pub fn Plan.new(sheet: Sheet, panels: [Panel]) -> Plan {
     }
   }
 
-  // No picture is among what's shared, so a folder has only those that are its own.
+  // No defect's picture is among what's shared, so a folder has only those that are its own.
   claim every link in result.shared {
     (sheet.records.has(link.from) and link.to == link.from)
       or (sheet.descriptions.texts.has(link.from)

@@ -1,6 +1,6 @@
 // Removes a sheet's folder once its files live elsewhere. No other module removes a sheet's files.
 //
-// It goes by what's on the disk and not by a plan, so a mistake in a plan can't lose a file.
+// It finds each file's home on the disk, so a mistake in a plan can't lose a file.
 //
 // A file is renamed before it's removed, so it has two paths here. `path` is where it is now, and
 // `original` is where it belongs in the sheet. That's none if a crash left it set aside, since

@@ -1,7 +1,7 @@
 // Reads a sheet's folder, and sorts its files into descriptions, pictures and shared records.
 //
-// A whole sheet has to pass every check in `Sheet.read`. A half-retired one is past refusing, so
-// `read_history` makes none of them.
+// A whole sheet has to pass every check in `Sheet.read`. It's too late to refuse the cut of a
+// half-retired one, so `read_history` only needs descriptions that can be understood.
 import io
 import ./descriptions { Descriptions, is_picture, parse_as }
 import ./file_names {
@@ -22,7 +22,7 @@ pub type Sheet {
   pub readonly records: List<Text>,
 }
   // **Every file is accounted for.** The records are just those that are neither descriptions nor
-  // pictures.
+  // defects' pictures.
   claim every entry in @entries {
     entry.stat.kind is :folder
       or @records.has(entry.name)

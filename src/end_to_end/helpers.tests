@@ -1,5 +1,5 @@
 // The end-to-end tests run the real main on a simulated machine. Each file in this folder has one
-// subject, and this one has the helpers that several of them use.
+// subject, and this one has the helpers that several of them use. "The sample" is `samples.usual`.
 import io
 import sim
 import server/scenarios { CommandResult, main_host, run_command, write_file }
@@ -57,7 +57,7 @@ pub const sample_table = """
 
     """
 
-// Gives the sample a format. The scene is passed the files that the plain sample's cut makes.
+// Gives the usual sample a format. The scene is passed the files that its cut makes without one.
 pub fn with_formatted_sample(scene: fn(Map<Text, Text>)) {
   with_sample(() => {
     expect run_command(cut_sample.replace("panels", "plain")).exit_code == 0

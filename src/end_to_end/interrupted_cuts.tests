@@ -31,7 +31,7 @@ fn publish_without_retiring(broken: [Text] = []) {
 // Goes on from there, and leaves things as a crash does when retiring has just begun.
 fn half_retire() { remove("sheets/G1/glass.json") }
 
-// The sheet is still whole.
+// The panels are on the disk, and the next run has to agree with them.
 
 test "an interrupted cut can only be finished with its own layout" with scenarios {
   with_sample(() => {
