@@ -1,26 +1,22 @@
 # cutsheet
 
-Divides a glass sheet's inspection folder into folders for the panels that are cut from it. Each
-defect's picture goes to every panel that it touches, or else to the offcuts. The records that all
-share are hard linked, and then the sheet's folder is removed. It runs on Linux.
+In a display factory, one large glass sheet is inspected many times before it's cut into panels. Its
+folder fills with pictures of defects, with tables that say where those lie, and with other records.
 
-    cutsheet [--dry-run] [--share ENDING]... [--broken PANEL]...
-             --layout FILE --from FOLDER --into FOLDER SHEET...
-
-Each SHEET is the name of a folder in `--from`. It and `--into` have to be on one mounted file
-system, and the user has to be allowed to link and remove the sheet's files. The exit code is 0 if
-every sheet is cut, 1 if any isn't, and 2 if the program couldn't start.
-
-A sheet's name has to be UTF-8, though other files and folders may have any names. `--layout`, `--from`
-and `--into` apply to all of a run's sheets, so none may be given twice, even with the same value. For
-either mistake, the program exits with 2 before it changes anything.
+cutsheet divides that folder the way that the glass is cut. It reads a cutting layout and makes a folder
+for each panel. Each defect goes with its picture to every panel that it touches, or else to a folder
+for the offcuts. The records that all share are hard linked into every folder. Once every file has a new
+home, the sheet's folder is removed, which is called *retiring* it. The program runs on Linux.
 
 ## Try it
 
+Run these commands from the top of the project. A cut uses up its sheet, so they start from a fresh
+copy of the example each time.
+
 ```sh
 stet build -o tmp/cutsheet
-cp -r example tmp/ && cd tmp/example
-../cutsheet --layout layout.json --from sheets --into panels G1
+rm -rf tmp/example && cp -r example tmp/example
+tmp/cutsheet --layout tmp/example/layout.json --from tmp/example/sheets --into tmp/example/panels G1
 ```
 ```text
 G1/G1-A: 2 defects, 2 pictures, 4 shared records
@@ -29,31 +25,77 @@ G1/G1-B-2: 0 defects, 0 pictures, 4 shared records
 G1/offcuts: 1 defect, 1 picture, 4 shared records
 ```
 
-## The files
+Each line names a new folder in `tmp/example/panels`, and counts what it got. The layout cuts the sheet
+G1 into A and B, and then cuts B into 1 and 2. The sheet has three defects: some dust on A, a scratch
+across the cut, which counts on both A and B-1, and a chip in the scrap. The four shared records are the
+sheet's log and its three original descriptions. So `G1/G1-A` now holds these files:
+
+| File | What it is |
+|-|-|
+| `glass.json` | It gives the panel's size, the sheet that it was cut from and its place there. |
+| `aoi/defects.csv`, `aoi/station.json` | They list the panel's defects, in its own upright coordinates. |
+| `aoi/dust.pbm`, `aoi/scratch.pbm` | They're the pictures of those defects. |
+| `route.log` | It's a shared record. |
+| `cut-from/G1/` | It keeps the sheet's original `glass.json`, `station.json` and `defects.csv`. |
+
+`tmp/example/sheets/G1` is gone. If you repeat just the last command, it prints `G1: already cut`.
+
+## Running it
+
+    cutsheet [--dry-run] [--share ENDING]... [--broken PANEL]...
+             --layout FILE --from FOLDER --into FOLDER SHEET...
+
+Each SHEET is the name of a folder in `--from`, and its new folders go under that name in `--into`.
+The sheet and `--into` have to be on one mounted file system, and you have to be allowed to link and
+remove the sheet's files. `--dry-run`, or `-n`, prints what each folder would get, and changes nothing.
+
+**Take a panel away, or cut it, only after its sheet's run has ended.** Panels appear before the sheet
+is retired, and retiring fails if one has gone. No file is lost, but you may have to finish by hand.
+
+| Exit code | What it means |
+|-|-|
+| 0 | Every sheet is cut. |
+| 1 | Some sheet [was refused](#why-a-sheet-is-refused) or couldn't be finished. The others were still tried. |
+| 2 | The program couldn't start. |
+| 101 | The output couldn't be written, though the sheets may have been cut. |
+| 141 | The same happened because the output's pipe was closed. |
+
+A mistake in the layout or the command line gives 2, before anything is changed. In particular:
+- `--layout`, `--from` and `--into` apply to all of a run's sheets, so none may be given twice, even
+  with the same value.
+- A sheet's name has to be UTF-8, and can't start with a dot. Other files and folders may have any
+  names.
+- A sheet's folder has to be apart from its panels' folder and from their draft, `.SHEET.draft`.
+- A `--share` can't be empty, and a `--broken` has to name a finished panel of one of the run's sheets.
+
+## The files that it reads
 
 Coordinates are whole numbers of up to 18 digits, all in one unit, such as micrometers. They're
 measured rightward and downward from the top left corner. Glass that isn't upright was first
 `flipped` left to right, and then turned clockwise by a `rotation` of 0, 90, 180 or 270.
 
-| In a sheet's folder | What it holds |
+A layout, such as [example/layout.json](example/layout.json), has the sheet's `width` and `height`
+and its `panels`. Each has a `name`, and the `x`, `y`, `width` and `height` of its place on the
+sheet. It has `rotation` or `flipped` too, if it doesn't lie upright there. Panels have to be on the
+sheet, and can't overlap or share a name.
+
+A sheet's folder holds these files. The first three are its *descriptions*.
+
+| File | What it holds |
 |-|-|
-| `glass.json` | The sheet's `width` and `height` when it's upright. |
-| `station.json`, in each inspection's folder | The `rotation` and `flipped` with which that station held it, and any `table_format`. |
-| `defects.csv`, beside that | A row for each defect as the station saw it, in UTF-8: `picture,x,y,width,height` and any other columns. `picture` is a path below that folder, or is empty. |
-| Any other file that no row names | A shared record, unless it's a picture. |
+| `glass.json` | It gives the sheet's `width` and `height` when it's upright. |
+| `station.json`, in each inspection's folder | It gives the `rotation` and `flipped` with which that station held the sheet, and any [`table_format`](#a-stations-own-table). |
+| `defects.csv`, beside that | This table has a row for each defect as the station saw it, in UTF-8. Its columns are `picture,x,y,width,height` and any others. `picture` is a path below that folder, or is empty. |
+| A file that a row names | It's that defect's picture, whatever kind of file it is. |
+| Any other file | It's a shared record, unless it looks like a picture. |
 
-**A table has to end in a line break,** LF or CRLF, even if it only has headings. Otherwise it may be
-cut short, so its sheet is refused. A cut that falls between rows is only noticed by an unnamed
-picture.
+A file looks like a picture if its name ends in `.png`, `.jpg`, `.jpeg`, `.bmp`, `.gif`, `.tif`,
+`.tiff`, `.pbm`, `.pgm` or `.ppm`, in any letter case. If no row names it, its row may have been
+lost, so the sheet is refused.
 
-**Each row has to be one line.** Two stray quotes, such as ditto marks, would swallow the rows between
-them, so a sheet is refused if a cell or a heading holds an LF. Quoted commas, doubled quotes and blank
-lines are fine. Neither of these refusals applies to the sheet's own `cut-from`.
+## Other jobs
 
-**A picture that no row names** may mean that a table was cut short, so its sheet is refused, unless
-the picture is in the sheet's own `cut-from`. Here a picture is a file whose name ends in `.png`,
-`.jpg`, `.jpeg`, `.bmp`, `.gif`, `.tif`, `.tiff`, `.pbm`, `.pgm` or `.ppm`, in any letter case, though
-a row may name a file of any kind. A lost row that leaves no unnamed picture can't be noticed.
+### Sharing an overview picture
 
 If a station saves an overview, pass `--share ENDING`, such as `--share _map.bmp`, once for each
 ending. An unnamed picture whose path within the sheet ends with exactly that text is then a shared
@@ -61,43 +103,13 @@ record. One that a row names still goes with its defect. Keep the ending narrow,
 also lets a lost row's picture through. A later cut of a panel needs the option again. Join an ending
 that starts with a dash to the option, as in `--share=-map.bmp`.
 
-A sheet is also refused if it has a `station.json` or a `defects.csv` in any other letter case, or
-a `glass.json` in a subfolder, in any letter case. `--share` lifts neither. All three refusals ignore
-the sheet's own `cut-from` folder.
+### Second cuts
 
-A layout, such as [example/layout.json](example/layout.json), has the sheet's `width` and `height`
-and its `panels`. Each has a `name`, and the `x`, `y`, `width` and `height` of its place on the
-sheet. It has `rotation` or `flipped` too, if it doesn't lie upright there.
+To make both cuts at once, give a piece `panels` of its own, in its own coordinates, as the example
+does. If the piece is inspected in between, cut it later with another layout. A panel's folder has the
+same form as a sheet's, so you can pass `--from panels/G1` and the piece's name, such as `G1-A`.
 
-A panel's folder has the same form as a sheet's, with its defects in the panel's own upright
-coordinates. The sheet's original `glass.json`, `station.json` and `defects.csv` files are under
-`cut-from/SHEET/`.
-
-**Permissions.** A new folder or file gets what the umask allows, less each group or other permission
-that its original lacks. So under umask 022, 750 gives 750, 777 gives 755 and 600 gives 600. Groups
-and access lists aren't copied, so the group that gets those permissions may be a different one.
-
-| What's new | Its original |
-|-|-|
-| `--into`/SHEET, its draft, each panel's folder, the offcuts, `cut-from` and `cut-from/SHEET` | The sheet's folder |
-| A subfolder, also under `cut-from/SHEET`, or a `cut-from` that the sheet already had | The same subfolder of the sheet |
-| A `glass.json`, `station.json` or `defects.csv` | The one that it replaces |
-
-**Second cuts.** Give a piece `panels` of its own, in its own coordinates, to make both cuts at once.
-Or, if it's inspected in between, cut it later with another layout, using `--from panels/G1` and the
-piece's name, such as `G1-A`.
-
-**If a run is interrupted,** run the same command again, before you move its panels or cut them.
-
-**If a station has changed the sheet** since its panels appeared, the run is refused.
-- If the sheet's `glass.json` is still the same file (`test -ef`) as the one in the panels'
-  `cut-from/SHEET/`, the sheet is whole. Move `panels/SHEET` out of the way and cut it again.
-- Otherwise some of its files are only in the panels, so keep those, and move each late file to
-  where it belongs. A `.cutsheet-removing` may be the only copy of one. If a `defects.csv` or a
-  `station.json` was edited, correct the panels by hand, and then move all of those files out of the
-  sheet.
-
-## A panel that broke
+### A panel that broke
 
 Pass `--broken PANEL` once for each panel that was thrown away, written exactly as the output names
 it. It gets no folder, and its line keeps its place. For the example, `--broken G1/G1-A` gives:
@@ -109,14 +121,25 @@ G1/G1-B-2: 0 defects, 0 pictures, 4 shared records
 G1/offcuts: 2 defects, 2 pictures, 4 shared records
 ```
 
-The other panels get just what they would have. A broken panel's glass is scrap, so **a defect that
-touches only broken panels goes to the offcuts,** with its picture. Every panel of a sheet may be
-broken. A sheet that's already cut is left alone, even if a panel that's named has a folder.
+The other panels get just what they would have. A broken panel's glass is scrap, so a defect that
+touches only broken panels goes to the offcuts, with its picture. Every panel of a sheet may be broken,
+but you can't name the offcuts, or a piece that has `panels` of its own. A sheet that's already cut is
+left alone, even if a panel that's named has a folder.
 
-PANEL has to be a finished panel of one of the run's sheets. For anything else, such as the offcuts
-or a piece that has `panels` of its own, the program exits with 2 before it changes anything.
+### Finishing an interrupted cut
 
-## A station's own table
+Run the same command again, before you move the panels or cut them. Retiring removes the sheet's
+`glass.json` first, so a sheet that has lost that file is called *half retired*.
+
+If a station has changed the sheet since its panels appeared, the run is refused.
+- If the sheet's `glass.json` is still the same file (`test -ef`) as the one in the panels'
+  `cut-from/SHEET/`, the sheet is whole. Move `panels/SHEET` out of the way and cut it again.
+- Otherwise some of its files are only in the panels, so keep those, and move each late file to
+  where it belongs. A `.cutsheet-removing` may be the only copy of one. If a `defects.csv` or a
+  `station.json` was edited, correct the panels by hand, and then move all of those files out of the
+  sheet.
+
+### A station's own table
 
 Give `station.json` a `table_format`, and the `defects.csv` beside it is read as the station wrote it.
 
@@ -167,17 +190,72 @@ dust.pbm,149970,200000,30,20,이물
 Every new table has that form, and its `station.json` has no `table_format`. A panel's later
 inspection may have its own, measured on that panel.
 
-A sheet is refused for an unknown member or a bad value in `table_format`, a missing column, an unused
-one that has one of the five standard headings, a bad number, or a box that misses the glass or needs
-more than 18 digits. **A wrong format that leaves every defect on the glass can't be noticed,** so
-check a new station's format against a defect whose place you know.
+## Why a sheet is refused
 
-A sheet is also refused if a member of its `station.json` isn't `table_format`, but reads
-`tableformat` once letter case, underscores, hyphens and spaces are ignored, as `tableFormat` does.
-Other unknown members are ignored, so **other misspellings aren't noticed,** and the table is then
-read as a plain one.
+The program names the file and the reason on standard error, and goes on to the next sheet. A refused
+sheet keeps all of its files. Both a real cut and a dry run refuse a sheet for any of these reasons:
+
+- **It doesn't fit.** Its `glass.json` is missing or invalid, or isn't of the layout's size.
+- **An inspection is incomplete.** It has only one of `station.json` and `defects.csv`, or one of them
+  is invalid. Or a row names a picture that isn't there.
+- **A row is wrong.** It has a bad number, or its box misses the glass or needs more than 18 digits.
+- **A table may be cut short.** It has to end in a line break, LF or CRLF, even if it only has headings.
+- **A row isn't one line.** Two stray quotes, such as ditto marks, would swallow the rows between them,
+  so no cell or heading may hold an LF. Quoted commas, doubled quotes and blank lines are fine.
+- **A table's headings don't fit.** A column is missing or repeated, or one that `table_format` doesn't
+  use has one of the five standard headings.
+- **A `table_format` is wrong.** It has an unknown member or a bad value. Or another member of
+  `station.json` reads `tableformat` once letter case, underscores, hyphens and spaces are ignored, as
+  `tableFormat` does.
+- **No row names a picture,** and no `--share` matches it.
+- **A file is misnamed or misplaced.** A `station.json` or a `defects.csv` is in some other letter case,
+  or a subfolder has a `glass.json`, in any letter case. `--share` lifts neither.
+- **It holds a symbolic link or a special file.**
+
+Only the last of those applies inside the sheet's own `cut-from`, where every file is just a record.
+
+A real cut also refuses a sheet for these reasons, so a dry run may pass one that a real cut doesn't:
+
+- **It's in use.** Another program has an flock on its folder, or has one of its files open for writing.
+  Or the sheet changed after it was read.
+- **It can't be removed.** You can't change `--from`, or one of the sheet's folders that isn't empty.
+- **Its folder in `--into` doesn't match.** That came from another layout, from another sheet of the
+  same name, or from this one before a change.
+
+## Limits
+
+The program can't notice these mistakes:
+- A row is lost, as when a table is cut short between two rows, and it leaves no unnamed picture.
+- A wrong pose or format leaves every defect on the glass. So check a new station against a defect whose
+  place you know.
+- `table_format` is misspelled in some other way. Unknown members are ignored, so the table is then read
+  as a plain one.
+- An inspection's two files both still have temporary names. They're taken for shared records, and its
+  defects reach no panel's table.
+- Another user's file is open for writing. Linux only reveals that to the file's owner or root, and only
+  on a local disk.
+
+### Permissions
+
+A new folder or file gets what the umask allows, less each group or other permission that its original
+lacks. So under umask 022, 750 gives 750, 777 gives 755 and 600 gives 600.
+
+| What's new | Its original |
+|-|-|
+| `--into`/SHEET, its draft, each panel's folder, the offcuts, `cut-from` and `cut-from/SHEET` | The sheet's folder |
+| A subfolder, also under `cut-from/SHEET`, or a `cut-from` that the sheet already had | The same subfolder of the sheet |
+| A `glass.json`, `station.json` or `defects.csv` | The one that it replaces |
+
+Nothing else is copied from the original:
+- New folders keep neither the sticky bit nor the owner. So if root cuts someone's private sheet, only
+  root can reach its panels.
+- Groups aren't copied, so the group that gets those permissions may be a different one.
+- Access lists aren't copied, and a table's list can become a permission for its group. If the list lets
+  one named user read the table, the whole group may be able to read the new ones.
 
 ## What's proved, and what's tested
+
+`stet prove --thorough` checks the proofs, and `stet test --thorough --scripts` runs the tests.
 
 A cut has three steps. It *plans* what each new folder will hold. It *publishes* that plan, by
 building the folders in a hidden draft and then renaming it. Last, it *retires* the sheet's folder.
@@ -192,7 +270,7 @@ apply to them all:
 - **The disk** isn't covered. The proofs say which calls the program makes, and in what order, but not
   what the disk or another program does in between.
 
-The rules:
+These rules are proved:
 - **Layouts.** The panels are just the layout's finished pieces, and each lies where the layout says,
   however deeply it's nested. They're all on the sheet, and no two share any glass or a name.
 - **Whole lines.** A sheet is only cut if each of its inspections' tables ends in a line break, and no
@@ -245,12 +323,11 @@ The rules:
   - The search itself is only tested. It looks for a folder that has `cut-from/SHEET/glass.json`.
 - **A dry run** changes no file.
 
-Checked before each cut: the layout is for glass of the sheet's size, every listed picture exists, and
-the sheet is apart from its panels and their draft. A real cut also checks that the sheet's folders can
-be changed, and that the sheet hasn't changed since it was read. A dry run doesn't, so it may pass a
-sheet that a real cut refuses.
+Each cut checks that the layout is for glass of the sheet's size, that every listed picture exists, and
+that the sheet is apart from its panels and their draft. A real cut also checks that the sheet's folders
+can be changed, and that the sheet hasn't changed since it was read.
 
-Only tested:
+The following are only tested:
 - Whole cuts are compared with a model that turns a grid of cells, on random sheets and layouts with
   up to three levels of cuts, and then on a later cut of one panel. Their modes, the umask,
   their stations' formats and which panels break are random too.
